@@ -1,0 +1,87 @@
+// A file's extent map, which says where each byte is stored and which change last touched it.
+//
+// The stamps are what lets undo work from one session's history alone: a byte has been left alone
+// since a change exactly if it still has that change's stamp.
+import bytes { Bytes }
+import ./range { Range }
+
+pub type SessionId = u32
+
+// Identifies one change. Each session numbers its changes from 1.
+pub data Stamp { session: SessionId, number: u32 }
+
+pub type Source =
+  | absent  // Past the end of the file, or in a hole, which reads as zeros.
+  | zeros   // Added by growing the file. Unlike a hole, these count toward its size.
+  // At `offset + shift` in the image, which stays true if the extent is split.
+  | stored(shift: Int)
+
+// What's known about a byte. It has no stamp if no change has touched it.
+pub data Cell { stamp: Stamp?, source: Source }
+
+pub const untouched = Cell { stamp: none, source: :absent }
+
+pub data Extent { range: Range, cell: Cell }
+
+// `cells[i]` describes the bytes from `ends[i - 1]` up to `ends[i]`. Those after the last end are
+// untouched.
+pub type Content { ends: List<Size>, cells: List<Cell> }
+  claim @ends.size == @cells.size and @ends.is_sorted()
+
+pub Content is Bytes
+
+pub fn Content.new() -> Content { Content { ends: [], cells: [] } }
+
+pub fn Content.size(self) -> Size { @end_of_last(cell => cell.source is not :absent) }
+
+// The end of the bytes that any change has touched, which is the largest size the file has had.
+pub fn Content.reach(self) -> Size { @end_of_last(cell => cell.stamp is not none) }
+
+fn Content.end_of_last(self, is_wanted: fn(Cell) -> Bool) -> Size {
+  if @cells.find_last_where(is_wanted) is some(index) { @ends[index] } else { 0 }
+}
+
+// Returns ascending extents that cover exactly the bytes from `start` up to `end`.
+pub fn Content.extents(self, start: Size, end: Size) -> List<Extent> {
+  var found = List<Extent>(), at = start
+  while at < end {
+    index = @ends.partition_point(each => each <= at)
+    stop = min(@ends.get(index) else end, end)
+    found.push(Extent {
+      range: Range { start: at, end: stop },
+      cell: @cells.get(index) else untouched,
+    })
+
+    at = stop
+  }
+
+  found
+}
+
+// Gives every byte in the extent's range the extent's cell.
+pub fn Content.paint(edit self, extent: Extent) {
+  Range { start, end } = extent.range
+  low = @ends.partition_point(each => each < start)
+  high = @ends.partition_point(each => each <= end)
+  if start == 0 {
+    @cells.replace_range(low, high, [extent.cell])
+    @ends.replace_range(low, high, [end])
+  } else {
+    before = @cells.get(low) else untouched
+    @cells.replace_range(low, high, [before, extent.cell])
+    @ends.replace_range(low, high, [start, end])
+  }
+}
+
+// Joins neighboring extents that are alike, as the two sides of a write are once it's undone.
+pub fn Content.compact(edit self) {
+  var ends = List<Size>(), cells = List<Cell>()
+  for index, cell in @cells {
+    if cell != (@cells.get(index + 1) else untouched) {
+      ends.push(@ends[index])
+      cells.push(cell)
+    }
+  }
+
+  self = Content { ends, cells }
+}

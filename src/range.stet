@@ -1,0 +1,44 @@
+// Half-open ranges of byte offsets.
+
+pub data Range { start: Size, end: Size } where start < end
+
+pub fn Range.size(self) -> Size { @end - @start }
+
+pub spec fn Range.has(self, offset: Int) -> Bool { @start <= offset < @end }
+
+// Returns none if the range would be empty.
+pub fn between(start: Size, end: Size) -> Range? {
+  if start < end { Range { start, end } } else { none }
+}
+
+// Appends a range to a list, and joins it to the last one if they touch.
+pub fn append(edit ranges: List<Range>, next: Range) {
+  if edit ranges.last() is some(last) and last.end == next.start {
+    last = Range { start: last.start, end: next.end }
+  } else {
+    ranges.push(next)
+  }
+}
+
+// Returns the parts of `ranges` that lie inside `window`. They have to be ascending and disjoint.
+pub fn clip(ranges: [Range], window: Range) -> List<Range> {
+  var parts = List<Range>()
+  for range in ranges[ranges.partition_point(each => each.end <= window.start)..] {
+    part = between(max(range.start, window.start), min(range.end, window.end)) else break
+    parts.push(part)
+  }
+
+  parts
+}
+
+test "ranges that touch are joined, and clipping keeps what's inside the window" {
+  var ranges = List<Range>()
+  for (start, end) in [(0, 2), (2, 4), (6, 9), (12, 13)] {
+    append(edit ranges, Range { start, end })
+  }
+
+  expect ranges.size == 3
+  expect clip(ranges, Range { start: 3, end: 7 })
+    == [Range { start: 3, end: 4 }, Range { start: 6, end: 7 }]
+  expect clip(ranges, Range { start: 4, end: 6 }).is_empty()
+}
