@@ -1,0 +1,153 @@
+// The volume's files and folders. Each has an id that it keeps when it's moved, and that's never
+// given to another, so the history can follow a file through other sessions' renames.
+import ./content { Content, Stamp }
+
+pub type NodeId = Size
+
+// The top folder, which has no entry.
+pub const root: NodeId = 0
+
+pub data Place { folder: NodeId, name: Text }
+
+// A directory entry, with the stamp of the change that made it.
+pub data Entry { place: Place, stamp: Stamp }
+
+// A file or folder by itself, as it's saved. A folder has no content.
+pub data Node { id: NodeId, entry: Entry, content: Content? }
+
+pub table Obstacle | message: Str {
+  name_in_use      | "the name is in use"
+  no_folder        | "its folder doesn't exist"
+  inside_itself    | "a folder can't be inside itself"
+  not_empty        | "the folder isn't empty"
+}
+
+pub type Tree {
+  pub readonly entries: Map<NodeId, Entry>,
+  pub contents: Map<NodeId, Content>,
+  folders: Map<NodeId, Map<Text, NodeId>>,
+  last_id: NodeId,
+}
+
+pub fn Tree.new() -> Tree {
+  var tree = Tree { entries: Map(), contents: Map(), folders: Map(), last_id: root }
+  tree.folders[root] = Map()
+  tree
+}
+
+pub fn Tree.is_folder(self, id: NodeId) -> Bool { @folders.has(id) }
+
+pub fn Tree.child(self, folder: NodeId, name: Str) -> NodeId? {
+  (try @folders.get(folder)).get(name)
+}
+
+// Looks up a path such as a/b. The root's path is empty.
+pub fn Tree.find(self, path: Str) -> NodeId? {
+  if path.is_empty() { return root }
+  var id = root
+  for name in path.split('/') { id = try @child(id, name) }
+  id
+}
+
+// Returns the place that a path names, whether or not it's in use, if its folder exists.
+pub fn Tree.place_of(self, path: Str) -> Place? {
+  (parent, some(name)) = path.cut_last('/') else return Place { folder: root, name: path }
+  folder = try @find(parent)
+  if @is_folder(folder) { Place { folder, name } } else { none }
+}
+
+pub fn Tree.path_of(self, id: NodeId) -> Text? {
+  var names = List<Str>(), at = id
+  while at != root {
+    entry = try @entries.get(at)
+    names.push(entry.place.name)
+    at = entry.place.folder
+  }
+
+  names.reverse()
+  names.join("/")
+}
+
+// Returns everything below a node, with each folder before what it holds.
+pub fn Tree.descendants(self, top: NodeId) -> List<NodeId> {
+  var found: List<NodeId> = [top], next = 0
+  while next < found.size {
+    if @folders.get(found[next]) is some(children) { found.append(children.values()) }
+    next += 1
+  }
+
+  found.split_off(1)
+}
+
+fn Tree.is_within(self, id: NodeId, ancestor: NodeId) -> Bool {
+  var at = id
+  while at != ancestor and at != root { at = @entries[at].place.folder }
+  at == ancestor
+}
+
+// Says why a node can't be given a place, if it can't.
+pub fn Tree.obstacle(self, id: NodeId, place: Place) -> Obstacle? {
+  if not @is_folder(place.folder) { return :no_folder }
+  if @child(place.folder, place.name) is not none { return :name_in_use }
+  if @is_within(place.folder, id) { :inside_itself } else { none }
+}
+
+pub fn Tree.new_id(edit self) -> NodeId {
+  @last_id += 1
+  @last_id
+}
+
+// Adds a node that isn't in the tree.
+pub fn Tree.insert(edit self, node: Node) fails Obstacle {
+  require not @entries.has(node.id) and not @is_folder(node.id)
+
+  if @obstacle(node.id, node.entry.place) is some(obstacle) { fail obstacle }
+  @folders[node.entry.place.folder][node.entry.place.name] = node.id
+  @entries[node.id] = node.entry
+  if node.content is some(file) { @contents[node.id] = file } else { @folders[node.id] = Map() }
+}
+
+pub fn Tree.move(edit self, id: NodeId, entry: Entry) fails Obstacle {
+  require @entries.has(id)
+
+  if @obstacle(id, entry.place) is some(obstacle) { fail obstacle }
+  from = @entries[id].place
+  _ = @folders[from.folder].swap_remove(from.name)
+  @folders[entry.place.folder][entry.place.name] = id
+  @entries[id] = entry
+}
+
+// Takes a file or an empty folder out of the tree.
+pub fn Tree.remove(edit self, id: NodeId) -> Node fails Obstacle {
+  require @entries.has(id)
+
+  if @folders.get(id) is some(children) and children.size > 0 { fail :not_empty }
+  entry = @entries[id]
+  _ = @folders[entry.place.folder].swap_remove(entry.place.name)
+  _ = @folders.swap_remove(id)
+  _ = @entries.swap_remove(id)
+  Node { id, entry, content: @contents.swap_remove(id) }
+}
+
+// A tree is saved as a list of its nodes, with each folder before what it holds. Reading it inserts
+// them one by one, so a damaged list can't make a loop or give two files one name.
+pub data SavedTree { last_id: NodeId, nodes: List<Node> }
+
+pub Tree is StandIn {
+  fn stand_in(self) -> SavedTree {
+    nodes =
+      @descendants(root).map(id => Node { id, entry: @entries[id], content: @contents.get(id) })
+    SavedTree { last_id: @last_id, nodes }
+  }
+
+  fn from_stand_in(take saved: SavedTree) -> Tree? {
+    var tree = Tree.new()
+    tree.last_id = saved.last_id
+    for node in saved.nodes {
+      if not root < node.id <= saved.last_id or tree.entries.has(node.id) { return none }
+      tree.insert(node) catch _ { return none }
+    }
+
+    tree
+  }
+}
