@@ -1,0 +1,154 @@
+// What a session can do to the tree, and the record of what each change displaced.
+import bytes { Bytes }
+import ./content { Cell, Content, Extent, Source, Stamp }
+import ./range { Range, between }
+import ./tree { Entry, Node, NodeId, Obstacle, Place, Tree }
+
+pub type VolumePath = Text where is_path(it), "has to be names joined by slashes, without . or .."
+
+pub fn is_path(text: Str) -> Bool { text.split('/').all(name => name is not "" | "." | "..") }
+
+pub type Position = whole_file | end_of_file | offset(Size)
+
+pub type Action =
+  // Creates the file if it's missing. The bytes are already in the image, at these addresses.
+  | write(path: VolumePath, position: Position, addresses: List<Range>)
+  | truncate(path: VolumePath, size: Size)
+  | make_folder(path: VolumePath)
+  // A file may replace another file.
+  | move(from: VolumePath, to: VolumePath)
+  // Removes a folder's contents too.
+  | remove(path: VolumePath)
+
+pub type Effect = wrote(displaced: List<Extent>) | created | moved(from: Entry) | removed(Node)
+
+// `path` is where the node was just before the change, or where it was created.
+pub data Change { stamp: Stamp, node: NodeId, path: Text, effect: Effect }
+
+pub Change is Bytes { is_saved = true }
+
+pub type Problem = missing | is_folder | too_large | blocked(Obstacle)
+pub data Refusal { path: Text, problem: Problem }
+
+// Stamps one session's changes and collects them. `last` is the stamp of its latest one.
+pub data Recorder { last: Stamp, changes: List<Change> = [] }
+
+// If this fails, part of the action may have been done, so the caller has to drop the tree.
+pub fn Recorder.apply(edit self, edit tree: Tree, action: Action) fails Refusal {
+  match action {
+    :write(path, position, addresses) => @write(edit tree, path, position, addresses)
+    :truncate(path, size) => @truncate(edit tree, path, size)
+    :make_folder(path) => @create(edit tree, path, none)
+    :move(from, to) => @move(edit tree, from, to)
+    :remove(path) => {
+      id = existing(tree, path)
+      for below in reverse tree.descendants(id) { @remove(edit tree, below) }
+      @remove(edit tree, id)
+    }
+  }
+}
+
+fn existing(tree: Tree, path: Str) -> NodeId {
+  tree.find(path) else fail Refusal { path, problem: :missing }
+}
+
+pub fn existing_file(tree: Tree, path: Str) -> NodeId {
+  id = existing(tree, path)
+  if tree.is_folder(id) { fail Refusal { path, problem: :is_folder } }
+  id
+}
+
+fn blocked(path: Str, obstacle: Obstacle) -> Refusal {
+  Refusal { path, problem: :blocked(obstacle) }
+}
+
+fn place_for(tree: Tree, path: Str) -> Place {
+  tree.place_of(path) else fail blocked(path, :no_folder)
+}
+
+fn Recorder.next_stamp(self) -> Stamp { Stamp { ..@last, number: @last.number + 1 } }
+
+fn Recorder.record(edit self, node: NodeId, path: Str, take effect: Effect) {
+  @last = @next_stamp()
+  @changes.push(Change { stamp: @last, node, path, effect })
+}
+
+fn Recorder.create(edit self, edit tree: Tree, path: Str, take content: Content?) {
+  entry = Entry { place: place_for(tree, path), stamp: @next_stamp() }
+  id = tree.new_id()
+  tree.insert(Node { id, entry, content }) catch obstacle { fail blocked(path, obstacle) }
+  @record(id, path, :created)
+}
+
+fn Recorder.move(edit self, edit tree: Tree, from: Str, to: Str) {
+  id = existing(tree, from)
+  if from == to { return }
+  if tree.find(to) is some(other) and not tree.is_folder(id) and not tree.is_folder(other) {
+    @remove(edit tree, other)
+  }
+
+  displaced = tree.entries[id]
+  entry = Entry { place: place_for(tree, to), stamp: @next_stamp() }
+  tree.move(id, entry) catch obstacle { fail blocked(to, obstacle) }
+  @record(id, from, :moved(displaced))
+}
+
+fn Recorder.remove(edit self, edit tree: Tree, id: NodeId) {
+  path = tree.path_of(id) else panic("the node is in the tree")
+  node = tree.remove(id) catch _ { panic("a folder is emptied first") }
+  @record(id, path, :removed(node))
+}
+
+fn Recorder.write(edit self, edit tree: Tree, path: Str, position: Position, addresses: [Range]) {
+  if tree.find(path) is none { @create(edit tree, path, Content.new()) }
+  id = existing_file(tree, path)
+  edit file = tree.contents[id]
+  var at: Size = match position {
+    :whole_file => 0
+    :end_of_file => file.size()
+    :offset(offset) => offset
+  }
+
+  var pieces = List<(Range, Source)>()
+  for address in addresses {
+    end = Size.of(at + address.size()) else fail Refusal { path, problem: :too_large }
+    pieces.push((Range { start: at, end }, :stored(address.start - at)))
+    at = end
+  }
+
+  if position is :whole_file { cut_tail(file, at, edit pieces) }
+  @overwrite(edit file, id, path, pieces)
+}
+
+fn Recorder.truncate(edit self, edit tree: Tree, path: Str, size: Size) {
+  id = existing_file(tree, path)
+  edit file = tree.contents[id]
+  var pieces = List<(Range, Source)>()
+  if between(file.size(), size) is some(added) { pieces.push((added, :zeros)) }
+  cut_tail(file, size, edit pieces)
+  @overwrite(edit file, id, path, pieces)
+}
+
+// Setting a file's size claims all that was ever after it, and not just what's there now.
+// Otherwise, undoing an earlier truncation would attach the old tail to a file that someone has
+// since replaced.
+fn cut_tail(file: Content, size: Size, edit pieces: List<(Range, Source)>) {
+  if between(size, file.reach()) is some(tail) { pieces.push((tail, :absent)) }
+}
+
+// Makes one change of pieces that follow each other with no gaps.
+fn Recorder.overwrite(
+  edit self,
+  edit file: Content,
+  id: NodeId,
+  path: Str,
+  pieces: [(Range, Source)],
+) {
+  if pieces.is_empty() { return }
+  displaced = file.extents(pieces[0].0.start, pieces[pieces.size - 1].0.end)
+  for (range, source) in pieces {
+    file.paint(Extent { range, cell: Cell { stamp: @next_stamp(), source } })
+  }
+
+  @record(id, path, :wrote(displaced))
+}

@@ -1,0 +1,54 @@
+import ./office { Office, job }
+
+test "writes replace, patch, append and leave holes, and truncation cuts and grows" {
+  var office = Office([("a", "abcdefgh"), ("b", "abcdefgh"), ("c", "abcdefgh")])
+  office.write(job, "a", "XY")
+  office.write(job, "a", "Z", :end_of_file)
+  office.write(job, "b", "WXYZ", :offset(2))
+  office.write(job, "b", "!", :offset(10))
+  office.act(job, :truncate("c", 2))
+  office.act(job, :truncate("c", 4))
+  office.write(job, "d", "")
+  expect office.state() == "a=XYZ b=abWXYZgh..! c=ab.. d="
+}
+
+test "a move over a file records the entry and the file that it displaced" {
+  var office = Office([("a", "one"), ("b", "two")])
+  office.act(job, :move("a", "a"))
+  office.act(job, :move("a", "b"))
+  expect office.state() == "b=one"
+  expect office.recorders[job].changes is [first, second]
+    and first.path == "b"
+    and first.effect is :removed(node)
+    and node.content?.size() == 3
+    and second.effect is :moved(from)
+    and from.place.name == "a"
+}
+
+test "removing a folder records each thing in it, deepest first" {
+  var office = Office([("a/", ""), ("a/b/", ""), ("a/b/c", "text"), ("d", "kept")])
+  office.act(job, :remove("a"))
+  expect office.state() == "d=kept"
+  expect office.recorders[job].changes.map(change => change.path).join(" ") == "a/b/c a/b a"
+}
+
+test "actions that make no sense are refused" {
+  var office = Office([("a/", ""), ("f", "text")])
+  expect office.write(job, "a", "x") fails Refusal { problem: :is_folder, .. }
+  expect office.write(job, "f/g", "x") fails Refusal { problem: :blocked(:no_folder), .. }
+  expect office.write(job, "f", "x", :offset(1 << 56)) fails Refusal { problem: :too_large, .. }
+  expect office.act(job, :remove("b")) fails Refusal { problem: :missing, .. }
+  expect office.act(job, :make_folder("f")) fails Refusal { problem: :blocked(:name_in_use), .. }
+  expect office.act(job, :move("f", "a")) fails Refusal { problem: :blocked(:name_in_use), .. }
+  expect office.act(job, :move("a", "f")) fails Refusal { problem: :blocked(:name_in_use), .. }
+  expect office.act(job, :move("a", "a/b")) fails Refusal { problem: :blocked(:inside_itself), .. }
+}
+
+test is_path {
+  "a/b.txt" => true
+  ""        => false
+  "/a"      => false
+  "a/"      => false
+  "a/../b"  => false
+  "."       => false
+}

@@ -1,0 +1,74 @@
+// A tree that several sessions work on, with its bytes and history kept in memory.
+import ./change { Action, Position, Recorder }
+import ./content { SessionId, Stamp }
+import ./range { Range }
+import ./tree { NodeId, Tree, root }
+
+pub const setup: SessionId = 0
+pub const job: SessionId = 1
+pub const secretary: SessionId = 2
+
+pub data Office { tree: Tree, disk: List<u8>, recorders: List<Recorder> }
+
+// Returns an office in which `setup` has written these files. A path that ends in / is a folder.
+pub fn Office.new(files: [(Str, Str)] = []) -> Office {
+  recorders = List.filled_by(3, id => Recorder { last: Stamp { session: u32(id), number: 0 } })
+  var office = Office { tree: Tree.new(), disk: [], recorders }
+  for (path, text) in files {
+    if path.strip_suffix("/") is some(folder) {
+      office.act(setup, :make_folder(folder))
+    } else {
+      office.write(setup, path, text)
+    }
+  }
+
+  office
+}
+
+pub fn Office.act(edit self, session: SessionId, action: Action) {
+  @recorders[session].apply(edit @tree, action)
+}
+
+// The text is stored in pieces, as it is when it crosses blocks that aren't neighbors.
+pub fn Office.write(
+  edit self,
+  session: SessionId,
+  path: Str,
+  text: Str,
+  at: Position = :whole_file,
+) {
+  var addresses = List<Range>()
+  for piece in text.bytes.chunks(3) {
+    addresses.push(Range { start: @disk.size, end: @disk.size + piece.size })
+    @disk.extend(piece)
+    @disk.push('?')
+  }
+
+  @act(session, :write(path, at, addresses))
+}
+
+// A file's bytes, with a dot for each zero.
+pub fn Office.text_of(self, id: NodeId) -> Text {
+  file = @tree.contents[id]
+  var text = ""
+  for extent in file.extents(0, file.size()) {
+    for offset in extent.range.start..extent.range.end {
+      text.push_char(
+        if extent.cell.source is :stored(shift) { Char(@disk[offset + shift]) } else { '.' }
+      )
+    }
+  }
+
+  text
+}
+
+// Describes the whole tree, as in "forms/ forms/a=text".
+pub fn Office.state(self) -> Text {
+  @tree.descendants(root)
+    .map(id => {
+      path = @tree.path_of(id) else panic("it's in the tree")
+      if @tree.is_folder(id) { "{path}/" } else { "{path}={@text_of(id)}" }
+    })
+    .sorted()
+    .join(" ")
+}
