@@ -1,11 +1,18 @@
 // What undo had to leave as it was, and why.
 import ./content { SessionId }
 import ./range { Range }
+import ./tree { Obstacle }
 
 pub type Reason =
   | overwritten(by: SessionId)
   // The session added these bytes, and removing them would cut off or shift someone else's.
   | other_bytes_follow
+  | moved(by: SessionId)
+  // Another session removed the file or folder.
+  | gone
+  // The session created the file, and another has written to it.
+  | holds_other_work
+  | blocked(Obstacle)
 
 // `number` is the change's. A conflict with no range is about a name.
 pub data Conflict { number: u32, range: Range? = none, reason: Reason }

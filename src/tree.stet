@@ -88,7 +88,7 @@ fn Tree.is_within(self, id: NodeId, ancestor: NodeId) -> Bool {
 // Says why a node can't be given a place, if it can't.
 pub fn Tree.obstacle(self, id: NodeId, place: Place) -> Obstacle? {
   if not @is_folder(place.folder) { return :no_folder }
-  if @child(place.folder, place.name) is not none { return :name_in_use }
+  if @child(place.folder, place.name) is some(holder) and holder != id { return :name_in_use }
   if @is_within(place.folder, id) { :inside_itself } else { none }
 }
 
