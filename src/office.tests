@@ -1,19 +1,27 @@
 // A tree that several sessions work on, with its bytes and history kept in memory.
 import ./change { Action, Position, Recorder }
+import ./conflict { Conflict }
 import ./content { SessionId, Stamp }
 import ./range { Range }
 import ./tree { NodeId, Tree, root }
+import ./undo { Progress }
 
 pub const setup: SessionId = 0
 pub const job: SessionId = 1
 pub const secretary: SessionId = 2
 
-pub data Office { tree: Tree, disk: List<u8>, recorders: List<Recorder> }
+pub data Office { tree: Tree, disk: List<u8>, recorders: List<Recorder>, progress: List<Progress> }
 
 // Returns an office in which `setup` has written these files. A path that ends in / is a folder.
 pub fn Office.new(files: [(Str, Str)] = []) -> Office {
   recorders = List.filled_by(3, id => Recorder { last: Stamp { session: u32(id), number: 0 } })
-  var office = Office { tree: Tree.new(), disk: [], recorders }
+  var office = Office {
+    tree: Tree.new(),
+    disk: [],
+    recorders,
+    progress: List.filled(3, Progress {}),
+  }
+
   for (path, text) in files {
     if path.strip_suffix("/") is some(folder) {
       office.act(setup, :make_folder(folder))
@@ -45,6 +53,10 @@ pub fn Office.write(
   }
 
   @act(session, :write(path, at, addresses))
+}
+
+pub fn Office.undo(edit self, session: SessionId) -> List<Conflict> {
+  undo.undo(edit @tree, session, @recorders[session].changes.reversed(), edit @progress[session])
 }
 
 // A file's bytes, with a dot for each zero.

@@ -1,0 +1,51 @@
+import ./office { Office, job, secretary }
+
+test "undo finishes the work once a name has been freed" {
+  var office = Office([("a", "form")])
+  office.write(job, "a", "XXXXXX")
+  office.act(job, :remove("a"))
+  office.write(secretary, "a", "new")
+  expect office.undo(job) == [
+    Conflict { number: 2, reason: :blocked(:name_in_use) },
+    Conflict { number: 1, range: Range { start: 0, end: 6 }, reason: :gone },
+  ]
+
+  office.act(secretary, :move("a", "b"))
+  expect office.undo(job).is_empty()
+  expect office.state() == "a=form b=new"
+}
+
+test "undo finishes the work once the session in its way has been undone" {
+  var office = Office([("a", "abcdef")])
+  office.write(job, "a", "XXXXXX")
+  office.write(secretary, "a", "12", :offset(2))
+  expect office.undo(job).size == 1
+  expect office.undo(secretary).is_empty()
+  expect office.state() == "a=abXXef"
+  expect office.undo(job).is_empty()
+  expect office.state() == "a=abcdef"
+}
+
+test "one edited form doesn't hold up the others that were saved through the same temporary name" {
+  var office = Office([("a", "one"), ("b", "two"), ("c", "three")])
+  for name in ["a", "a", "a", "b", "c"] {
+    office.write(job, "tmp", "XX")
+    office.act(job, :move("tmp", name))
+  }
+
+  office.write(secretary, "c", "!", :end_of_file)
+  has_tmp = each(false, true)
+  if has_tmp { office.write(secretary, "tmp", "mine") }
+  expect office.undo(job).map(each => Int(each.number)) == [20, 19, 18, 17]
+  expect office.state() == "a=one b=two c=XX!" + if has_tmp { " tmp=mine" } else { "" }
+}
+
+test "a session can go on after an undo, and be undone again" {
+  var office = Office([("a", "form")])
+  for _ in 0..2 {
+    office.write(job, "a", "XX")
+    office.act(job, :remove("a"))
+    expect office.undo(job).is_empty()
+    expect office.state() == "a=form"
+  }
+}
