@@ -124,7 +124,7 @@ fn Recorder.truncate(edit self, edit tree: Tree, path: Str, size: Size) {
   id = existing_file(tree, path)
   edit file = tree.contents[id]
   var pieces = List<(Range, Source)>()
-  if between(file.size(), size) is some(added) { pieces.push((added, :zeros)) }
+  if between(file.end_of_data_before(size), size) is some(added) { pieces.push((added, :zeros)) }
   cut_tail(file, size, edit pieces)
   @overwrite(edit file, id, path, pieces)
 }
@@ -145,7 +145,13 @@ fn Recorder.overwrite(
   pieces: [(Range, Source)],
 ) {
   if pieces.is_empty() { return }
-  displaced = file.extents(pieces[0].0.start, pieces[pieces.size - 1].0.end)
+  var displaced = file.extents(pieces[0].0.start, pieces[pieces.size - 1].0.end)
+  size = file.size()
+  for edit extent in displaced {
+    if extent.cell.source.is_present() { continue }
+    extent.cell.source = if extent.range.start < size { :hole } else { :absent }
+  }
+
   for (range, source) in pieces {
     file.paint(Extent { range, cell: Cell { stamp: @next_stamp(), source } })
   }

@@ -12,6 +12,13 @@ test "writes replace, patch, append and leave holes, and truncation cuts and gro
   expect office.state() == "a=XYZ b=abWXYZgh..! c=ab.. d="
 }
 
+test "a file that's cut inside a hole has the size that was asked for" {
+  var office = Office([("a", "ab")])
+  office.write(job, "a", "!", :offset(9))
+  office.act(job, :truncate("a", 4))
+  expect office.state() == "a=ab.."
+}
+
 test "a move over a file records the entry and the file that it displaced" {
   var office = Office([("a", "one"), ("b", "two")])
   office.act(job, :move("a", "a"))

@@ -11,10 +11,17 @@ pub type SessionId = u32
 pub data Stamp { session: SessionId, number: u32 }
 
 pub type Source =
-  | absent  // Past the end of the file, or in a hole, which reads as zeros.
-  | zeros   // Added by growing the file. Unlike a hole, these count toward its size.
+  // Past the end of the file. If a write then skips over these bytes, they read as zeros.
+  | absent
+  // Like absent, but inside the file when it was last displaced, so it's right to restore it there.
+  | hole
+  // Added by growing the file.
+  | zeros
   // At `offset + shift` in the image, which stays true if the extent is split.
   | stored(shift: Int)
+
+// A file ends after the last byte that's present.
+pub fn Source.is_present(self) -> Bool { self is :zeros | :stored(_) }
 
 // What's known about a byte. It has no stamp if no change has touched it.
 pub data Cell { stamp: Stamp?, source: Source }
@@ -32,13 +39,19 @@ pub Content is Bytes
 
 pub fn Content.new() -> Content { Content { ends: [], cells: [] } }
 
-pub fn Content.size(self) -> Size { @end_of_last(cell => cell.source is not :absent) }
+pub fn Content.size(self) -> Size { @end_of_last(@cells.size, cell => cell.source.is_present()) }
+
+// The size that the file would have without the bytes from `limit` on.
+pub fn Content.end_of_data_before(self, limit: Size) -> Size {
+  count = @ends.partition_point(each => each < limit) + 1
+  min(@end_of_last(count, cell => cell.source.is_present()), limit)
+}
 
 // The end of the bytes that any change has touched, which is the largest size the file has had.
-pub fn Content.reach(self) -> Size { @end_of_last(cell => cell.stamp is not none) }
+pub fn Content.reach(self) -> Size { @end_of_last(@cells.size, cell => cell.stamp is not none) }
 
-fn Content.end_of_last(self, is_wanted: fn(Cell) -> Bool) -> Size {
-  if @cells.find_last_where(is_wanted) is some(index) { @ends[index] } else { 0 }
+fn Content.end_of_last(self, among: Size, is_wanted: fn(Cell) -> Bool) -> Size {
+  if @cells.first_items(among).find_last_where(is_wanted) is some(index) { @ends[index] } else { 0 }
 }
 
 // Returns ascending extents that cover exactly the bytes from `start` up to `end`.

@@ -33,8 +33,11 @@ pub fn Office.new(files: [(Str, Str)] = []) -> Office {
   office
 }
 
+// A refused action leaves the tree as it was, as a refused command does.
 pub fn Office.act(edit self, session: SessionId, action: Action) {
-  @recorders[session].apply(edit @tree, action)
+  var draft = copy @tree
+  @recorders[session].apply(edit draft, action)
+  @tree = draft
 }
 
 // The text is stored in pieces, as it is when it crosses blocks that aren't neighbors.

@@ -29,8 +29,8 @@ pub fn rewind(edit file: Content, session: SessionId, writes: [Write]) -> List<C
     }
   }
 
-  // This has to wait until now, since an older write may fill the hole that a newer one left.
-  kept = refill_holes(edit file, before)
+  // This has to wait until now, since an older write may fill the gap that a newer one left.
+  kept = refill_gaps(edit file, before)
   for (number, range) in restored {
     for part in ranges.clip(kept, range) {
       conflict.add(edit conflicts, Conflict { number, range: part, reason: :other_bytes_follow })
@@ -53,13 +53,13 @@ fn restore(edit file: Content, stamp: Stamp, displaced: Extent) -> List<Extent> 
   found
 }
 
-// Puts back the bytes whose removal has left a hole inside the file, and returns their ranges.
-fn refill_holes(edit file: Content, before: Content) -> List<Range> {
+// Puts back appended bytes whose removal has left a gap inside the file, and returns their ranges.
+fn refill_gaps(edit file: Content, before: Content) -> List<Range> {
   var kept = List<Range>()
-  holes = file.extents(0, file.size()).filter(extent => extent.cell.source is :absent)
-  for hole in holes {
-    for extent in before.extents(hole.range.start, hole.range.end) {
-      if extent.cell.source is :absent { continue }
+  gaps = file.extents(0, file.size()).filter(extent => extent.cell.source is :absent)
+  for gap in gaps {
+    for extent in before.extents(gap.range.start, gap.range.end) {
+      if not extent.cell.source.is_present() { continue }
       file.paint(extent)
       ranges.append(edit kept, extent.range)
     }

@@ -61,3 +61,11 @@ test "an edit between two of the session's writes comes back" {
   expect rewind_job(edit office) == [clash(1, 1, 2)]
   expect office.state() == "a=a1cd"
 }
+
+test "a hole that the session filled comes back" {
+  var office = Office([("a", "")])
+  office.write(secretary, "a", "1", :offset(2))
+  office.write(job, "a", "X")
+  expect rewind_job(edit office).is_empty()
+  expect office.state() == "a=..1"
+}
