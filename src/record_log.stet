@@ -1,0 +1,70 @@
+// A queue of records in the image's blocks. A record is its size, in 8 bytes, and then its bytes.
+// Its position counts all the bytes ever added before it, so it stays the same as old ones go.
+import bytes { Bytes }
+import ./image { Damage, Image, block_size }
+import ./range { Range }
+
+pub type RecordLog {
+  pub readonly start: Size = 0,  // The position of the oldest record.
+  pub readonly pages: List<Size> = [],  // The full blocks, from the one that holds `start`.
+  tail: List<u8> = [],  // What follows those. It's saved in the catalog until it fills a block.
+}
+
+pub RecordLog is Bytes
+
+pub fn RecordLog.new() -> RecordLog { RecordLog {} }
+
+pub fn RecordLog.end(self) -> Size {
+  (@start / block_size + @pages.size) * block_size + @tail.size
+}
+
+pub fn RecordLog.is_empty(self) -> Bool { @start == @end() }
+
+pub fn RecordLog.space_used(self) -> Size {
+  @pages.size * block_size + min(@tail.size, @end() - @start)
+}
+
+// Returns the record's position.
+pub fn RecordLog.append(edit self, edit image: Image, record: [u8]) -> Size {
+  position = @end()
+  @tail.put_le64(u64(record.size))
+  @tail.extend(record)
+  full_pages = @tail.size / block_size
+  for index in 0..full_pages {
+    @pages.push(image.store_block(@tail.chunk(index, block_size)))
+  }
+
+  @tail.remove_range(0, full_pages * block_size)
+  position
+}
+
+pub fn RecordLog.record_at(self, edit image: Image, position: Size) -> List<u8> {
+  size = Size.of(@bytes_at(edit image, position, 8).load_le64(0)) else fail Damage.bad_history
+  @bytes_at(edit image, position + 8, size)
+}
+
+pub fn RecordLog.remove_oldest(edit self, edit image: Image) -> List<u8> {
+  record = @record_at(edit image, @start)
+  next = @start + 8 + record.size
+  @pages.remove_range(0, next / block_size - @start / block_size)
+  @start = next
+  record
+}
+
+fn RecordLog.bytes_at(self, edit image: Image, position: Size, size: Size) -> List<u8> {
+  if position < @start or position + size > @end() { fail Damage.bad_history }
+  var found = List<u8>()
+  while found.size < size {
+    at = position + found.size
+    offset = at % block_size
+    count = min(size - found.size, block_size - offset)
+    if @pages.get(at / block_size - @start / block_size) is some(block) {
+      address = block * block_size + offset
+      image.read(Range { start: address, end: address + count }, piece => found.extend(piece))
+    } else {
+      found.extend(@tail[offset..offset + count])
+    }
+  }
+
+  found
+}
