@@ -1,5 +1,4 @@
 // What a session can do to the tree, and the record of what each change displaced.
-import bytes { Bytes }
 import ./content { Cell, Content, Extent, Source, Stamp }
 import ./range { Range, between }
 import ./tree { Entry, Node, NodeId, Obstacle, Place, Tree }
@@ -25,7 +24,13 @@ pub type Effect = wrote(displaced: List<Extent>) | created | moved(from: Entry) 
 // `path` is where the node was just before the change, or where it was created.
 pub data Change { stamp: Stamp, node: NodeId, path: Text, effect: Effect }
 
-pub Change is Bytes { is_saved = true }
+pub fn Change.displaced_extents(self) -> List<Extent> {
+  match @effect {
+    :wrote(displaced) => displaced
+    :removed(node) => if node.content is some(file) { file.extents(0, file.size()) } else { [] }
+    :created | :moved(_) => []
+  }
+}
 
 pub type Problem = missing | is_folder | too_large | blocked(Obstacle)
 pub data Refusal { path: Text, problem: Problem }

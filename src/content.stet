@@ -30,6 +30,12 @@ pub const untouched = Cell { stamp: none, source: :absent }
 
 pub data Extent { range: Range, cell: Cell }
 
+// Where the extent's bytes are in the image. It's none if they read as zeros.
+pub fn Extent.addresses(self) -> Range? {
+  :stored(shift) = @cell.source else return none
+  Range { start: @range.start + shift, end: @range.end + shift }
+}
+
 // `cells[i]` describes the bytes from `ends[i - 1]` up to `ends[i]`. Those after the last end are
 // untouched.
 pub type Content { ends: List<Size>, cells: List<Cell> }

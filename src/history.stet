@@ -1,0 +1,101 @@
+// The bounded history of changes. All sessions share one log, from which the oldest changes expire
+// first. Each record links to its session's previous one, so that undo can skip everyone else's.
+import bytes { Bytes }
+import ./change { Change }
+import ./content { SessionId, Stamp }
+import ./image { Damage, Image, block_size, blocks_of }
+import ./range { Range }
+import ./record_log { RecordLog }
+
+// A session's changes are numbered from 1 to `count`, and those up to `expired` are gone. It stays
+// listed even when they all are, so that it can still be reported as incomplete.
+pub data Session {
+  name: Text,
+  count: u32 = 0,
+  expired: u32 = 0,
+  newest: Size = 0,  // The position of its latest record, if it has one.
+} where expired <= count
+
+data Record { previous: Size, change: Change }
+
+Record is Bytes { is_saved = true }
+
+pub type History {
+  pub readonly limit: Size,
+  pub readonly sessions: List<Session> = [],
+  log: RecordLog,
+  // For each block, the number of displaced extents that are in it, if there are any.
+  holds: Map<Size, Size> = Map(),
+}
+
+pub History is Bytes
+
+pub fn History.new(limit: Size) -> History { History { limit, log: RecordLog() } }
+
+// Counts the records, and the whole of each block that they stop from being reused.
+pub fn History.space_used(self) -> Size { @log.space_used() + @holds.size * block_size }
+
+pub fn History.keep_blocks(self, edit image: Image) {
+  for block in @log.pages + @holds.keys() { image.keep(Range { start: block, end: block + 1 }) }
+}
+
+pub fn History.find_session(self, name: Str) -> SessionId? {
+  u32(try @sessions.find_where(session => session.name == name))
+}
+
+// Returns the stamp that a session's next change follows, and adds the session if it's new.
+pub fn History.resume(edit self, name: Str) -> Stamp {
+  session = @find_session(name) else u32(@sessions.size)
+  if session == @sessions.size { @sessions.push(Session { name }) }
+  Stamp { session, number: @sessions[session].count }
+}
+
+pub fn History.add(edit self, edit image: Image, take change: Change) {
+  claim if succeeds { @space_used() <= old @limit }
+
+  for_each_block(change, block => { @holds.get_or_insert(block, 0) += 1 })
+  edit session = @sessions[change.stamp.session]
+  session.count = change.stamp.number
+  session.newest =
+    @log.append(edit image, bytes.encode(Record { previous: session.newest, change }))
+  while @space_used() > @limit { @expire_oldest(edit image) }
+}
+
+fn History.expire_oldest(edit self, edit image: Image) {
+  change = decode(@log.remove_oldest(edit image)).change
+  @sessions[change.stamp.session].expired = change.stamp.number
+  for_each_block(change, block => {
+    @holds[block] -= 1
+    if @holds[block] == 0 { _ = @holds.swap_remove(block) }
+  })
+}
+
+fn for_each_block(change: Change, visit: fn(Size)) {
+  for extent in change.displaced_extents() {
+    blocks = blocks_of(extent.addresses() else continue)
+    for block in blocks.start..blocks.end { visit(block) }
+  }
+}
+
+fn decode(record: [u8]) -> Record {
+  bytes.try_decode<Record>(record) else fail Damage.bad_history
+}
+
+// Returns a session's changes that haven't expired, newest first.
+pub fn History.chain(self, edit image: Image, id: SessionId) -> List<Change> {
+  require id < @sessions.size
+
+  session = @sessions[id]
+  var changes = List<Change>(), position = session.newest
+  while changes.size < session.count - session.expired {
+    record = decode(@log.record_at(edit image, position))
+    if record.change.stamp != (Stamp { session: id, number: u32(session.count - changes.size) }) {
+      fail Damage.bad_history
+    }
+
+    position = record.previous
+    changes.push(take record.change)
+  }
+
+  changes
+}
