@@ -1,0 +1,64 @@
+// An open volume: the tree and the history, on an image. Nothing is saved until `commit`.
+import bytes { Bytes }
+import ./change { Action, Position, Recorder, VolumePath }
+import ./history { History }
+import ./image as images { Access, Damage, Image, blocks_of }
+import ./tree { Tree }
+
+data Catalog { tree: Tree, history: History }
+
+Catalog is Bytes { is_saved = true }
+
+pub type Volume { image: Image, catalog: Catalog }
+
+pub fn format(path: Path, history_limit: Size) {
+  images.create(path, bytes.encode(Catalog { tree: Tree(), history: History(history_limit) }))
+}
+
+pub fn Volume.open(path: Path, access: Access) -> Volume {
+  (image, saved) = images.open(path, access)
+  catalog = bytes.try_decode<Catalog>(saved) else fail Damage.bad_catalog
+  var volume = Volume { image, catalog }
+  if access is :read_write { volume.keep_blocks() }
+  volume
+}
+
+// There's no free list to get out of step. A block is free if no file or record refers to it.
+fn Volume.keep_blocks(edit self) {
+  @catalog.history.keep_blocks(edit @image)
+  for _, file in @catalog.tree.contents {
+    for extent in file.extents(0, file.size()) {
+      if extent.addresses() is some(addresses) { @image.keep(blocks_of(addresses)) }
+    }
+  }
+}
+
+pub fn Volume.commit(take self) { @image.commit(bytes.encode(@catalog)) }
+
+pub fn Volume.tree(self) -> read Tree { @catalog.tree }
+
+pub fn Volume.apply(edit self, session: Str, action: Action) {
+  var recorder = Recorder { last: @catalog.history.resume(session) }
+  recorder.apply(edit @catalog.tree, action)
+  for change in take recorder.changes { @catalog.history.add(edit @image, change) }
+}
+
+pub fn Volume.write(edit self, session: Str, path: VolumePath, position: Position, data: [u8]) {
+  addresses = @image.store(data)
+  @apply(session, :write(path, position, addresses))
+}
+
+const zeros = [u8(0); 1 << 16]
+
+pub fn Volume.read<E>(edit self, path: VolumePath, emit: fn([u8]) fails E) {
+  file = @catalog.tree.contents[change.existing_file(@catalog.tree, path)]
+  for extent in file.extents(0, file.size()) {
+    if extent.addresses() is some(addresses) {
+      @image.read(addresses, emit)
+    } else {
+      for at in extent.range.start..extent.range.end by zeros.size {
+        emit(zeros.first_items(extent.range.end - at))
+      }
+    }
+  }
+}
