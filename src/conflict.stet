@@ -8,7 +8,7 @@ pub type Reason =
   // The session added these bytes, and removing them would cut off or shift someone else's.
   | other_bytes_follow
   | moved(by: SessionId)
-  // Another session removed the file or folder.
+  // The file or folder has been removed, and this undo couldn't bring it back.
   | gone
   // The session created the file, and another has written to it.
   | holds_other_work

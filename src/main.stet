@@ -4,8 +4,9 @@ import settings
 import system
 import ./change { Position, Refusal, VolumePath }
 import ./image { Damage }
+import ./outcome { Verdict }
 import ./report
-import ./volume as volumes { Volume }
+import ./volume as volumes { UnknownSession, Volume }
 
 // A simulated volume that can undo one session's changes and keep everyone else's.
 data Options { image: cli.File, command: Command }
@@ -20,6 +21,8 @@ type Command =
   // move a folder, or a file, which may replace another
   | mv(from: VolumePath, to: VolumePath, Author)
   | rm(path: VolumePath, Author)  // remove a file, or a folder and all that's in it
+  | sessions                      // list the sessions, and how much of each has expired
+  | undo(session: Text, Undo)     // reverse a session's changes, and list the conflicts
 
 type SessionName = Text where not it.is_empty(), "can't be empty"
 type SizeText = Text where parse_size(it) is not none, "has to be a size, such as 4096 or 64M"
@@ -38,10 +41,16 @@ data Write {
   append: Bool,          // add to the end
 } where at is none or not append, "--at and --append can't be used together"
 
+data Undo {
+  dry_run: Bool,  // say what would happen, and change nothing
+  verbose: Bool,  // also list the changes that are reversed
+}
+
 Options is cli.Cli { image as "IMAGE", command as "COMMAND" }
 Format is cli.Cli { history as "--history SIZE" }
 Author is cli.Cli { session as "-s --session NAME" }
 Write is cli.Cli { session as "-s --session NAME", at as "--at OFFSET" }
+Undo is cli.Cli { dry_run as "-n --dry-run", verbose as "-v --verbose" }
 
 fn parse_size(text: Str) -> Size? { Size.of(try settings.SizeBase.binary.parse_size(text)) }
 
@@ -74,9 +83,28 @@ fn run(image: Path, command: Command) -> u8 {
     :mkdir(path, author) => apply(image, author, :make_folder(path))
     :mv(from, to, author) => apply(image, author, :move(from, to))
     :rm(path, author) => apply(image, author, :remove(path))
+    :sessions => print_view(image, volume => report.sessions(volume.history()))
+    :undo(session, options) => return undo(image, session, options)
   }
 
   0
+}
+
+fn undo(image: Path, session: Str, options: Undo) -> u8 {
+  (text, verdict) = undo_and_describe(image, session, options)
+  print(text)
+  if options.dry_run { print("This was a dry run, so nothing has changed.\n") }
+  verdict.exit_code
+}
+
+fn undo_and_describe(image: Path, session: Str, options: Undo) -> (Text, Verdict) {
+  claim if options.dry_run { Volume.commit never called }
+
+  var volume = Volume.open(image, if options.dry_run { :read_only } else { :read_write })
+  outcome = volume.undo(session)
+  text = report.undo(outcome, volume.tree(), volume.history(), options.verbose)
+  if not options.dry_run { volume.commit() }
+  (text, outcome.verdict())
 }
 
 fn apply(image: Path, author: Author, action: change.Action) {
@@ -96,6 +124,7 @@ fn main() -> u8 {
     message = match failure {
       io.Error(error) => error.unquoted()
       Refusal(refused) => report.refusal(refused)
+      UnknownSession(unknown) => "there's no session named {report.quoted(unknown.name)}"
       Damage(damage) => "{options.image.text()}: {report.damage(damage)}"
     }
 

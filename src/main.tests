@@ -82,3 +82,82 @@ test "a reader that goes away ends the tool with 141" with scenarios {
     expect process.wait_for_exit(1m) == 141
   })
 }
+
+fn run_faulty_job() {
+  ok("write forms/trip -s job", "Dear NAME, hello")
+  ok("mv forms/trip sent -s job")
+  ok("rm forms/lunch -s job")
+}
+
+test "undo puts everything back, and keeps unrelated work" with scenarios {
+  with_forms(() => {
+    run_faulty_job()
+    ok("write forms/new -s ann", "New")
+    expect ok("undo job -v") == """
+      reversed #3 remove forms/lunch
+      reversed #2 move forms/trip
+      reversed #1 write forms/trip
+      job: undone: 3 reversed, 0 in conflict, 0 expired
+
+      """
+    expect ["trip", "lunch", "new"].map(name => ok("cat forms/{name}")).join("|")
+      == "Trip: 5 May|Lunch|New"
+    expect run_command("v undo nobody") == refused("there's no session named nobody")
+  })
+}
+
+test "a dry run, the undo and a repeat all list the same conflicts" with scenarios {
+  with_forms(() => {
+    run_faulty_job()
+    ok("write sent -s ann --at 6", "9")
+    ok("mv sent outbox -s ann")
+    ok("write forms/lunch -s ann", "Mine")
+    stdout = """
+      conflict #3 remove forms/lunch: the name is in use
+      conflict #2 move forms/trip (now outbox): moved later by ann
+      conflict #1 write forms/trip (now outbox), bytes 6-6: changed later by ann
+      job: undone with conflicts: 0 reversed, 3 in conflict, 0 expired
+
+      """
+    before = read_file_bytes("v")
+    expect run_command("v undo job --dry-run") == CommandResult {
+      exit_code: 3,
+      stdout: stdout + "This was a dry run, so nothing has changed.\n",
+    }
+
+    expect read_file_bytes("v") == before
+    for _ in 0..2 {
+      expect run_command("v undo job") == CommandResult { exit_code: 3, stdout }
+      expect ok("cat outbox") == "Trip: 9 May" and ok("cat forms/lunch") == "Mine"
+    }
+  })
+}
+
+test "a session is incomplete once any of its history has expired" with scenarios {
+  with_forms("10K", () => {
+    run_faulty_job()
+    for _ in 0..2 { ok("write notes -s ann", "Notes") }
+    expect ok("sessions").contains("job: 3 changes, 1 expired (incomplete)\nann: 3 changes\n")
+    expect run_command("v undo job") == CommandResult {
+      exit_code: 4,
+      stdout: "job: INCOMPLETE: 2 reversed, 0 in conflict, 1 expired\n",
+    }
+
+    // The restored file has to outlive the record that it came from.
+    for _ in 0..8 { ok("write notes -s ann", "Notes") }
+    expect ok("cat forms/lunch") == "Lunch" and ok("cat forms/trip") == "Dear NAME, hello"
+    expect run_command("v undo job") == CommandResult {
+      exit_code: 4,
+      stdout: "job: INCOMPLETE: 0 reversed, 0 in conflict, 3 expired\n",
+    }
+  })
+}
+
+test "the image stops growing once the history is full" with scenarios {
+  with_forms("10K", () => {
+    for round in 0..200 { ok("write forms/trip -s ann", "Draft {round}") }
+
+    // Two headers, two roots of two blocks each, two files and a new draft, and three of history.
+    expect read_file_bytes("v") is some(image) and image.size <= 12 * 4096
+  })
+}

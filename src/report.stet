@@ -1,12 +1,15 @@
 // The text that the commands print.
 import printf
 import shlex
-import ./change { Refusal }
+import ./change { Change, Refusal }
+import ./conflict { Reason }
+import ./history { History }
 import ./image { Damage }
+import ./outcome { Outcome }
 import ./tree { Tree, root }
 
 // A faulty program may have put anything in a name.
-fn quoted(name: Str) -> Text { printf.replace_control_chars(shlex.quote(name)) }
+pub fn quoted(name: Str) -> Text { printf.replace_control_chars(shlex.quote(name)) }
 
 pub fn listing(tree: Tree) -> Text {
   paths = tree.descendants(root).map(id => (tree.path_of(id) else panic("it's in the tree"), id))
@@ -20,6 +23,76 @@ pub fn listing(tree: Tree) -> Text {
   }
 
   text
+}
+
+pub fn sessions(history: History) -> Text {
+  var text = ""
+  for session in history.sessions {
+    text.add("{quoted(session.name)}: {Int(session.count).with_noun("change", "changes")}")
+    if session.expired > 0 { text.add(", {session.expired} expired (incomplete)") }
+    text.add("\n")
+  }
+
+  text + "The history takes {history.space_used()} of {history.limit} bytes.\n"
+}
+
+// `tree` is as the undo left it.
+pub fn undo(outcome: Outcome, tree: Tree, history: History, lists_reversed: Bool) -> Text {
+  by_change = outcome.conflicts.group_by(conflict => conflict.number)
+  var text = ""
+  for change in outcome.changes {
+    conflicts = by_change.get(change.stamp.number) else {
+      if lists_reversed { text.add("reversed {describe(change, tree)}\n") }
+      continue
+    }
+
+    for conflict in conflicts {
+      text.add("conflict {describe(change, tree)}")
+      if conflict.range is some(range) { text.add(", bytes {range.start}-{range.end - 1}") }
+      text.add(": {explain(conflict.reason, history)}\n")
+    }
+  }
+
+  text + summary(outcome)
+}
+
+fn describe(change: Change, tree: Tree) -> Text {
+  verb = match change.effect {
+    :wrote(_) => "write"
+    :created => "create"
+    :moved(_) => "move"
+    :removed(_) => "remove"
+  }
+
+  var text = "#{change.stamp.number} {verb} {quoted(change.path)}"
+  if tree.path_of(change.node) is some(now) and now != change.path {
+    text.add(" (now {quoted(now)})")
+  }
+
+  text
+}
+
+fn explain(reason: Reason, history: History) -> Text {
+  match reason {
+    :overwritten(by) => "changed later by {quoted(history.sessions[by].name)}"
+    :other_bytes_follow => "another session's bytes follow these"
+    :moved(by) => "moved later by {quoted(history.sessions[by].name)}"
+    :gone => "it has been removed"
+    :holds_other_work => "another session has written to it"
+    :blocked(obstacle) => obstacle.message
+  }
+}
+
+fn summary(outcome: Outcome) -> Text {
+  verdict = match outcome.verdict() {
+    :undone => "undone"
+    :conflicts => "undone with conflicts"
+    :incomplete => "INCOMPLETE"
+  }
+
+  in_conflict = Set.of(outcome.conflicts.map(conflict => conflict.number)).size
+  counts = "{outcome.changes.size - in_conflict} reversed, {in_conflict} in conflict"
+  "{quoted(outcome.session.name)}: {verdict}: {counts}, {outcome.session.expired} expired\n"
 }
 
 pub fn refusal(refused: Refusal) -> Text {

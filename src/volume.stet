@@ -1,11 +1,14 @@
 // An open volume: the tree and the history, on an image. Nothing is saved until `commit`.
 import bytes { Bytes }
 import ./change { Action, Position, Recorder, VolumePath }
+import ./content { SessionId }
 import ./history { History }
 import ./image as images { Access, Damage, Image, blocks_of }
+import ./outcome { Outcome }
 import ./tree { Tree }
+import ./undo { Progress }
 
-data Catalog { tree: Tree, history: History }
+data Catalog { tree: Tree, history: History, undos: Map<SessionId, Progress> = Map() }
 
 Catalog is Bytes { is_saved = true }
 
@@ -37,6 +40,8 @@ pub fn Volume.commit(take self) { @image.commit(bytes.encode(@catalog)) }
 
 pub fn Volume.tree(self) -> read Tree { @catalog.tree }
 
+pub fn Volume.history(self) -> read History { @catalog.history }
+
 pub fn Volume.apply(edit self, session: Str, action: Action) {
   var recorder = Recorder { last: @catalog.history.resume(session) }
   recorder.apply(edit @catalog.tree, action)
@@ -46,6 +51,16 @@ pub fn Volume.apply(edit self, session: Str, action: Action) {
 pub fn Volume.write(edit self, session: Str, path: VolumePath, position: Position, data: [u8]) {
   addresses = @image.store(data)
   @apply(session, :write(path, position, addresses))
+}
+
+pub data UnknownSession { name: Text }
+
+pub fn Volume.undo(edit self, name: Str) -> Outcome {
+  id = @catalog.history.find_session(name) else fail UnknownSession { name }
+  changes = @catalog.history.chain(edit @image, id)
+  edit progress = @catalog.undos.get_or_insert(id, Progress {})
+  conflicts = undo.undo(edit @catalog.tree, id, changes, edit progress)
+  Outcome { session: @catalog.history.sessions[id], changes, conflicts }
 }
 
 const zeros = [u8(0); 1 << 16]
