@@ -6,6 +6,7 @@ import ./change { Position, Refusal, VolumePath }
 import ./image { Damage }
 import ./outcome { Verdict }
 import ./report
+import ./script
 import ./volume as volumes { UnknownSession, Volume }
 
 // A simulated volume that can undo one session's changes and keep everyone else's.
@@ -21,6 +22,7 @@ type Command =
   // move a folder, or a file, which may replace another
   | mv(from: VolumePath, to: VolumePath, Author)
   | rm(path: VolumePath, Author)  // remove a file, or a folder and all that's in it
+  | run(Author)                   // make all the changes in a script on standard input, or none
   | sessions                      // list the sessions, and how much of each has expired
   | undo(session: Text, Undo)     // reverse a session's changes, and list the conflicts
 
@@ -83,6 +85,7 @@ fn run(image: Path, command: Command) -> u8 {
     :mkdir(path, author) => apply(image, author, :make_folder(path))
     :mv(from, to, author) => apply(image, author, :move(from, to))
     :rm(path, author) => apply(image, author, :remove(path))
+    :run(author) => run_script(image, author.session, io.read_stdin())
     :sessions => print_view(image, volume => report.sessions(volume.history()))
     :undo(session, options) => return undo(image, session, options)
   }
@@ -107,6 +110,31 @@ fn undo_and_describe(image: Path, session: Str, options: Undo) -> (Text, Verdict
   (text, outcome.verdict())
 }
 
+data BadLine { number: Int, message: Text }
+
+fn run_script(image: Path, session: Str, source: [u8]) {
+  update(image, (edit volume) => {
+    for index, line in source.lines() {
+      number = index + 1
+      parsed = script.parse_line(line) catch mistake {
+        fail BadLine { number, message: mistake.message }
+      }
+
+      step = parsed else continue
+      run_step(edit volume, session, step) catch Refusal(refused) {
+        fail BadLine { number, message: report.refusal(refused) }
+      }
+    }
+  })
+}
+
+fn run_step(edit volume: Volume, session: Str, step: script.Step) {
+  match step {
+    :write(path, position, text) => volume.write(session, path, position, text)
+    :act(action) => volume.apply(session, action)
+  }
+}
+
 fn apply(image: Path, author: Author, action: change.Action) {
   update(image, (edit volume) => volume.apply(author.session, action))
 }
@@ -125,6 +153,7 @@ fn main() -> u8 {
       io.Error(error) => error.unquoted()
       Refusal(refused) => report.refusal(refused)
       UnknownSession(unknown) => "there's no session named {report.quoted(unknown.name)}"
+      BadLine(line) => "line {line.number}: {line.message}"
       Damage(damage) => "{options.image.text()}: {report.damage(damage)}"
     }
 

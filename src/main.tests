@@ -161,3 +161,17 @@ test "the image stops growing once the history is full" with scenarios {
     expect read_file_bytes("v") is some(image) and image.size <= 12 * 4096
   })
 }
+
+test "a script is made as a whole, or not at all" with scenarios {
+  with_forms(() => {
+    steps = "mkdir out\nwrite out/a one\nappend out/a ' two'\nmv out/a b\nrm forms\n"
+    before = ok("ls") + ok("sessions")
+    expect run_command("v run -s job", input: steps + "rm c")
+      == refused("line 6: c: no such file or folder")
+    expect run_command("v run -s job", input: steps + "rm 'c")
+      == refused("line 6: a quote isn't closed")
+    expect ok("ls") + ok("sessions") == before
+    ok("run -s job", steps)
+    expect ok("ls") == "7\tb\n-\tout/\n" and ok("cat b") == "one two"
+  })
+}
