@@ -1,5 +1,8 @@
 // These tests run the real main on a simulated machine.
-import server/scenarios { CommandResult, read_file_bytes, run_command, start_command, write_file }
+import server/scenarios {
+  CommandResult, check_all_or_nothing, check_concurrent, read_file_bytes, run_command,
+  start_command, write_file,
+}
 
 // Runs a command on the volume v, expects it to succeed, and returns what it printed.
 fn ok(command: Str, input: Str = "") -> ignorable Text {
@@ -173,5 +176,66 @@ test "a script is made as a whole, or not at all" with scenarios {
     expect ok("ls") + ok("sessions") == before
     ok("run -s job", steps)
     expect ok("ls") == "7\tb\n-\tout/\n" and ok("cat b") == "one two"
+  })
+}
+
+const state: List<Text> = ["v ls", "v sessions", "v cat sent", "v cat forms/trip", "v undo job -n"]
+
+table Concurrent | arguments: Str {
+  undo           | "v undo job"
+  patch          | "v write sent -s ann --at 2"
+  create         | "v write forms/trip -s bo"
+  read           | "v cat sent"
+}
+
+test "two commands at once act as if one ran after the other" (
+  first: Concurrent,
+  second: Concurrent,
+) with scenarios {
+  with_forms(() => {
+    run_faulty_job()
+    check_concurrent(
+      first.arguments,
+      second.arguments,
+      reads: state,
+      first_input: "one",
+      second_input: "two",
+    )
+  })
+}
+
+test "whatever fails, an undo happens completely or not at all" with scenarios {
+  with_forms(() => {
+    run_faulty_job()
+    check_all_or_nothing("v undo job", reads: state)
+  })
+}
+
+test "so does a script that reuses blocks, fills log pages and expires history" with scenarios {
+  with_forms("10K", () => {
+    run_faulty_job()
+    steps = "write sent {"x".repeat(9000)}\n" + "append sent y\n".repeat(60)
+    check_all_or_nothing("v run -s ann", input: steps, reads: state)
+  })
+}
+
+test "so does formatting" with scenarios {
+  with_forms(() => check_all_or_nothing("w format", reads: ["w sessions"]))
+}
+
+test "a damaged image gives the right bytes or an error" (position: u16, cuts: Bool)
+    with scenarios {
+  with_forms(() => {
+    run_faulty_job()
+    var image = read_file_bytes("v") else panic("it was formatted")
+
+    // Only the start of each block is in use.
+    at = (Int(position) / 512 * 4096 + position % 512) % image.size
+    if cuts { image.truncate(at) } else { image[at] ^= 0x10 }
+    write_file("v", image)
+    undone = run_command("v undo job")
+    result = if undone.exit_code == 0 { run_command("v cat forms/trip") } else { undone }
+    expect result == CommandResult { stdout: "Trip: 5 May" }
+      or (result.exit_code == 1 and result.stdout == "" and result.stderr.contains("damaged"))
   })
 }
