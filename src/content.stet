@@ -45,6 +45,35 @@ pub Content is Bytes
 
 pub fn Content.new() -> Content { Content { ends: [], cells: [] } }
 
+// What the map says about one byte. The claims are written in terms of this.
+pub spec fn Content.cell_at(self, offset: Int) -> Cell { cell_among(@ends, @cells, offset) }
+
+spec fn cell_among(ends: [Size], cells: [Cell], offset: Int) -> Cell {
+  cells.get(index_of(ends, offset)) else untouched
+}
+
+spec fn index_of(ends: [Size], offset: Int) -> Int {
+  claim 0 <= result <= ends.size and (result == ends.size or offset < ends[result])
+  claim every index in 0..result { ends[index] <= offset }
+
+  ends.find_where(end => offset < end) else ends.size
+}
+
+pub spec fn Content.has_extent(self, extent: Extent) -> Bool {
+  every offset: Size {
+    if extent.range.has(offset) { @cell_at(offset) == extent.cell }
+  }
+}
+
+// Whether each byte that was last touched by a session other than this one is as it was `before`.
+pub spec fn Content.keeps_others_bytes(self, before: Content, session: SessionId) -> Bool {
+  every offset: Size {
+    if before.cell_at(offset).stamp is some(stamp) and stamp.session != session {
+      @cell_at(offset) == before.cell_at(offset)
+    }
+  }
+}
+
 pub fn Content.size(self) -> Size { @end_of_last(@cells.size, cell => cell.source.is_present()) }
 
 // The size that the file would have without the bytes from `limit` on.
@@ -62,8 +91,12 @@ fn Content.end_of_last(self, among: Size, is_wanted: fn(Cell) -> Bool) -> Size {
 
 // Returns ascending extents that cover exactly the bytes from `start` up to `end`.
 pub fn Content.extents(self, start: Size, end: Size) -> List<Extent> {
+  claim every extent in result { @has_extent(extent) }
+
   var found = List<Extent>(), at = start
   while at < end {
+    invariant every extent in found { @has_extent(extent) }
+
     index = @ends.partition_point(each => each <= at)
     stop = min(@ends.get(index) else end, end)
     found.push(Extent {
@@ -79,6 +112,11 @@ pub fn Content.extents(self, start: Size, end: Size) -> List<Extent> {
 
 // Gives every byte in the extent's range the extent's cell.
 pub fn Content.paint(edit self, extent: Extent) {
+  claim every offset: Size {
+    @cell_at(offset)
+      == if extent.range.has(offset) { extent.cell } else { (old self).cell_at(offset) }
+  }
+
   Range { start, end } = extent.range
   low = @ends.partition_point(each => each < start)
   high = @ends.partition_point(each => each <= end)
@@ -94,8 +132,20 @@ pub fn Content.paint(edit self, extent: Extent) {
 
 // Joins neighboring extents that are alike, as the two sides of a write are once it's undone.
 pub fn Content.compact(edit self) {
+  claim every offset: Size { @cell_at(offset) == (old self).cell_at(offset) }
+
   var ends = List<Size>(), cells = List<Cell>()
   for index, cell in @cells {
+    invariant ends.size == cells.size and ends.is_sorted()
+    invariant every end in ends { index > 0 and end <= @ends[index - 1] }
+    invariant every offset: Size {
+      if index_of(ends, offset) < ends.size {
+        @cell_at(offset) == cell_among(ends, cells, offset)
+      } else {
+        index_of(@ends, offset) >= index or @cell_at(offset) == (@cells.get(index) else untouched)
+      }
+    }
+
     if cell != (@cells.get(index + 1) else untouched) {
       ends.push(@ends[index])
       cells.push(cell)
