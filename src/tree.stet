@@ -28,11 +28,28 @@ pub type Tree {
   folders: Map<NodeId, Map<Text, NodeId>>,
   last_id: NodeId,
 }
+  // Each node is found under its name, so no name is ever given to a second one.
+  claim every id, entry in @entries {
+    @folders.get(entry.place.folder) is some(children) and children.get(entry.place.name) == id
+  }
 
 pub fn Tree.new() -> Tree {
-  var tree = Tree { entries: Map(), contents: Map(), folders: Map(), last_id: root }
-  tree.folders[root] = Map()
-  tree
+  Tree {
+    entries: Map(),
+    contents: Map(),
+    folders: Map.of_pairs([(root, Map<Text, NodeId>())]),
+    last_id: root,
+  }
+}
+
+// Whether every node but one has the entry and the content that it had `before`.
+pub spec fn Tree.differs_only_in(self, before: Tree, id: NodeId) -> Bool {
+  every other: NodeId {
+    if other != id {
+      @entries.get(other) == before.entries.get(other)
+        and @contents.get(other) == before.contents.get(other)
+    }
+  }
 }
 
 pub fn Tree.is_folder(self, id: NodeId) -> Bool { @folders.has(id) }
@@ -99,7 +116,8 @@ pub fn Tree.new_id(edit self) -> NodeId {
 
 // Adds a node that isn't in the tree.
 pub fn Tree.insert(edit self, node: Node) fails Obstacle {
-  require not @entries.has(node.id) and not @is_folder(node.id)
+  require not @entries.has(node.id) and not @is_folder(node.id) and not @contents.has(node.id)
+  claim @differs_only_in(old self, node.id)
 
   if @obstacle(node.id, node.entry.place) is some(obstacle) { fail obstacle }
   @folders[node.entry.place.folder][node.entry.place.name] = node.id
@@ -109,6 +127,7 @@ pub fn Tree.insert(edit self, node: Node) fails Obstacle {
 
 pub fn Tree.move(edit self, id: NodeId, entry: Entry) fails Obstacle {
   require @entries.has(id)
+  claim @differs_only_in(old self, id) and identical(@contents, old @contents)
 
   if @obstacle(id, entry.place) is some(obstacle) { fail obstacle }
   from = @entries[id].place
@@ -120,6 +139,7 @@ pub fn Tree.move(edit self, id: NodeId, entry: Entry) fails Obstacle {
 // Takes a file or an empty folder out of the tree.
 pub fn Tree.remove(edit self, id: NodeId) -> Node fails Obstacle {
   require @entries.has(id)
+  claim @differs_only_in(old self, id)
 
   if @folders.get(id) is some(children) and children.size > 0 { fail :not_empty }
   entry = @entries[id]
