@@ -74,6 +74,12 @@ pub spec fn Content.keeps_others_bytes(self, before: Content, session: SessionId
   }
 }
 
+pub spec fn Content.has_others_bytes(self, session: SessionId) -> Bool {
+  any offset: Size {
+    @cell_at(offset).stamp is some(stamp) and stamp.session != session
+  }
+}
+
 pub fn Content.size(self) -> Size { @end_of_last(@cells.size, cell => cell.source.is_present()) }
 
 // The size that the file would have without the bytes from `limit` on.
@@ -83,7 +89,11 @@ pub fn Content.end_of_data_before(self, limit: Size) -> Size {
 }
 
 // The end of the bytes that any change has touched, which is the largest size the file has had.
-pub fn Content.reach(self) -> Size { @end_of_last(@cells.size, cell => cell.stamp is not none) }
+pub fn Content.reach(self) -> Size {
+  claim every offset: Size { offset < result or @cell_at(offset).stamp is none }
+
+  @end_of_last(@cells.size, cell => cell.stamp is not none)
+}
 
 fn Content.end_of_last(self, among: Size, is_wanted: fn(Cell) -> Bool) -> Size {
   if @cells.first_items(among).find_last_where(is_wanted) is some(index) { @ends[index] } else { 0 }

@@ -1,6 +1,6 @@
 // The volume's files and folders. Each has an id that it keeps when it's moved, and that's never
 // given to another, so the history can follow a file through other sessions' renames.
-import ./content { Content, Stamp }
+import ./content { Content, SessionId, Stamp }
 
 pub type NodeId = Size
 
@@ -40,6 +40,30 @@ pub fn Tree.new() -> Tree {
     folders: Map.of_pairs([(root, Map<Text, NodeId>())]),
     last_id: root,
   }
+}
+
+// Whether a node has its name from a session other than this one.
+pub spec fn Tree.is_named_by_other(self, id: NodeId, session: SessionId) -> Bool {
+  @entries.get(id) is some(entry) and entry.stamp.session != session
+}
+
+// Whether each name and byte that another session was the last to touch is as it was `before`.
+pub spec fn Tree.keeps_others_work(self, before: Tree, session: SessionId) -> Bool {
+  keeps_names = every id: NodeId {
+    if before.is_named_by_other(id, session) { @entries.get(id) == before.entries.get(id) }
+  }
+
+  keeps_bytes = every id: NodeId {
+    if before.contents.get(id) is some(was) {
+      if @contents.get(id) is some(file) {
+        file.keeps_others_bytes(was, session)
+      } else {
+        not was.has_others_bytes(session)
+      }
+    }
+  }
+
+  keeps_names and keeps_bytes
 }
 
 // Whether every node but one has the entry and the content that it had `before`.

@@ -19,6 +19,10 @@ pub fn undo(
   history: [Change],
   edit progress: Progress,
 ) -> List<Conflict> {
+  require history.all(change => change.stamp.session == session)
+
+  claim tree.keeps_others_work(old tree, session)
+
   changes = history.filter_map(change => progress.remainder(change))
   var removed = undo_names.removed_by(changes)
 
@@ -26,6 +30,8 @@ pub fn undo(
   var by_file = Map<NodeId, List<Conflict>>()
   writes_to = writes_by_file(changes)
   for id, writes in writes_to {
+    invariant tree.keeps_others_work(old tree, session)
+
     by_file[id] = rewind_file(edit tree, edit removed, id, session, writes)
   }
 
@@ -68,6 +74,8 @@ fn rewind_file(
   session: SessionId,
   writes: [Write],
 ) -> List<Conflict> {
+  claim tree.keeps_others_work(old tree, session)
+
   if edit tree.contents.get(id) is some(file) {
     return undo_bytes.rewind(edit file, session, writes)
   }

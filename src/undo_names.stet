@@ -1,7 +1,7 @@
 // Reverses one session's creations, moves and removals.
 import ./change { Change }
 import ./conflict { Conflict, Reason }
-import ./content { Stamp }
+import ./content { SessionId, Stamp }
 import ./tree { Entry, Node, NodeId, Tree }
 
 // The nodes that a session removed, and that haven't been brought back.
@@ -18,6 +18,10 @@ pub fn removed_by(changes: [Change]) -> Removed {
 
 // `changes` are newest first, and their writes have been reversed already.
 pub fn rewind(edit tree: Tree, edit removed: Removed, changes: [Change]) -> List<Conflict> {
+  claim every session: SessionId {
+    if are_by(changes, session) { tree.keeps_others_work(old tree, session) }
+  }
+
   var conflicts = List<Conflict>()
   var steps = unsuperseded_steps(tree, changes, edit conflicts)
 
@@ -35,15 +39,33 @@ pub fn rewind(edit tree: Tree, edit removed: Removed, changes: [Change]) -> List
   conflicts + take_steps(edit tree, edit removed, steps)
 }
 
+pub spec fn are_by(changes: [Change], session: SessionId) -> Bool {
+  every change in changes { change.stamp.session == session }
+}
+
+spec fn spare_others(steps: [Step], tree: Tree, session: SessionId) -> Bool {
+  every step in steps { not tree.is_named_by_other(step.node, session) }
+}
+
 // What reverses one change: giving a node its earlier entry, or none if it didn't exist yet.
 data Step { number: u32, node: NodeId, path: Str, target: Entry? }
 
 // Follows each node's entries backward, until it reaches one that another session made.
 fn unsuperseded_steps(tree: Tree, changes: [Change], edit conflicts: List<Conflict>) -> List<Step> {
   from changes
+  claim every session: SessionId {
+    if are_by(changes, session) { spare_others(result, tree, session) }
+  }
 
   var steps = List<Step>(), earlier_stamps = Map<NodeId, Stamp>()
   for change in changes {
+    invariant every session: SessionId {
+      if are_by(changes, session) {
+        spare_others(steps, tree, session)
+          and every id, _ in earlier_stamps { not tree.is_named_by_other(id, session) }
+      }
+    }
+
     target: Entry? = match change.effect {
       :wrote(_) => continue
       :created => none
@@ -70,10 +92,24 @@ fn unsuperseded_steps(tree: Tree, changes: [Change], edit conflicts: List<Confli
 // A step that's blocked doesn't stop the node's older steps, so a temporary name that's now in use
 // is passed over. Blocked steps are tried again for as long as any step succeeds.
 fn take_steps(edit tree: Tree, edit removed: Removed, take steps: List<Step>) -> List<Conflict> {
+  claim every session: SessionId {
+    if spare_others(old steps, old tree, session) { tree.keeps_others_work(old tree, session) }
+  }
+
   var oldest_reversed = Map<NodeId, u32>()
   loop {
+    invariant every session: SessionId {
+      if spare_others(old steps, old tree, session) {
+        tree.keeps_others_work(old tree, session) and spare_others(steps, old tree, session)
+      }
+    }
+
     var conflicts = List<Conflict>()
     for step in steps {
+      invariant every session: SessionId {
+        if spare_others(old steps, old tree, session) { tree.keeps_others_work(old tree, session) }
+      }
+
       take_step(edit tree, edit removed, step) catch reason {
         conflicts.push(Conflict { number: step.number, reason })
         continue
@@ -90,6 +126,8 @@ fn take_steps(edit tree: Tree, edit removed: Removed, take steps: List<Step>) ->
 }
 
 fn take_step(edit tree: Tree, edit removed: Removed, step: Step) fails Reason {
+  claim tree.differs_only_in(old tree, step.node) and loses_no_bytes(tree, old tree, step.node)
+
   target = step.target else return discard(edit tree, edit removed, step.node)
   entry = in_surviving_folder(tree, target, step.path) else fail :blocked(:no_folder)
   if removed.get(step.node) is some(node) {
@@ -124,4 +162,12 @@ fn discard(edit tree: Tree, edit removed: Removed, id: NodeId) fails Reason {
 
 fn is_written(tree: Tree, id: NodeId) -> Bool {
   tree.contents.get(id) is some(file) and file.reach() > 0
+}
+
+spec fn loses_no_bytes(tree: Tree, before: Tree, id: NodeId) -> Bool {
+  if before.contents.get(id) is some(file) {
+    tree.contents.get(id) == file or every offset: Size { file.cell_at(offset).stamp is none }
+  } else {
+    true
+  }
 }
