@@ -84,6 +84,7 @@ fn decode(record: [u8]) -> Record {
 // Returns a session's changes that haven't expired, newest first.
 pub fn History.chain(self, edit image: Image, id: SessionId) -> List<Change> {
   require id < @sessions.size
+  claim if succeeds { result.size == @sessions[id].count - @sessions[id].expired }
 
   session = @sessions[id]
   var changes = List<Change>(), position = session.newest

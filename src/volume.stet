@@ -56,6 +56,11 @@ pub fn Volume.write(edit self, session: Str, path: VolumePath, position: Positio
 pub data UnknownSession { name: Text }
 
 pub fn Volume.undo(edit self, name: Str) -> Outcome {
+  // It's incomplete exactly if some of the session's changes weren't there to be undone.
+  claim if succeeds {
+    (result.verdict() is :incomplete) == (result.changes.size < result.session.count)
+  }
+
   id = @catalog.history.find_session(name) else fail UnknownSession { name }
   changes = @catalog.history.chain(edit @image, id)
   edit progress = @catalog.undos.get_or_insert(id, Progress {})
