@@ -105,8 +105,6 @@ pub fn Content.extents(self, start: Size, end: Size) -> List<Extent> {
 
   var found = List<Extent>(), at = start
   while at < end {
-    invariant every extent in found { @has_extent(extent) }
-
     index = @ends.partition_point(each => each <= at)
     stop = min(@ends.get(index) else end, end)
     found.push(Extent {

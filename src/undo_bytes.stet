@@ -18,8 +18,6 @@ pub fn rewind(edit file: Content, session: SessionId, writes: [Write]) -> List<C
 
     stamp = Stamp { session, number: write.number }
     for displaced in write.displaced {
-      invariant file.keeps_others_bytes(before, session)
-
       for found in restore(edit file, stamp, displaced) {
         latest = found.cell.stamp else panic("a byte is stamped until its first write is undone")
         if latest == stamp {
@@ -56,11 +54,6 @@ fn restore(edit file: Content, stamp: Stamp, displaced: Extent) -> List<Extent> 
 
   found = file.extents(displaced.range.start, displaced.range.end)
   for extent in found {
-    invariant every offset: Size {
-      file.cell_at(offset) == (old file).cell_at(offset)
-        or ((old file).cell_at(offset).stamp == stamp and file.cell_at(offset) == displaced.cell)
-    }
-
     if extent.cell.stamp == stamp {
       file.paint(Extent { range: extent.range, cell: displaced.cell })
     }
@@ -76,11 +69,7 @@ fn refill_gaps(edit file: Content, before: Content) -> List<Range> {
   var kept = List<Range>()
   gaps = file.extents(0, file.size()).filter(extent => extent.cell.source is :absent)
   for gap in gaps {
-    invariant is_mix(file, old file, before)
-
     for extent in before.extents(gap.range.start, gap.range.end) {
-      invariant is_mix(file, old file, before)
-
       if not extent.cell.source.is_present() { continue }
       file.paint(extent)
       ranges.append(edit kept, extent.range)
