@@ -136,6 +136,20 @@ test "a dry run, the undo and a repeat all list the same conflicts" with scenari
   })
 }
 
+test "the other kinds of conflict are explained" with scenarios {
+  with_forms(() => {
+    ok("run -s job", "# A comment\nwrite letter Dear\nwrite forms/lunch X")
+    ok("run -s ann", "append letter !\nrm forms/lunch")
+    expect run_command("v undo job").stdout == """
+      conflict #3 write forms/lunch, bytes 0-4: it has been removed
+      conflict #2 write letter, bytes 0-3: another session's bytes follow these
+      conflict #1 create letter: another session has written to it
+      job: undone with conflicts: 0 reversed, 3 in conflict, 0 expired
+
+      """
+  })
+}
+
 test "a session is incomplete once any of its history has expired" with scenarios {
   with_forms("10K", () => {
     run_faulty_job()

@@ -40,6 +40,12 @@ pub fn Office.act(edit self, session: SessionId, action: Action) {
   @tree = draft
 }
 
+pub fn Office.store(edit self, bytes: [u8]) -> Range {
+  @disk.push('?')
+  @disk.extend(bytes)
+  Range { start: @disk.size - bytes.size, end: @disk.size }
+}
+
 // The text is stored in pieces, as it is when it crosses blocks that aren't neighbors.
 pub fn Office.write(
   edit self,
@@ -48,13 +54,7 @@ pub fn Office.write(
   text: Str,
   at: Position = :whole_file,
 ) {
-  var addresses = List<Range>()
-  for piece in text.bytes.chunks(3) {
-    addresses.push(Range { start: @disk.size, end: @disk.size + piece.size })
-    @disk.extend(piece)
-    @disk.push('?')
-  }
-
+  addresses = text.bytes.chunks(3).map(piece => @store(piece))
   @act(session, :write(path, at, addresses))
 }
 
