@@ -13,3 +13,28 @@
 5. Undo reads only its own session's history.
 6. The history stays within its limit.
 7. A command happens completely or not at all, even if the power fails or another runs beside it.
+
+## Other rules
+Bytes
+- Replacing or truncating a file counts as touching everything after its new end, up to the largest size that it has had. So undo never attaches an old tail to a file that someone has since rewritten.
+- The bytes that a write skips over read as zeros, and don't count as written.
+- Bytes that the session appended stay, as a conflict, if another session's bytes follow them. Those after the other session's last byte are removed.
+- A write to a file that has been removed is a conflict until the file is back.
+
+Names
+- History follows a file, not its path. A moved file goes back with any later edits, into its old folder even if that has been renamed.
+- If the old folder is gone, a folder that now has its path stands in for it. Undo doesn't make one.
+- A file that the session created keeps its present name if another session has written to it. A folder that it created stays if it isn't empty.
+- A name that a file only passed through needn't be free, unless files swapped names through it.
+- If the session removed two files that had the same name, the later one gets the name back.
+
+History
+- A session is just a name, and nothing checks who uses it. Using a name again continues that session.
+- The oldest changes expire first, whoever made them. So one change that displaces more than the limit empties the history.
+- The limit counts the records, and the whole of each 4,096-byte block that holds a displaced byte. It leaves out the list of sessions and of their unresolved conflicts, which never expire.
+- A session that has been undone keeps its history until that expires, and is then reported as incomplete like any other.
+
+Commands
+- A command waits for any that's changing the volume. `cat` holds off writers until its output has been read.
+- `write` and `run` hold their whole input in memory. A file can be up to 2^56 bytes long.
+- `format` never overwrites a file, and `mv` takes the full new path, not a folder to move into.
