@@ -2,16 +2,17 @@
 // The model drops each version that undo didn't list as a conflict, and has to end up like the
 // tree.
 import random
-import ./conflict { Conflict }
+import ./conflict { Conflict, Reason }
 import ./content { SessionId }
 import ./office { Office }
+import ./tree { root }
 
 data Version<T> { session: SessionId, number: u32, value: T? }
 data Spot { folder: Int, name: Text }
 
 data Item { is_folder: Bool, names: List<Version<Spot>> = [], bytes: List<List<Version<u8>>> = [] }
 
-// Item 0 is the top folder. Items are numbered in order of creation, as the tree's nodes are.
+// Item 0 is the top folder, and the others are in order of creation.
 data Model { items: List<Item> = [Item { is_folder: true }], counts: [u32; 3] = [0; 3] }
 
 fn top<T: Copy + Owned>(stack: [Version<T>]) -> T? { (try stack.last()).value }
@@ -27,16 +28,29 @@ fn Item.reach(self) -> Int {
 fn Model.path(self, id: Int) -> Text? {
   if id == 0 { return "" }
   spot = try top(@items[id].names)
-  "{try @path(spot.folder)}/{spot.name}"
+  if spot.folder == 0 { spot.name } else { "{try @path(spot.folder)}/{spot.name}" }
 }
 
 fn Model.find(self, path: Str) -> Int? {
-  List.filled_by(@items.size, id => @path(id)).find_where(each => each == "/{path}")
+  var id = 0
+  for name in path.split('/') {
+    id = try @items.find_where(item => top(item.names) == Spot { folder: id, name })
+  }
+
+  id
 }
 
-fn Model.spot(self, path: Str) -> Spot {
+// Returns none if the path's folder doesn't exist.
+fn Model.spot(self, path: Str) -> Spot? {
   (parent, some(name)) = path.cut_last('/') else return Spot { folder: 0, name: path }
-  Spot { folder: @find(parent) else panic("the tree accepted it"), name }
+  folder = try @find(parent)
+  if @items[folder].is_folder { Spot { folder, name } } else { none }
+}
+
+fn Model.is_file(self, path: Str) -> Bool { @find(path) is some(id) and not @items[id].is_folder }
+
+fn Model.paths(self) -> List<Text> {
+  List.filled_by(@items.size, id => @path(id))[1..].filter_map(path => path)
 }
 
 fn Model.state(self) -> Text {
@@ -45,7 +59,7 @@ fn Model.state(self) -> Text {
     path = @path(id) else continue
     text = item.bytes[..item.size()].map(stack => top(stack) else '.').into_text_lossy()
     if id > 0 {
-      lines.push(if item.is_folder { "{path[1..]}/" } else { "{path[1..]}={text}" })
+      lines.push(if item.is_folder { "{path}/" } else { "{path}={text}" })
     }
   }
 
@@ -100,57 +114,55 @@ type Deed =
   | remove(Name)
   | undo
 
-data Trial { office: Office, model: Model = Model {} }
-
-// Does the deed to both, unless the tree refuses it.
-fn Trial.act(edit self, who: Who, deed: Deed) {
-  session = u32(who)
-  letters = "abcdefghijklmnopqrstuvwxyz"[@office.disk.size % 19..]
+fn Model.allows(self, deed: Deed) -> Bool {
   match deed {
-    :replace(name, size) => {
-      @office.write(session, name.path, letters[..size]) catch _ { return }
-      @model.put(session, @file(session, name), 0, letters[..size], true)
-    }
-    :patch(name, at, size) => {
-      @office.write(session, name.path, letters[..size], :offset(at)) catch _ { return }
-      @model.put(session, @file(session, name), at, letters[..size], false)
-    }
-    :truncate(name, size) => {
-      @office.act(session, :truncate(name.path, size)) catch _ { return }
-      id = @file(session, name)
-      from = Item { is_folder: false, bytes: @model.items[id].bytes.first_items(size) }.size()
-      @model.put(session, id, from, ".".repeat(size - from), true)
-      expect @office.text_of(id).size == size
-    }
-    :make_folder(name) => {
-      @office.act(session, :make_folder(name.path)) catch _ { return }
-      _ = @model.create(session, name.path, true)
-    }
-    :move(from, to) => if from != to {
-      @office.act(session, :move(from.path, to.path)) catch _ { return }
-      if @model.find(to.path) is some(replaced) { @model.name(session, replaced, none) }
-      @model.name(session, @model.find(from.path) else panic("it exists"), @model.spot(to.path))
-    }
-    :remove(name) => {
-      @office.act(session, :remove(name.path)) catch _ { return }
-
-      // The order in which a folder's contents go is the tree's choice.
-      for change in @office.recorders[who].changes[@model.counts[who]..] {
-        @model.name(session, change.node, none)
-      }
-    }
-    :undo => {
-      conflicts = @office.undo(session)
-      @drop_reversed(session, conflicts)
-      for id in 1..@model.items.size { @model.expect_nothing_reversible(session, id) }
-    }
+    :replace(name, _) | :patch(name, _, _) => @is_file(name.path) or @is_free(name.path)
+    :truncate(name, _) => @is_file(name.path)
+    :make_folder(name) => @is_free(name.path)
+    :move(from, to) => @find(from.path) is not none
+      and (from == to
+        or (@is_file(from.path) and @is_file(to.path))
+        or (@is_free(to.path) and not to.path.starts_with("{from.path}/")))
+    :remove(name) => @find(name.path) is not none
+    :undo => true
   }
-
-  expect @office.state() == @model.state()
 }
 
-fn Trial.file(edit self, session: SessionId, name: Name) -> Int {
-  @model.find(name.path) else @model.create(session, name.path, false)
+fn Model.is_free(self, path: Str) -> Bool { @find(path) is none and @spot(path) is not none }
+
+// A write takes its bytes from `letters`. The order in which a folder's contents go is the
+// program's choice, so `removed` gives that.
+fn Model.change(edit self, session: SessionId, deed: Deed, letters: Str, removed: [Text]) {
+  match deed {
+    :replace(name, size) => @put(session, @file(session, name), 0, letters[..size], true)
+    :patch(name, at, size) => @put(session, @file(session, name), at, letters[..size], false)
+    :truncate(name, size) => {
+      id = @file(session, name)
+      from = Item { is_folder: false, bytes: @items[id].bytes.first_items(size) }.size()
+      @put(session, id, from, ".".repeat(size - from), true)
+      expect @items[id].size() == size
+    }
+    :make_folder(name) => { _ = @create(session, name.path, true) }
+    :move(from, to) => if from != to {
+      if @find(to.path) is some(replaced) { @name(session, replaced, none) }
+      @name(session, @find(from.path) else panic("it exists"), @spot(to.path))
+    }
+    :remove(name) => {
+      expect removed.sorted() == @paths_within(name.path).sorted()
+      for path in removed {
+        @name(session, @find(path) else panic("its folder goes later"), none)
+      }
+    }
+    :undo => panic("an undo is audited")
+  }
+}
+
+fn Model.paths_within(self, top: Str) -> List<Text> {
+  @paths().filter(path => "{path}/".starts_with("{top}/"))
+}
+
+fn Model.file(edit self, session: SessionId, name: Name) -> Int {
+  @find(name.path) else @create(session, name.path, false)
 }
 
 // Drops the session's versions that aren't listed, none of which may lie under one that stays.
@@ -168,10 +180,18 @@ fn drop_unlisted<T: Copy + Owned>(
   stack.count(version => version.session == session)
 }
 
-fn Trial.drop_reversed(edit self, session: SessionId, conflicts: [Conflict]) {
-  before = copy @model
+// Follows an undo that listed `conflicts`, and left the items that it changed at `paths`.
+fn Model.audit_undo(edit self, session: SessionId, conflicts: [Conflict], paths: Map<Int, Text>) {
+  before = copy self
+  @drop_reversed(session, conflicts)
+  @accept_stand_ins(before, paths)
+  for id in 1..@items.size { @expect_nothing_reversible(session, id) }
+  for conflict in conflicts { @expect_true_reason(session, conflict) }
+}
+
+fn Model.drop_reversed(edit self, session: SessionId, conflicts: [Conflict]) {
   var listed = 0
-  for id, edit item in @model.items {
+  for edit item in @items {
     listed += drop_unlisted(
       edit item.names,
       session,
@@ -186,17 +206,57 @@ fn Trial.drop_reversed(edit self, session: SessionId, conflicts: [Conflict]) {
         ),
       )
     }
-
-    // Another folder may stand in for one that was gone, or that this undo has removed.
-    if edit item.names.last() is some(version)
-        and edit version.value is some(spot)
-        and (before.path(spot.folder) is none or not @office.tree.is_folder(spot.folder)) {
-      spot.folder = @office.tree.entries[id].place.folder
-    }
   }
 
   // Nothing is listed twice, or listed after it has been reversed.
   expect listed == conflicts.sum(conflict => conflict.range?.size() else 1)
+}
+
+// Another folder may stand in for one that was gone, or that this undo has removed.
+fn Model.accept_stand_ins(edit self, before: Model, paths: Map<Int, Text>) {
+  strays = paths.keys().filter(
+    id => top(@items[id].names) is some(spot)
+      and spot.folder > 0
+      and @items[id].names != before.items[id].names
+      and (top(before.items[spot.folder].names) is none or top(@items[spot.folder].names) is none)
+  )
+  for id in strays { @amend_name(id, none) }
+  for id in strays.sorted_by(id => paths[id].size) { @amend_name(id, @spot(paths[id])) }
+}
+
+fn Model.amend_name(edit self, id: Int, take value: Spot?) {
+  edit names = @items[id].names
+  names[names.size - 1].value = value
+}
+
+// A conflict blames a session that really came later, and says that a file is gone only if it is.
+fn Model.expect_true_reason(self, session: SessionId, conflict: Conflict) {
+  for id, item in @items {
+    if later_sessions(item.names, session, conflict.number) is some(later) {
+      expect conflict.range is none and @is_true(conflict.reason, id, later)
+    }
+
+    range = conflict.range else continue
+    for offset in range.start..min(range.end, item.bytes.size) {
+      later = later_sessions(item.bytes[offset], session, conflict.number) else continue
+      expect @is_true(conflict.reason, id, later)
+    }
+  }
+}
+
+// Who made the versions that lie on top of this change's, if it's in the stack.
+fn later_sessions<T>(stack: [Version<T>], session: SessionId, number: u32) -> List<SessionId>? {
+  at = try stack.find_where(version => version.session == session and version.number == number)
+  stack[at + 1..].map(version => version.session)
+}
+
+fn Model.is_true(self, reason: Reason, id: Int, later: [SessionId]) -> Bool {
+  match reason {
+    :overwritten(by) | :moved(by) => later.has(by)
+    :gone => @path(id) is none
+    :other_bytes_follow | :holds_other_work => @items[id].reach() > 0
+    :blocked(_) => true
+  }
 }
 
 // Whatever the session still has on top of a stack needs a reason to be there.
@@ -221,11 +281,54 @@ fn Model.expect_nothing_reversible(self, session: SessionId, id: Int) {
   }
 }
 
+data Trial { office: Office, model: Model = Model {} }
+
 fn Trial.new() -> Trial {
   var trial = Trial { office: Office() }
   for name in [Name.d, :e] { trial.act(0, :make_folder(name)) }
   for name in [Name.a, :b, :in_d] { trial.act(0, :replace(name, 5)) }
   trial
+}
+
+// Does the deed to both. The office has to refuse it exactly if the model does.
+fn Trial.act(edit self, who: Who, deed: Deed) {
+  session = u32(who)
+  if deed is :undo {
+    conflicts = @office.undo(session)
+
+    // The tree's nodes are numbered as the model's items are.
+    paths =
+      Map.of(@office.tree.descendants(root), id => (Int(id), @office.tree.path_of(id) else ""))
+    @model.audit_undo(session, conflicts, paths)
+  } else {
+    letters = "abcdefghijklmnopqrstuvwxyz"[@office.disk.size % 19..]
+    is_accepted = @office.accepts(session, deed, letters)
+    expect is_accepted == @model.allows(deed)
+    if is_accepted {
+      changes = @office.recorders[who].changes[@model.counts[who]..]
+      @model.change(session, deed, letters, changes.map(change => change.path))
+    }
+  }
+
+  expect @office.state() == @model.state()
+}
+
+fn Office.accepts(edit self, session: SessionId, deed: Deed, letters: Str) -> Bool {
+  {
+    match deed {
+      :replace(name, size) => @write(session, name.path, letters[..size])
+      :patch(name, at, size) => @write(session, name.path, letters[..size], :offset(at))
+      :truncate(name, size) => @act(session, :truncate(name.path, size))
+      :make_folder(name) => @act(session, :make_folder(name.path))
+      :move(from, to) => @act(session, :move(from.path, to.path))
+      :remove(name) => @act(session, :remove(name.path))
+      :undo => panic("an undo isn't a change")
+    }
+  } catch _ {
+    return false
+  }
+
+  true
 }
 
 test "undo reverses or lists each change, and touches nobody's later work" (
