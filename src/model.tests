@@ -7,13 +7,24 @@ import ./content { SessionId }
 import ./office { Office }
 import ./tree { root }
 
-data Version<T> { session: SessionId, number: u32, value: T? }
+data Version<T> { session: SessionId, number: u32, value: T?, is_expired: Bool = false }
 data Spot { folder: Int, name: Text }
 
 data Item { is_folder: Bool, names: List<Version<Spot>> = [], bytes: List<List<Version<u8>>> = [] }
 
-// Item 0 is the top folder, and the others are in order of creation.
-data Model { items: List<Item> = [Item { is_folder: true }], counts: [u32; 3] = [0; 3] }
+// A change, with the path that its item had just before, or was created at.
+data Logged { session: SessionId, number: u32, verb: Text, item: Int, path: Text }
+
+data Model {
+  // Item 0 is the top folder, and the others are in order of creation.
+  items: List<Item> = [Item { is_folder: true }],
+  counts: [u32; 3] = [0; 3],
+  // Everyone's changes that haven't expired, oldest first.
+  log: List<Logged> = [],
+}
+
+// Whether an undo of this session has to reverse this version, or else list it.
+fn Version.is_owed_by(self, session: SessionId) -> Bool { @session == session and not @is_expired }
 
 fn top<T: Copy + Owned>(stack: [Version<T>]) -> T? { (try stack.last()).value }
 
@@ -66,14 +77,38 @@ fn Model.state(self) -> Text {
   lines.sorted().join(" ")
 }
 
-fn Model.name(edit self, session: SessionId, id: Int, take value: Spot?) {
+// Returns the change's number.
+fn Model.record(edit self, session: SessionId, verb: Str, item: Int, path: Str) -> u32 {
   @counts[session] += 1
-  @items[id].names.push(Version { session, number: @counts[session], value })
+  @log.push(Logged { session, number: @counts[session], verb, item, path })
+  @counts[session]
+}
+
+fn Model.expire_oldest(edit self) {
+  oldest = @log.remove(0)
+  edit item = @items[oldest.item]
+  mark_expired(edit item.names, oldest)
+  for edit stack in item.bytes { mark_expired(edit stack, oldest) }
+}
+
+fn mark_expired<T>(edit stack: List<Version<T>>, change: Logged) {
+  for edit version in stack {
+    if version.session == change.session and version.number == change.number {
+      version.is_expired = true
+    }
+  }
+}
+
+// Moves an item, or with no value, removes it.
+fn Model.name(edit self, session: SessionId, id: Int, take value: Spot?) {
+  verb = if value is none { "remove" } else { "move" }
+  number = @record(session, verb, id, @path(id) else panic("it exists"))
+  @items[id].names.push(Version { session, number, value })
 }
 
 fn Model.create(edit self, session: SessionId, path: Str, is_folder: Bool) -> Int {
-  @items.push(Item { is_folder })
-  @name(session, @items.size - 1, @spot(path))
+  number = @record(session, "create", @items.size, path)
+  @items.push(Item { is_folder, names: [Version { session, number, value: @spot(path) }] })
   @items.size - 1
 }
 
@@ -81,14 +116,10 @@ fn Model.create(edit self, session: SessionId, path: Str, is_folder: Bool) -> In
 fn Model.put(edit self, session: SessionId, id: Int, at: Int, text: Str, cuts: Bool) {
   end = max(at + text.size, if cuts { @items[id].reach() } else { 0 })
   if end <= at { return }
-  @counts[session] += 1
+  number = @record(session, "write", id, @path(id) else panic("it exists"))
   @items[id].bytes.grow_to(end, [])
   for offset in at..end {
-    @items[id].bytes[offset].push(Version {
-      session,
-      number: @counts[session],
-      value: text.get(offset - at),
-    })
+    @items[id].bytes[offset].push(Version { session, number, value: text.get(offset - at) })
   }
 }
 
@@ -172,12 +203,12 @@ fn drop_unlisted<T: Copy + Owned>(
   session: SessionId,
   is_listed: fn(u32) -> Bool,
 ) -> Int {
-  while stack.last() is some(last) and last.session == session and not is_listed(last.number) {
+  while stack.last() is some(last) and last.is_owed_by(session) and not is_listed(last.number) {
     stack.pop()
   }
 
-  expect stack.all(version => version.session != session or is_listed(version.number))
-  stack.count(version => version.session == session)
+  expect stack.all(version => not version.is_owed_by(session) or is_listed(version.number))
+  stack.count(version => version.is_owed_by(session))
 }
 
 // Follows an undo that listed `conflicts`, and left the items that it changed at `paths`.
@@ -259,19 +290,21 @@ fn Model.is_true(self, reason: Reason, id: Int, later: [SessionId]) -> Bool {
   }
 }
 
+fn is_owed<T>(stack: [Version<T>], session: SessionId) -> Bool {
+  stack.last() is some(version) and version.is_owed_by(session)
+}
+
 // Whatever the session still has on top of a stack needs a reason to be there.
 fn Model.expect_nothing_reversible(self, session: SessionId, id: Int) {
   item = @items[id]
   for offset, stack in item.bytes {
-    if top(item.names) is none or stack.last()?.session != session { continue }
-    expect top(stack.filter(version => version.session != session)) is none
-    expect item.bytes[offset..].any(
-      later => top(later) is not none and later.last()?.session != session
-    )
+    if top(item.names) is none or not is_owed(stack, session) { continue }
+    expect top(stack.filter(version => not version.is_owed_by(session))) is none
+    expect item.bytes[offset..].any(later => top(later) is not none and not is_owed(later, session))
   }
 
-  if item.names.last()?.session != session { return }
-  if item.names.all(version => version.session == session) and item.reach() > 0 { return }
+  if not is_owed(item.names, session) { return }
+  if item.names.all(version => version.is_owed_by(session)) and item.reach() > 0 { return }
   if top(item.names[..item.names.size - 1]) is some(spot) {
     folder = @path(spot.folder) else return
     expect @items.any(other => top(other.names) == spot)
@@ -305,12 +338,19 @@ fn Trial.act(edit self, who: Who, deed: Deed) {
     is_accepted = @office.accepts(session, deed, letters)
     expect is_accepted == @model.allows(deed)
     if is_accepted {
-      changes = @office.recorders[who].changes[@model.counts[who]..]
+      changes =
+        @office.recorders[who].changes.filter(each => each.stamp.number > @model.counts[who])
       @model.change(session, deed, letters, changes.map(change => change.path))
     }
   }
 
   expect @office.state() == @model.state()
+}
+
+fn Trial.expire_oldest(edit self) {
+  oldest = @model.log.first() else return
+  _ = @office.recorders[oldest.session].changes.remove(0)
+  @model.expire_oldest()
 }
 
 fn Office.accepts(edit self, session: SessionId, deed: Deed, letters: Str) -> Bool {
@@ -355,6 +395,15 @@ fn any_deed(edit rng: random.Rng) -> Deed {
 test "the audit also passes on long runs" (seed: u32) {
   var rng = random.new(seed), trial = Trial()
   for _ in 0..150 { trial.act(rng.below(3), any_deed(edit rng)) }
+}
+
+test "and when the oldest changes expire" (seed: u32) {
+  var rng = random.new(seed), trial = Trial()
+  room = 1 + rng.below(25)
+  for _ in 0..100 {
+    trial.act(rng.below(3), any_deed(edit rng))
+    while trial.model.log.size > room { trial.expire_oldest() }
+  }
 }
 
 test "undoing sessions, latest first, gives back each earlier state exactly" (
