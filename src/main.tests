@@ -1,8 +1,11 @@
 // These tests run the real main on a simulated machine.
+import random
 import server/scenarios {
   CommandResult, check_all_or_nothing, check_concurrent, read_file_bytes, run_command,
   start_command, write_file,
 }
+import ./audit { Audit }
+import ./model { any_deed }
 
 // Runs a command on the volume v, expects it to succeed, and returns what it printed.
 fn ok(command: Str, input: Str = "") -> ignorable Text {
@@ -167,6 +170,16 @@ test "a session is incomplete once any of its history has expired" with scenario
       exit_code: 4,
       stdout: "job: INCOMPLETE: 0 reversed, 0 in conflict, 3 expired\n",
     }
+  })
+}
+
+test "the commands and their reports agree with the model, as the history expires" (seed: u32)
+    with scenarios {
+  scenarios.run(main, autostart: false, () => {
+    var rng = random.new(seed)
+    var audit = Audit([0, 1000, 5000, 10_000, 20_000, 40_000, 1 << 20][rng.below(7)])
+    for _ in 0..40 { audit.act(rng.below(3), any_deed(edit rng)) }
+    for who in [1, 2, 0, 1] { audit.act(who, :undo) }
   })
 }
 

@@ -7,15 +7,27 @@ import ./content { SessionId }
 import ./office { Office }
 import ./tree { root }
 
-data Version<T> { session: SessionId, number: u32, value: T?, is_expired: Bool = false }
-data Spot { folder: Int, name: Text }
+pub data Version<T> { session: SessionId, number: u32, value: T?, is_expired: Bool = false }
+pub data Spot { folder: Int, name: Text }
 
-data Item { is_folder: Bool, names: List<Version<Spot>> = [], bytes: List<List<Version<u8>>> = [] }
+pub data Item {
+  is_folder: Bool,
+  names: List<Version<Spot>> = [],
+  bytes: List<List<Version<u8>>> = [],
+}
 
-// A change, with the path that its item had just before, or was created at.
-data Logged { session: SessionId, number: u32, verb: Text, item: Int, path: Text }
+// A change, with the path that its item had just before, or was created at. `displaced` has the
+// session and number of each write whose bytes it overwrote or removed.
+pub data Logged {
+  session: SessionId,
+  number: u32,
+  verb: Text,
+  item: Int,
+  path: Text,
+  displaced: List<(SessionId, u32)>,
+}
 
-data Model {
+pub data Model {
   // Item 0 is the top folder, and the others are in order of creation.
   items: List<Item> = [Item { is_folder: true }],
   counts: [u32; 3] = [0; 3],
@@ -36,7 +48,7 @@ fn Item.reach(self) -> Int {
   (@bytes.find_last_where(stack => stack.size > 0) else -1) + 1
 }
 
-fn Model.path(self, id: Int) -> Text? {
+pub fn Model.path(self, id: Int) -> Text? {
   if id == 0 { return "" }
   spot = try top(@items[id].names)
   if spot.folder == 0 { spot.name } else { "{try @path(spot.folder)}/{spot.name}" }
@@ -64,7 +76,7 @@ fn Model.paths(self) -> List<Text> {
   List.filled_by(@items.size, id => @path(id))[1..].filter_map(path => path)
 }
 
-fn Model.state(self) -> Text {
+pub fn Model.state(self) -> Text {
   var lines = List<Text>()
   for id, item in @items {
     path = @path(id) else continue
@@ -77,14 +89,34 @@ fn Model.state(self) -> Text {
   lines.sorted().join(" ")
 }
 
-// Returns the change's number.
-fn Model.record(edit self, session: SessionId, verb: Str, item: Int, path: Str) -> u32 {
+// Returns the change's number. `covered` is the bytes that it overwrites or removes.
+fn Model.record(
+  edit self,
+  session: SessionId,
+  verb: Str,
+  item: Int,
+  path: Str,
+  covered: [List<Version<u8>>] = [],
+) -> u32 {
+  displaced = covered
+    .filter_map(stack => stack.last())
+    .filter(version => (version.value else '.') != '.')
+    .map(version => (version.session, version.number))
   @counts[session] += 1
-  @log.push(Logged { session, number: @counts[session], verb, item, path })
+  @log.push(Logged { session, number: @counts[session], verb, item, path, displaced })
   @counts[session]
 }
 
-fn Model.expire_oldest(edit self) {
+pub fn Model.expired(self, session: SessionId) -> Int {
+  @counts[session] - @log.count(change => change.session == session)
+}
+
+// The number of writes whose bytes the history has to keep.
+pub fn Model.displaced_writes(self) -> Int {
+  Set.of(@log.flat_map(change => change.displaced)).size
+}
+
+pub fn Model.expire_oldest(edit self) {
   oldest = @log.remove(0)
   edit item = @items[oldest.item]
   mark_expired(edit item.names, oldest)
@@ -101,8 +133,13 @@ fn mark_expired<T>(edit stack: List<Version<T>>, change: Logged) {
 
 // Moves an item, or with no value, removes it.
 fn Model.name(edit self, session: SessionId, id: Int, take value: Spot?) {
-  verb = if value is none { "remove" } else { "move" }
-  number = @record(session, verb, id, @path(id) else panic("it exists"))
+  path = @path(id) else panic("it exists")
+  number = if value is none {
+    @record(session, "remove", id, path, @items[id].bytes)
+  } else {
+    @record(session, "move", id, path)
+  }
+
   @items[id].names.push(Version { session, number, value })
 }
 
@@ -116,27 +153,28 @@ fn Model.create(edit self, session: SessionId, path: Str, is_folder: Bool) -> In
 fn Model.put(edit self, session: SessionId, id: Int, at: Int, text: Str, cuts: Bool) {
   end = max(at + text.size, if cuts { @items[id].reach() } else { 0 })
   if end <= at { return }
-  number = @record(session, "write", id, @path(id) else panic("it exists"))
   @items[id].bytes.grow_to(end, [])
+  path = @path(id) else panic("it exists")
+  number = @record(session, "write", id, path, copy @items[id].bytes[at..end])
   for offset in at..end {
     @items[id].bytes[offset].push(Version { session, number, value: text.get(offset - at) })
   }
 }
 
-table Name | path: Str {
-  a        | "a"
-  b        | "b"
-  d        | "d"
-  e        | "e"
-  in_d     | "d/a"
-  in_e     | "e/a"
-  deep     | "d/a/b"
+pub table Name | path: Str {
+  a            | "a"
+  b            | "b"
+  d            | "d"
+  e            | "e"
+  in_d         | "d/a"
+  in_e         | "e/a"
+  deep         | "d/a/b"
 }
 
-type Small = Int where 0 <= it <= 7
-type Who = Int where 0 <= it <= 2
+pub type Small = Int where 0 <= it <= 7
+pub type Who = Int where 0 <= it <= 2
 
-type Deed =
+pub type Deed =
   | replace(Name, Small)
   | patch(Name, at: Small, Small)
   | truncate(Name, Small)
@@ -145,7 +183,7 @@ type Deed =
   | remove(Name)
   | undo
 
-fn Model.allows(self, deed: Deed) -> Bool {
+pub fn Model.allows(self, deed: Deed) -> Bool {
   match deed {
     :replace(name, _) | :patch(name, _, _) => @is_file(name.path) or @is_free(name.path)
     :truncate(name, _) => @is_file(name.path)
@@ -163,7 +201,7 @@ fn Model.is_free(self, path: Str) -> Bool { @find(path) is none and @spot(path) 
 
 // A write takes its bytes from `letters`. The order in which a folder's contents go is the
 // program's choice, so `removed` gives that.
-fn Model.change(edit self, session: SessionId, deed: Deed, letters: Str, removed: [Text]) {
+pub fn Model.change(edit self, session: SessionId, deed: Deed, letters: Str, removed: [Text]) {
   match deed {
     :replace(name, size) => @put(session, @file(session, name), 0, letters[..size], true)
     :patch(name, at, size) => @put(session, @file(session, name), at, letters[..size], false)
@@ -188,7 +226,7 @@ fn Model.change(edit self, session: SessionId, deed: Deed, letters: Str, removed
   }
 }
 
-fn Model.paths_within(self, top: Str) -> List<Text> {
+pub fn Model.paths_within(self, top: Str) -> List<Text> {
   @paths().filter(path => "{path}/".starts_with("{top}/"))
 }
 
@@ -212,7 +250,12 @@ fn drop_unlisted<T: Copy + Owned>(
 }
 
 // Follows an undo that listed `conflicts`, and left the items that it changed at `paths`.
-fn Model.audit_undo(edit self, session: SessionId, conflicts: [Conflict], paths: Map<Int, Text>) {
+pub fn Model.audit_undo(
+  edit self,
+  session: SessionId,
+  conflicts: [Conflict],
+  paths: Map<Int, Text>,
+) {
   before = copy self
   @drop_reversed(session, conflicts)
   @accept_stand_ins(before, paths)
@@ -379,7 +422,7 @@ test "undo reverses or lists each change, and touches nobody's later work" (
   for who in [1, 2, 1, 0, 2, 1, 0] { trial.act(who, :undo) }
 }
 
-fn any_deed(edit rng: random.Rng) -> Deed {
+pub fn any_deed(edit rng: random.Rng) -> Deed {
   name = Name.all[rng.below(Name.all.size)]
   match rng.below(12) {
     0 | 1 => :replace(name, rng.below(8))

@@ -1,0 +1,199 @@
+// Runs the real commands on a saved volume whose history expires, and audits what they print
+// against the model. It sees only what a user would.
+import server/scenarios { CommandResult, run_command }
+import ./conflict { Conflict, Reason }
+import ./content { SessionId }
+import ./model { Deed, Model, Name, Who }
+import ./range { Range }
+
+const sessions: List<Text> = ["setup", "job", "ann"]
+
+pub data Audit { limit: Size, model: Model = Model {}, turn: Size = 0 }
+
+fn output(command: Str) -> Text {
+  result = run_command("v {command}")
+  expect (result.exit_code, result.stderr) == (0, "")
+  result.stdout
+}
+
+// Formats a volume, and has each session make something, in the order of their ids.
+pub fn Audit.new(limit: Size) -> Audit {
+  _ = output("format --history {limit}")
+  var audit = Audit { limit }
+  audit.act(0, :make_folder(:d))
+  audit.act(1, :make_folder(:e))
+  audit.act(2, :replace(:a, 5))
+  for name in [Name.b, :in_d] { audit.act(0, :replace(name, 5)) }
+  audit
+}
+
+pub fn Audit.act(edit self, who: Who, deed: Deed) {
+  if deed is :undo { @undo(u32(who)) } else { @change(u32(who), deed) }
+}
+
+fn Audit.change(edit self, session: SessionId, deed: Deed) {
+  @turn += 1
+  letters = "abcdefghijklmnopqrstuvwxyz"[@turn % 19..]
+  (command, size) = match deed {
+    :replace(name, size) => ("write {name.path}", size)
+    :patch(name, at, size) => ("write {name.path} --at {at}", size)
+    :truncate(name, size) => ("truncate {name.path} {size}", 0)
+    :make_folder(name) => ("mkdir {name.path}", 0)
+    :move(from, to) => ("mv {from.path} {to.path}", 0)
+    :remove(name) => ("rm {name.path}", 0)
+    :undo => panic("an undo isn't a change")
+  }
+
+  result = run_command("v {command} -s {sessions[session]}", input: letters[..size])
+  expect result.exit_code == if @model.allows(deed) { 0 } else { 1 }
+  if result.exit_code != 0 { return }
+
+  removed = if deed is :remove(name) { @removal_order(session, name) } else { [] }
+  @model.change(session, deed, letters, removed)
+  @follow_expiry()
+}
+
+// A dry run shows the order in which a folder's contents went. Those that it doesn't show have
+// expired already, so they came first.
+fn Audit.removal_order(self, session: SessionId, name: Name) -> List<Text> {
+  paths = @model.paths_within(name.path)
+  if paths.size == 1 { return paths }
+  shown = parse_report(run_command("v undo {sessions[session]} -n -v").stdout)
+    .filter(line => line.number > @model.counts[session])
+    .map(line => line.path)
+  paths.filter(path => not shown.has(path)).sorted().reversed() + shown.reversed()
+}
+
+// The program decides how many changes expire. The model says which, and counts them all itself.
+fn Audit.follow_expiry(edit self) {
+  lines = output("sessions").lines().map(line => "{line}")
+  expired = lines.sum(line => number_before(line, " expired") else 0)
+  while @model.counts.sum(count => Int(count)) - @model.log.size < expired {
+    @model.expire_oldest()
+  }
+
+  for session in 0..@model.counts.count(count => count > 0) {
+    count = Int(@model.counts[session]).with_noun("change", "changes")
+    lost = @model.expired(u32(session))
+    note = if lost > 0 { ", {lost} expired (incomplete)" } else { "" }
+    expect lines[session] == "{sessions[session]}: {count}{note}"
+  }
+
+  // Each command stores its few bytes in a block of its own, and a record takes over 8 bytes.
+  used = number_before(lines[lines.size - 1], " of {@limit} bytes.") else panic("it's listed")
+  expect @model.displaced_writes() * 4096 + @model.log.size * 8 <= used <= @limit
+}
+
+fn number_before(line: Str, suffix: Str) -> Int? {
+  (before, some(_)) = line.cut_text(suffix) else return none
+  (try before.words().last()).to_int()
+}
+
+fn Audit.undo(edit self, session: SessionId) {
+  dry_run = run_command("v undo {sessions[session]} -n")
+  result = run_command("v undo {sessions[session]} -v")
+  lines = parse_report(result.stdout)
+  changes = @model.log.filter(change => change.session == session).reversed()
+
+  // Each change that hasn't expired is in the report, under its own number, kind and path.
+  var named = lines.map(line => (line.number, line.verb, line.path))
+  named.dedup()
+  expect named == changes.map(change => (change.number, change.verb, change.path))
+
+  item_of = Map.of(changes, change => (change.number, change.item))
+  conflicts = lines.filter_map(line => line.conflict)
+  @model.audit_undo(session, conflicts, Map.of(lines, line => (item_of[line.number], line.now)))
+  for line in lines {
+    expect line.now == (@model.path(item_of[line.number]) else line.path)
+  }
+
+  expect state() == @model.state()
+
+  reversed = lines.count(line => line.conflict is none)
+  in_conflict = Set.of(conflicts.map(conflict => conflict.number)).size
+  expect reversed + in_conflict == changes.size
+
+  lost = @model.expired(session)
+  (verdict, exit_code) = if lost > 0 {
+    ("INCOMPLETE", u8(4))
+  } else if in_conflict > 0 {
+    ("undone with conflicts", u8(3))
+  } else {
+    ("undone", u8(0))
+  }
+
+  counts = "{reversed} reversed, {in_conflict} in conflict, {lost} expired"
+  expect result.stdout.lines()[lines.size..] == ["{sessions[session]}: {verdict}: {counts}"]
+  expect (result.exit_code, result.stderr) == (exit_code, "")
+
+  brief = result.stdout.lines().filter(line => not line.starts_with("reversed")).join("\n")
+  expect dry_run
+    == CommandResult { exit_code, stdout: "{brief}\nThis was a dry run, so nothing has changed.\n" }
+}
+
+// Describes the volume as the model describes itself, from `ls` and `cat`.
+fn state() -> Text {
+  listing = output("ls")
+  var items = List<Text>()
+  for line in listing.lines() {
+    (size, some(path)) = line.cut('\t') else panic("it has two columns")
+    if size == "-" {
+      items.push(path)
+    } else {
+      text = output("cat {path}").replace("\0", ".")
+      expect size == "{text.size}"
+      items.push("{path}={text}")
+    }
+  }
+
+  items.sorted().join(" ")
+}
+
+// `now` is the same as `path`, unless the line gives another.
+data Line { number: u32, verb: Text, path: Text, now: Text, conflict: Conflict? }
+
+fn parse_report(report: Str) -> List<Line> {
+  report.lines()
+    .filter(line => line.starts_with("reversed #") or line.starts_with("conflict #"))
+    .map(line => parse_line(line) else panic("can't read {line}"))
+}
+
+// Reads a line such as "conflict #1 write a (now b), bytes 6-6: changed later by ann".
+fn parse_line(line: Str) -> Line? {
+  (subject, explanation) = line.cut_text(": ")
+  (change, bytes) = subject.cut_text(", bytes ")
+  (words, now) = change.cut_text(" (now ")
+  [kind, label, verb, path] = words.split(' ').list() else return none
+  number = u32(try label[1..].to_int())
+  range: Range? = if bytes is some(text) { try parse_range(text) } else { none }
+  conflict: Conflict? = if kind == "conflict" {
+    Conflict { number, range, reason: try parse_reason(try explanation) }
+  } else {
+    none
+  }
+
+  Line { number, verb, path, now: (now else path).trim_suffix(")"), conflict }
+}
+
+fn parse_range(text: Str) -> Range? {
+  (first, last) = text.cut('-')
+  Range { start: try first.to_int(), end: (try (try last).to_int()) + 1 }
+}
+
+fn parse_reason(text: Str) -> Reason? {
+  for id, name in sessions {
+    if text == "changed later by {name}" { return :overwritten(u32(id)) }
+    if text == "moved later by {name}" { return :moved(u32(id)) }
+  }
+
+  match text {
+    "another session's bytes follow these" => :other_bytes_follow
+    "it has been removed" => :gone
+    "another session has written to it" => :holds_other_work
+    "the name is in use" => :blocked(:name_in_use)
+    "its folder doesn't exist" => :blocked(:no_folder)
+    "a folder can't be inside itself" => :blocked(:inside_itself)
+    "the folder isn't empty" => :blocked(:not_empty)
+    else => none
+  }
+}
