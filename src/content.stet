@@ -40,6 +40,10 @@ pub fn Extent.addresses(self) -> Range? {
 // untouched.
 pub type Content { ends: List<Size>, cells: List<Cell> }
   claim @ends.size == @cells.size and @ends.is_sorted()
+  // No extent is empty.
+  claim every index, end in @ends {
+    end > if index == 0 { 0 } else { @ends[index - 1] }
+  }
 
 pub Content is Bytes
 
@@ -65,6 +69,22 @@ pub spec fn Content.has_extent(self, extent: Extent) -> Bool {
   }
 }
 
+// Whether the extents are ascending, and cover exactly the bytes from `start` up to `end`.
+pub spec fn tile(extents: [Extent], start: Int, end: Int) -> Bool {
+  are_inside = every extent in extents { start <= extent.range.start and extent.range.end <= end }
+  leave_no_gap = every offset: Size {
+    if start <= offset < end {
+      any extent in extents { extent.range.has(offset) }
+    }
+  }
+
+  are_ascending = every later in 0..extents.size {
+    every earlier in 0..later { extents[earlier].range.end <= extents[later].range.start }
+  }
+
+  are_inside and leave_no_gap and are_ascending
+}
+
 // Whether each byte that was last touched by a session other than this one is as it was `before`.
 pub spec fn Content.keeps_others_bytes(self, before: Content, session: SessionId) -> Bool {
   every offset: Size {
@@ -80,10 +100,18 @@ pub spec fn Content.has_others_bytes(self, session: SessionId) -> Bool {
   }
 }
 
-pub fn Content.size(self) -> Size { @end_of_last(@cells.size, cell => cell.source.is_present()) }
+pub fn Content.size(self) -> Size {
+  claim every offset: Size { offset < result or not @cell_at(offset).source.is_present() }
+  claim result == 0 or @cell_at(result - 1).source.is_present()
+
+  @end_of_last(@cells.size, cell => cell.source.is_present())
+}
 
 // The size that the file would have without the bytes from `limit` on.
 pub fn Content.end_of_data_before(self, limit: Size) -> Size {
+  claim every offset in result..limit { not @cell_at(offset).source.is_present() }
+  claim result <= limit and (result == 0 or @cell_at(result - 1).source.is_present())
+
   count = @ends.partition_point(each => each < limit) + 1
   min(@end_of_last(count, cell => cell.source.is_present()), limit)
 }
@@ -91,6 +119,7 @@ pub fn Content.end_of_data_before(self, limit: Size) -> Size {
 // The end of the bytes that any change has touched, which is the largest size the file has had.
 pub fn Content.reach(self) -> Size {
   claim every offset: Size { offset < result or @cell_at(offset).stamp is none }
+  claim result == 0 or @cell_at(result - 1).stamp is not none
 
   @end_of_last(@cells.size, cell => cell.stamp is not none)
 }
@@ -102,9 +131,12 @@ fn Content.end_of_last(self, among: Size, is_wanted: fn(Cell) -> Bool) -> Size {
 // Returns ascending extents that cover exactly the bytes from `start` up to `end`.
 pub fn Content.extents(self, start: Size, end: Size) -> List<Extent> {
   claim every extent in result { @has_extent(extent) }
+  claim tile(result, start, end)
 
   var found = List<Extent>(), at = start
   while at < end {
+    invariant start <= at and (at <= end or at == start) and tile(found, start, at)
+
     index = @ends.partition_point(each => each <= at)
     stop = min(@ends.get(index) else end, end)
     found.push(Extent {
