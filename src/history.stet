@@ -39,7 +39,18 @@ pub fn History.keep_blocks(self, edit image: Image) {
   for block in @log.pages + @holds.keys() { image.keep(Range { start: block, end: block + 1 }) }
 }
 
+// The id that the session with this name has, or will have once it's added.
+pub spec fn History.id_of(self, name: Str) -> Int {
+  @sessions.find_where(session => session.name == name) else @sessions.size
+}
+
 pub fn History.find_session(self, name: Str) -> SessionId? {
+  claim if result is some(id) {
+    id == @id_of(name) < @sessions.size
+  } else {
+    @id_of(name) == @sessions.size
+  }
+
   u32(try @sessions.find_where(session => session.name == name))
 }
 

@@ -103,6 +103,14 @@ fn undo(image: Path, session: Str, options: Undo) -> u8 {
 fn undo_and_describe(image: Path, session: Str, options: Undo) -> (Text, Verdict) {
   claim if options.dry_run { Volume.commit never called }
 
+  // An undo that's reported has been committed, and it's the only change in that commit.
+  claim if succeeds and not options.dry_run { Volume.commit returned _ }
+  claim before Volume.commit(_) { last Volume.undo(_, name) returned _ and name == session }
+  claim Volume.undo.calls.size <= 1 and Volume.apply never called
+  claim if succeeds {
+    last Volume.undo returned outcome and result.1 == outcome.verdict()
+  }
+
   var volume = Volume.open(image, if options.dry_run { :read_only } else { :read_write })
   outcome = volume.undo(session)
   text = report.undo(outcome, volume.tree(), volume.history(), options.verbose)

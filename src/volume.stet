@@ -56,6 +56,17 @@ pub fn Volume.write(edit self, session: Str, path: VolumePath, position: Positio
 pub data UnknownSession { name: Text }
 
 pub fn Volume.undo(edit self, name: Str) -> Outcome {
+  // Every byte and name that a session of another name touched last stays as it is.
+  claim every id: SessionId {
+    if id == (old @catalog.history).id_of(name) {
+      @catalog.tree.keeps_others_work(old @catalog.tree, id)
+    }
+  }
+
+  // It changes no history, and nothing at all if it fails.
+  claim identical(@catalog.history, old @catalog.history)
+  claim if fails { identical(@catalog, old @catalog) }
+
   // It's incomplete exactly if some of the session's changes weren't there to be undone.
   claim if succeeds {
     (result.verdict() is :incomplete) == (result.changes.size < result.session.count)
