@@ -1,6 +1,7 @@
 // What a session can do to the tree, and the record of what each change displaced.
-import ./content { Cell, Content, Extent, Source, Stamp }
+import ./content { Cell, Content, Extent, Source, Stamp, covers, tile }
 import ./range { Range, between }
+import ./stamps
 import ./tree { Entry, Node, NodeId, Obstacle, Place, Tree }
 
 pub type VolumePath = Text where is_path(it), "has to be names joined by slashes, without . or .."
@@ -40,16 +41,14 @@ pub data Recorder { last: Stamp, changes: List<Change> = [] }
 
 // If this fails, part of the action may have been done, so the caller has to drop the tree.
 pub fn Recorder.apply(edit self, edit tree: Tree, action: Action) fails Refusal {
+  claim if succeeds { stamps.are_right(tree, old tree, action, old @last, @last) }
+
   match action {
     :write(path, position, addresses) => @write(edit tree, path, position, addresses)
     :truncate(path, size) => @truncate(edit tree, path, size)
-    :make_folder(path) => @create(edit tree, path, none)
+    :make_folder(path) => { _ = @create(edit tree, path, none) }
     :move(from, to) => @move(edit tree, from, to)
-    :remove(path) => {
-      id = existing(tree, path)
-      for below in reverse tree.descendants(id) { @remove(edit tree, below) }
-      @remove(edit tree, id)
-    }
+    :remove(path) => @remove_all(edit tree, existing(tree, path))
   }
 }
 
@@ -78,14 +77,38 @@ fn Recorder.record(edit self, node: NodeId, path: Str, take effect: Effect) {
   @changes.push(Change { stamp: @last, node, path, effect })
 }
 
-fn Recorder.create(edit self, edit tree: Tree, path: Str, take content: Content?) {
+fn Recorder.create(edit self, edit tree: Tree, path: Str, take content: Content?) -> NodeId {
+  claim if succeeds {
+    result == (old tree).next_id()
+      and @last == (old self).next_stamp()
+      and tree.differs_only_in(old tree, result)
+      and not (old tree).entries.has(result)
+      and not (old tree).contents.has(result)
+      and tree.entries.get(result)?.stamp == @last
+      and tree.contents.get(result) == old content
+  }
+
   entry = Entry { place: place_for(tree, path), stamp: @next_stamp() }
   id = tree.new_id()
   tree.insert(Node { id, entry, content }) catch obstacle { fail blocked(path, obstacle) }
   @record(id, path, :created)
+  id
 }
 
 fn Recorder.move(edit self, edit tree: Tree, from: Str, to: Str) {
+  claim if succeeds {
+    every id: NodeId {
+      if stamps.is_replaced(old tree, from, to, id) {
+        not tree.has(id)
+      } else if from != to and id == (old tree).find(from) {
+        stamps.is_new(tree.entries.get(id)?.stamp, old @last, @last)
+          and tree.contents.get(id) == (old tree).contents.get(id)
+      } else {
+        tree.agrees_on(old tree, id)
+      }
+    }
+  }
+
   id = existing(tree, from)
   if from == to { return }
   if tree.find(to) is some(other) and not tree.is_folder(id) and not tree.is_folder(other) {
@@ -98,15 +121,62 @@ fn Recorder.move(edit self, edit tree: Tree, from: Str, to: Str) {
   @record(id, from, :moved(displaced))
 }
 
+fn Recorder.remove_all(edit self, edit tree: Tree, top: NodeId) {
+  claim every id: NodeId {
+    if id == top or (old tree).descendants(top).has(id) {
+      not tree.has(id)
+    } else {
+      tree.agrees_on(old tree, id)
+    }
+  }
+
+  below = tree.descendants(top)
+  for index, each in reverse below {
+    invariant every id: NodeId {
+      if below[index..].has(id) { not tree.has(id) } else { tree.agrees_on(old tree, id) }
+    }
+
+    @remove(edit tree, each)
+  }
+
+  @remove(edit tree, top)
+}
+
 fn Recorder.remove(edit self, edit tree: Tree, id: NodeId) {
+  claim @last == (old self).next_stamp() and tree.differs_only_in(old tree, id) and not tree.has(id)
+
   path = tree.path_of(id) else panic("the node is in the tree")
   node = tree.remove(id) catch _ { panic("a folder is emptied first") }
   @record(id, path, :removed(node))
 }
 
 fn Recorder.write(edit self, edit tree: Tree, path: Str, position: Position, addresses: [Range]) {
-  if tree.find(path) is none { @create(edit tree, path, Content.new()) }
-  id = existing_file(tree, path)
+  claim if succeeds {
+    every id: NodeId, offset: Size {
+      if stamps.is_written(old tree, path, position, addresses, id, offset) {
+        stamps.is_new(tree.file(id).cell_at(offset).stamp, old @last, @last)
+      } else {
+        tree.file(id).cell_at(offset) == (old tree).file(id).cell_at(offset)
+      }
+    }
+  }
+
+  claim if succeeds {
+    every id: NodeId {
+      if (old tree).find(path) is none and id == (old tree).next_id() {
+        stamps.is_new(tree.entries.get(id)?.stamp, old @last, @last)
+      } else {
+        tree.entries.get(id) == (old tree).entries.get(id)
+      }
+    }
+  }
+
+  id = if tree.find(path) is none {
+    @create(edit tree, path, Content.new())
+  } else {
+    existing_file(tree, path)
+  }
+
   edit file = tree.contents[id]
   var at: Size = match position {
     :whole_file => 0
@@ -115,7 +185,11 @@ fn Recorder.write(edit self, edit tree: Tree, path: Str, position: Position, add
   }
 
   var pieces = List<(Range, Source)>()
-  for address in addresses {
+  spec start = at
+  for index, address in addresses {
+    invariant at == start + addresses[..index].sum(each => each.end - each.start)
+    invariant run_from(pieces, start, at)
+
     end = Size.of(at + address.size()) else fail Refusal { path, problem: :too_large }
     pieces.push((Range { start: at, end }, :stored(address.start - at)))
     at = end
@@ -126,6 +200,17 @@ fn Recorder.write(edit self, edit tree: Tree, path: Str, position: Position, add
 }
 
 fn Recorder.truncate(edit self, edit tree: Tree, path: Str, size: Size) {
+  claim identical(tree.entries, old tree.entries)
+  claim if succeeds {
+    every id: NodeId, offset: Size {
+      if stamps.is_resized(old tree, path, size, id, offset) {
+        stamps.is_new(tree.file(id).cell_at(offset).stamp, old @last, @last)
+      } else {
+        tree.file(id).cell_at(offset) == (old tree).file(id).cell_at(offset)
+      }
+    }
+  }
+
   id = existing_file(tree, path)
   edit file = tree.contents[id]
   var pieces = List<(Range, Source)>()
@@ -141,6 +226,19 @@ fn cut_tail(file: Content, size: Size, edit pieces: List<(Range, Source)>) {
   if between(size, file.reach()) is some(tail) { pieces.push((tail, :absent)) }
 }
 
+// Whether the pieces follow each other with no gaps, from `start` up to `end`.
+spec fn run_from(pieces: [(Range, Source)], start: Int, end: Int) -> Bool {
+  if pieces.size == 0 { return start == end }
+  pieces[0].0.start == start
+    and pieces[pieces.size - 1].0.end == end
+    and start < end
+    and every index in 1..pieces.size { pieces[index - 1].0.end == pieces[index].0.start }
+}
+
+spec fn spans(pieces: [(Range, Source)], offset: Int) -> Bool {
+  pieces.size > 0 and pieces[0].0.start <= offset < pieces[pieces.size - 1].0.end
+}
+
 // Makes one change of pieces that follow each other with no gaps.
 fn Recorder.overwrite(
   edit self,
@@ -149,6 +247,16 @@ fn Recorder.overwrite(
   path: Str,
   pieces: [(Range, Source)],
 ) {
+  proved require every index in 1..pieces.size { pieces[index - 1].0.end == pieces[index].0.start }
+  claim @last == if pieces.is_empty() { old @last } else { (old self).next_stamp() }
+  claim every offset: Size {
+    if spans(pieces, offset) {
+      file.cell_at(offset).stamp == @last
+    } else {
+      file.cell_at(offset) == (old file).cell_at(offset)
+    }
+  }
+
   if pieces.is_empty() { return }
   var displaced = file.extents(pieces[0].0.start, pieces[pieces.size - 1].0.end)
   size = file.size()
@@ -157,7 +265,16 @@ fn Recorder.overwrite(
     extent.cell.source = if extent.range.start < size { :hole } else { :absent }
   }
 
-  for (range, source) in pieces {
+  for index, (range, source) in pieces {
+    invariant index == 0 or pieces[0].0.start < pieces[index - 1].0.end
+    invariant every offset: Size {
+      if spans(pieces[..index], offset) {
+        file.cell_at(offset).stamp == @next_stamp()
+      } else {
+        file.cell_at(offset) == (old file).cell_at(offset)
+      }
+    }
+
     file.paint(Extent { range, cell: Cell { stamp: @next_stamp(), source } })
   }
 

@@ -69,13 +69,28 @@ pub spec fn Content.has_extent(self, extent: Extent) -> Bool {
   }
 }
 
+// Whether painting the extent would bring back the bytes and stamps that the file has there now.
+pub spec fn Content.is_saved_in(self, extent: Extent) -> Bool {
+  every offset: Size {
+    if extent.range.has(offset) {
+      cell = @cell_at(offset)
+      cell == extent.cell
+        or (cell.stamp == extent.cell.stamp
+          and not cell.source.is_present()
+          and not extent.cell.source.is_present())
+    }
+  }
+}
+
+pub spec fn covers(extents: [Extent], offset: Int) -> Bool {
+  any extent in extents { extent.range.has(offset) }
+}
+
 // Whether the extents are ascending, and cover exactly the bytes from `start` up to `end`.
 pub spec fn tile(extents: [Extent], start: Int, end: Int) -> Bool {
   are_inside = every extent in extents { start <= extent.range.start and extent.range.end <= end }
   leave_no_gap = every offset: Size {
-    if start <= offset < end {
-      any extent in extents { extent.range.has(offset) }
-    }
+    if start <= offset < end { covers(extents, offset) }
   }
 
   are_ascending = every later in 0..extents.size {

@@ -42,6 +42,12 @@ pub fn Tree.new() -> Tree {
   }
 }
 
+// A node that isn't a file in this tree counts as an empty file.
+pub spec fn Tree.file(self, id: NodeId) -> Content { @contents.get(id) else Content.new() }
+
+// The id that the next new node gets.
+pub spec fn Tree.next_id(self) -> Int { @last_id + 1 }
+
 // Whether a node has its name from a session other than this one.
 pub spec fn Tree.is_named_by_other(self, id: NodeId, session: SessionId) -> Bool {
   @entries.get(id) is some(entry) and entry.stamp.session != session
@@ -66,14 +72,15 @@ pub spec fn Tree.keeps_others_work(self, before: Tree, session: SessionId) -> Bo
   keeps_names and keeps_bytes
 }
 
-// Whether every node but one has the entry and the content that it had `before`.
+pub spec fn Tree.has(self, id: NodeId) -> Bool { @entries.has(id) or @contents.has(id) }
+
+// Whether a node has the entry and the content that it had `before`.
+pub spec fn Tree.agrees_on(self, before: Tree, id: NodeId) -> Bool {
+  @entries.get(id) == before.entries.get(id) and @contents.get(id) == before.contents.get(id)
+}
+
 pub spec fn Tree.differs_only_in(self, before: Tree, id: NodeId) -> Bool {
-  every other: NodeId {
-    if other != id {
-      @entries.get(other) == before.entries.get(other)
-        and @contents.get(other) == before.contents.get(other)
-    }
-  }
+  every other: NodeId { other == id or @agrees_on(before, other) }
 }
 
 pub fn Tree.is_folder(self, id: NodeId) -> Bool { @folders.has(id) }
