@@ -1,6 +1,6 @@
 // What a session can do to the tree, and the record of what each change displaced.
 import ./content { Cell, Content, Extent, Source, Stamp, covers, tile }
-import ./range { Range, between }
+import ./range { Range, between, total_size }
 import ./stamps
 import ./tree { Entry, Node, NodeId, Obstacle, Place, Tree }
 
@@ -39,9 +39,24 @@ pub data Refusal { path: Text, problem: Problem }
 // Stamps one session's changes and collects them. `last` is the stamp of its latest one.
 pub data Recorder { last: Stamp, changes: List<Change> = [] }
 
+// Whether it has only added changes since `before`, numbered one after another up to `last`.
+pub spec fn Recorder.continues(self, before: Recorder) -> Bool {
+  added = @changes.size - before.changes.size
+  before.changes.is_prefix_of(@changes)
+    and @last.session == before.last.session
+    and @last.number == before.last.number + added
+    and every index in before.changes.size..@changes.size {
+      @changes[index].stamp.session == @last.session
+        and @changes[index].stamp.number == @last.number - (@changes.size - 1 - index)
+    }
+}
+
 // If this fails, part of the action may have been done, so the caller has to drop the tree.
 pub fn Recorder.apply(edit self, edit tree: Tree, action: Action) fails Refusal {
-  claim if succeeds { stamps.are_right(tree, old tree, action, old @last, @last) }
+  claim @continues(old self)
+  claim if succeeds {
+    stamps.are_right(tree, old tree, action, stamps.between(old @last, @last))
+  }
 
   match action {
     :write(path, position, addresses) => @write(edit tree, path, position, addresses)
@@ -78,6 +93,7 @@ fn Recorder.record(edit self, node: NodeId, path: Str, take effect: Effect) {
 }
 
 fn Recorder.create(edit self, edit tree: Tree, path: Str, take content: Content?) -> NodeId {
+  claim @continues(old self)
   claim if succeeds {
     result == (old tree).next_id()
       and @last == (old self).next_stamp()
@@ -96,12 +112,13 @@ fn Recorder.create(edit self, edit tree: Tree, path: Str, take content: Content?
 }
 
 fn Recorder.move(edit self, edit tree: Tree, from: Str, to: Str) {
+  claim @continues(old self)
   claim if succeeds {
     every id: NodeId {
       if stamps.is_replaced(old tree, from, to, id) {
         not tree.has(id)
       } else if from != to and id == (old tree).find(from) {
-        stamps.is_new(tree.entries.get(id)?.stamp, old @last, @last)
+        stamps.between(old @last, @last).has(tree.entries.get(id)?.stamp)
           and tree.contents.get(id) == (old tree).contents.get(id)
       } else {
         tree.agrees_on(old tree, id)
@@ -122,6 +139,7 @@ fn Recorder.move(edit self, edit tree: Tree, from: Str, to: Str) {
 }
 
 fn Recorder.remove_all(edit self, edit tree: Tree, top: NodeId) {
+  claim @continues(old self)
   claim every id: NodeId {
     if id == top or (old tree).descendants(top).has(id) {
       not tree.has(id)
@@ -132,6 +150,7 @@ fn Recorder.remove_all(edit self, edit tree: Tree, top: NodeId) {
 
   below = tree.descendants(top)
   for index, each in reverse below {
+    invariant @continues(old self)
     invariant every id: NodeId {
       if below[index..].has(id) { not tree.has(id) } else { tree.agrees_on(old tree, id) }
     }
@@ -143,6 +162,7 @@ fn Recorder.remove_all(edit self, edit tree: Tree, top: NodeId) {
 }
 
 fn Recorder.remove(edit self, edit tree: Tree, id: NodeId) {
+  claim @continues(old self)
   claim @last == (old self).next_stamp() and tree.differs_only_in(old tree, id) and not tree.has(id)
 
   path = tree.path_of(id) else panic("the node is in the tree")
@@ -151,10 +171,11 @@ fn Recorder.remove(edit self, edit tree: Tree, id: NodeId) {
 }
 
 fn Recorder.write(edit self, edit tree: Tree, path: Str, position: Position, addresses: [Range]) {
+  claim @continues(old self)
   claim if succeeds {
     every id: NodeId, offset: Size {
       if stamps.is_written(old tree, path, position, addresses, id, offset) {
-        stamps.is_new(tree.file(id).cell_at(offset).stamp, old @last, @last)
+        stamps.between(old @last, @last).has(tree.file(id).cell_at(offset).stamp)
       } else {
         tree.file(id).cell_at(offset) == (old tree).file(id).cell_at(offset)
       }
@@ -164,7 +185,7 @@ fn Recorder.write(edit self, edit tree: Tree, path: Str, position: Position, add
   claim if succeeds {
     every id: NodeId {
       if (old tree).find(path) is none and id == (old tree).next_id() {
-        stamps.is_new(tree.entries.get(id)?.stamp, old @last, @last)
+        stamps.between(old @last, @last).has(tree.entries.get(id)?.stamp)
       } else {
         tree.entries.get(id) == (old tree).entries.get(id)
       }
@@ -187,7 +208,7 @@ fn Recorder.write(edit self, edit tree: Tree, path: Str, position: Position, add
   var pieces = List<(Range, Source)>()
   spec start = at
   for index, address in addresses {
-    invariant at == start + addresses[..index].sum(each => each.end - each.start)
+    invariant at == start + total_size(addresses[..index])
     invariant run_from(pieces, start, at)
 
     end = Size.of(at + address.size()) else fail Refusal { path, problem: :too_large }
@@ -200,11 +221,12 @@ fn Recorder.write(edit self, edit tree: Tree, path: Str, position: Position, add
 }
 
 fn Recorder.truncate(edit self, edit tree: Tree, path: Str, size: Size) {
+  claim @continues(old self)
   claim identical(tree.entries, old tree.entries)
   claim if succeeds {
     every id: NodeId, offset: Size {
       if stamps.is_resized(old tree, path, size, id, offset) {
-        stamps.is_new(tree.file(id).cell_at(offset).stamp, old @last, @last)
+        stamps.between(old @last, @last).has(tree.file(id).cell_at(offset).stamp)
       } else {
         tree.file(id).cell_at(offset) == (old tree).file(id).cell_at(offset)
       }
@@ -248,6 +270,7 @@ fn Recorder.overwrite(
   pieces: [(Range, Source)],
 ) {
   proved require every index in 1..pieces.size { pieces[index - 1].0.end == pieces[index].0.start }
+  claim @continues(old self)
   claim @last == if pieces.is_empty() { old @last } else { (old self).next_stamp() }
   claim every offset: Size {
     if spans(pieces, offset) {

@@ -44,6 +44,14 @@ pub spec fn History.id_of(self, name: Str) -> Int {
   @sessions.find_where(session => session.name == name) else @sessions.size
 }
 
+// The number of changes that a session is counted as having made.
+pub spec fn History.count_of(self, id: Int) -> Int { @sessions.get(id)?.count else 0 }
+
+// Whether each session that was listed `before` still has its id.
+pub spec fn History.keeps_names(self, before: History) -> Bool {
+  every id, session in before.sessions { @sessions.get(id)?.name == session.name }
+}
+
 pub fn History.find_session(self, name: Str) -> SessionId? {
   claim if result is some(id) {
     id == @id_of(name) < @sessions.size
@@ -56,12 +64,27 @@ pub fn History.find_session(self, name: Str) -> SessionId? {
 
 // Returns the stamp that a session's next change follows, and adds the session if it's new.
 pub fn History.resume(edit self, name: Str) -> Stamp {
+  claim result.session == (old self).id_of(name) and result.number == @count_of(result.session)
+  claim @keeps_names(old self) and @sessions.get(result.session)?.name == name
+  claim every id: SessionId { @count_of(id) == (old self).count_of(id) }
+
   session = @find_session(name) else u32(@sessions.size)
   if session == @sessions.size { @sessions.push(Session { name }) }
   Stamp { session, number: @sessions[session].count }
 }
 
 pub fn History.add(edit self, edit image: Image, take change: Change) {
+  proved require change.stamp.number == @count_of(change.stamp.session) + 1
+
+  // Each change is counted once, and expiry never lowers a count.
+  claim if succeeds {
+    every id: SessionId {
+      @count_of(id)
+        == (old self).count_of(id) + if id == (old change).stamp.session { 1 } else { 0 }
+    }
+  }
+
+  claim @keeps_names(old self)
   claim if succeeds { @space_used() <= old @limit }
 
   for_each_block(change, block => { @holds.get_or_insert(block, 0) += 1 })
@@ -69,7 +92,13 @@ pub fn History.add(edit self, edit image: Image, take change: Change) {
   session.count = change.stamp.number
   session.newest =
     @log.append(edit image, bytes.encode(Record { previous: session.newest, change }))
-  while @space_used() > @limit { @expire_oldest(edit image) }
+  spec added = self
+  while @space_used() > @limit {
+    invariant @keeps_names(old self)
+    invariant every id: SessionId { @count_of(id) == added.count_of(id) }
+
+    @expire_oldest(edit image)
+  }
 }
 
 fn History.expire_oldest(edit self, edit image: Image) {
@@ -96,6 +125,15 @@ fn decode(record: [u8]) -> Record {
 pub fn History.chain(self, edit image: Image, id: SessionId) -> List<Change> {
   require id < @sessions.size
   claim if succeeds { result.size == @sessions[id].count - @sessions[id].expired }
+  claim if succeeds {
+    every index, change in result {
+      change.stamp.session == id and change.stamp.number == @sessions[id].count - index
+    }
+  }
+
+  // It reads no record but those that it returns.
+  claim if succeeds { RecordLog.record_at.calls.size == result.size }
+  claim never uses Image.read except [RecordLog.record_at]
 
   session = @sessions[id]
   var changes = List<Change>(), position = session.newest

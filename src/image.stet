@@ -154,8 +154,12 @@ fn Image.allocate(edit self, count: Size) -> Size {
 // Returns the addresses that the bytes will have. A command's writes are packed end to end, and
 // can't be read until it commits.
 pub fn Image.store(edit self, bytes: [u8]) -> List<Range> {
+  claim if succeeds { ranges.total_size(result) == bytes.size }
+
   var addresses = List<Range>(), rest = bytes
   while rest.size > 0 {
+    invariant ranges.total_size(addresses) + rest.size == bytes.size
+
     if @queue.bytes.size % block_size == 0 {
       block = @allocate(1)
       if block * block_size != @queue.end() or @queue.bytes.size >= batch_size {

@@ -6,6 +6,8 @@ pub fn Range.size(self) -> Size { @end - @start }
 
 pub spec fn Range.has(self, offset: Int) -> Bool { @start <= offset < @end }
 
+pub spec fn total_size(ranges: [Range]) -> Int { ranges.sum(each => each.end - each.start) }
+
 // Returns none if the range would be empty.
 pub fn between(start: Size, end: Size) -> Range? {
   if start < end { Range { start, end } } else { none }
@@ -13,6 +15,8 @@ pub fn between(start: Size, end: Size) -> Range? {
 
 // Appends a range to a list, and joins it to the last one if they touch.
 pub fn append(edit ranges: List<Range>, next: Range) {
+  claim total_size(ranges) == total_size(old ranges) + next.size()
+
   if edit ranges.last() is some(last) and last.end == next.start {
     last = Range { start: last.start, end: next.end }
   } else {

@@ -2,16 +2,26 @@
 // one, and no others may. It's only for claims.
 import ./change { Action, Position }
 import ./content { Stamp }
-import ./range { Range }
+import ./range { Range, total_size }
 import ./tree { NodeId, Tree }
 
-// Whether the action has stamped just what it touches. `first` and `last` are its session's latest
-// stamps before and after it.
-pub spec fn are_right(tree: Tree, before: Tree, action: Action, first: Stamp, last: Stamp) -> Bool {
+// The stamps that a session has given out during one action.
+pub spec data Numbers { session: Int, after: Int, last: Int }
+
+pub spec fn between(first: Stamp, last: Stamp) -> Numbers {
+  Numbers { session: first.session, after: first.number, last: last.number }
+}
+
+pub spec fn Numbers.has(self, stamp: Stamp?) -> Bool {
+  stamp is some(new) and new.session == @session and @after < new.number <= @last
+}
+
+// Whether the action has stamped all that it touches, and left the rest as it was.
+pub spec fn are_right(tree: Tree, before: Tree, action: Action, numbers: Numbers) -> Bool {
   for_bytes = every id: NodeId, offset: Size {
     cell = tree.file(id).cell_at(offset)
     if touches_byte(before, action, id, offset) {
-      is_new(cell.stamp, first, last)
+      numbers.has(cell.stamp)
     } else {
       cell == before.file(id).cell_at(offset) or removes(before, action, id)
     }
@@ -21,17 +31,13 @@ pub spec fn are_right(tree: Tree, before: Tree, action: Action, first: Stamp, la
     if removes(before, action, id) {
       not tree.has(id)
     } else if names(before, action, id) {
-      is_new(tree.entries.get(id)?.stamp, first, last)
+      numbers.has(tree.entries.get(id)?.stamp)
     } else {
       tree.entries.get(id) == before.entries.get(id)
     }
   }
 
   for_bytes and for_names
-}
-
-pub spec fn is_new(stamp: Stamp?, first: Stamp, last: Stamp) -> Bool {
-  stamp is some(new) and new.session == first.session and first.number < new.number <= last.number
 }
 
 spec fn touches_byte(tree: Tree, action: Action, id: NodeId, offset: Int) -> Bool {
@@ -51,7 +57,7 @@ pub spec fn is_written(
   id: NodeId,
   offset: Int,
 ) -> Bool {
-  size = addresses.sum(each => each.end - each.start)
+  size = total_size(addresses)
   file = tree.file(id)
   id == (tree.find(path) else tree.next_id()) and match position {
     :whole_file => offset < max(size, file.reach())

@@ -5,6 +5,8 @@ import ./content { SessionId }
 import ./history { History }
 import ./image as images { Access, Damage, Image, blocks_of }
 import ./outcome { Outcome }
+import ./range { total_size }
+import ./stamps
 import ./tree { Tree }
 import ./undo { Progress }
 
@@ -42,13 +44,49 @@ pub fn Volume.tree(self) -> read Tree { @catalog.tree }
 
 pub fn Volume.history(self) -> read History { @catalog.history }
 
+// Whether the action has been stamped and counted as this session's, and as nobody else's.
+spec fn Catalog.has_taken(self, before: Catalog, session: Str, action: Action) -> Bool {
+  id = before.history.id_of(session)
+  numbers = stamps.Numbers {
+    session: id,
+    after: before.history.count_of(id),
+    last: @history.count_of(id),
+  }
+
+  stamps.are_right(@tree, before.tree, action, numbers)
+    and @history.keeps_names(before.history)
+    and @history.sessions.get(id)?.name == session
+    and every other: SessionId {
+      other == id or @history.count_of(other) == before.history.count_of(other)
+    }
+}
+
 pub fn Volume.apply(edit self, session: Str, action: Action) {
+  claim if succeeds { @catalog.has_taken(old @catalog, session, action) }
+
   var recorder = Recorder { last: @catalog.history.resume(session) }
+  spec first = recorder.last
   recorder.apply(edit @catalog.tree, action)
-  for change in take recorder.changes { @catalog.history.add(edit @image, change) }
+  for index, change in take recorder.changes {
+    invariant @catalog.history.count_of(first.session) == first.number + index
+    invariant @catalog.history.keeps_names(old @catalog.history)
+    invariant @catalog.history.sessions.get(first.session)?.name == session
+    invariant every other: SessionId {
+      other == first.session
+        or @catalog.history.count_of(other) == (old @catalog.history).count_of(other)
+    }
+
+    @catalog.history.add(edit @image, change)
+  }
 }
 
 pub fn Volume.write(edit self, session: Str, path: VolumePath, position: Position, data: [u8]) {
+  claim if succeeds {
+    last Image.store returned addresses
+      and total_size(addresses) == data.size
+      and @catalog.has_taken(old @catalog, session, :write(path, position, addresses))
+  }
+
   addresses = @image.store(data)
   @apply(session, :write(path, position, addresses))
 }
@@ -66,6 +104,15 @@ pub fn Volume.undo(edit self, name: Str) -> Outcome {
   // It changes no history, and nothing at all if it fails.
   claim identical(@catalog.history, old @catalog.history)
   claim if fails { identical(@catalog, old @catalog) }
+
+  // It reports on the session that was named, and on that one's latest changes with none skipped.
+  claim if succeeds {
+    result.session == @catalog.history.sessions.get(@catalog.history.id_of(name))
+      and every index, change in result.changes {
+        change.stamp.session == @catalog.history.id_of(name)
+          and change.stamp.number == result.session.count - index
+      }
+  }
 
   // It's incomplete exactly if some of the session's changes weren't there to be undone.
   claim if succeeds {
