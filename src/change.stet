@@ -51,9 +51,14 @@ pub spec fn Recorder.continues(self, before: Recorder) -> Bool {
     }
 }
 
+pub spec fn Recorder.since(self, before: Recorder) -> [Change] {
+  if before.changes.size <= @changes.size { @changes[before.changes.size..] } else { [] }
+}
+
 // If this fails, part of the action may have been done, so the caller has to drop the tree.
 pub fn Recorder.apply(edit self, edit tree: Tree, action: Action) fails Refusal {
   claim @continues(old self)
+  claim if succeeds { stamps.are_recorded(tree, old tree, @since(old self)) }
   claim if succeeds {
     stamps.are_right(tree, old tree, action, stamps.between(old @last, @last))
   }
@@ -95,6 +100,10 @@ fn Recorder.record(edit self, node: NodeId, path: Str, take effect: Effect) {
 fn Recorder.create(edit self, edit tree: Tree, path: Str, take content: Content?) -> NodeId {
   claim @continues(old self)
   claim if succeeds {
+    @since(old self) is [change] and change.node == result and change.effect is :created
+  }
+
+  claim if succeeds {
     result == (old tree).next_id()
       and @last == (old self).next_stamp()
       and tree.differs_only_in(old tree, result)
@@ -113,6 +122,7 @@ fn Recorder.create(edit self, edit tree: Tree, path: Str, take content: Content?
 
 fn Recorder.move(edit self, edit tree: Tree, from: Str, to: Str) {
   claim @continues(old self)
+  claim if succeeds { stamps.are_recorded(tree, old tree, @since(old self)) }
   claim if succeeds {
     every id: NodeId {
       if stamps.is_replaced(old tree, from, to, id) {
@@ -140,6 +150,7 @@ fn Recorder.move(edit self, edit tree: Tree, from: Str, to: Str) {
 
 fn Recorder.remove_all(edit self, edit tree: Tree, top: NodeId) {
   claim @continues(old self)
+  claim stamps.are_removals(tree, old tree, @since(old self))
   claim every id: NodeId {
     if id == top or (old tree).descendants(top).has(id) {
       not tree.has(id)
@@ -151,18 +162,27 @@ fn Recorder.remove_all(edit self, edit tree: Tree, top: NodeId) {
   below = tree.descendants(top)
   for index, each in reverse below {
     invariant @continues(old self)
+    invariant stamps.are_removals(tree, old tree, @since(old self))
     invariant every id: NodeId {
       if below[index..].has(id) { not tree.has(id) } else { tree.agrees_on(old tree, id) }
     }
 
+    spec earlier = self
     @remove(edit tree, each)
+    prove @since(old self) == earlier.since(old self) + @since(earlier)
   }
 
+  spec emptied = self
   @remove(edit tree, top)
+  prove @since(old self) == emptied.since(old self) + @since(emptied)
 }
 
 fn Recorder.remove(edit self, edit tree: Tree, id: NodeId) {
   claim @continues(old self)
+  claim @since(old self) is [change]
+    and change.node == id
+    and change.effect is :removed(_)
+    and stamps.is_true(change, tree, old tree)
   claim @last == (old self).next_stamp() and tree.differs_only_in(old tree, id) and not tree.has(id)
 
   path = tree.path_of(id) else panic("the node is in the tree")
@@ -172,6 +192,7 @@ fn Recorder.remove(edit self, edit tree: Tree, id: NodeId) {
 
 fn Recorder.write(edit self, edit tree: Tree, path: Str, position: Position, addresses: [Range]) {
   claim @continues(old self)
+  claim if succeeds { stamps.are_recorded(tree, old tree, @since(old self)) }
   claim if succeeds {
     every id: NodeId, offset: Size {
       if stamps.is_written(old tree, path, position, addresses, id, offset) {
@@ -222,6 +243,7 @@ fn Recorder.write(edit self, edit tree: Tree, path: Str, position: Position, add
 
 fn Recorder.truncate(edit self, edit tree: Tree, path: Str, size: Size) {
   claim @continues(old self)
+  claim if succeeds { stamps.are_recorded(tree, old tree, @since(old self)) }
   claim identical(tree.entries, old tree.entries)
   claim if succeeds {
     every id: NodeId, offset: Size {
@@ -279,6 +301,13 @@ fn Recorder.overwrite(
       file.cell_at(offset) == (old file).cell_at(offset)
     }
   }
+
+  claim pieces.is_empty()
+    or (@since(old self) is [change]
+      and change.node == id
+      and change.effect is :wrote(displaced)
+      and tile(displaced, pieces[0].0.start, pieces[pieces.size - 1].0.end)
+      and every extent in displaced { (old file).is_saved_in(extent) })
 
   if pieces.is_empty() { return }
   var displaced = file.extents(pieces[0].0.start, pieces[pieces.size - 1].0.end)

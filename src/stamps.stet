@@ -1,7 +1,7 @@
 // Which bytes and names each action touches. Undo trusts the stamps, so these have to get a new
 // one, and no others may. It's only for claims.
-import ./change { Action, Position }
-import ./content { Stamp }
+import ./change { Action, Change, Position }
+import ./content { Stamp, covers }
 import ./range { Range, total_size }
 import ./tree { NodeId, Tree }
 
@@ -96,4 +96,55 @@ pub spec fn is_replaced(tree: Tree, from: Str, to: Str, id: NodeId) -> Bool {
     and not tree.is_folder(id)
     and tree.find(from) is some(moved)
     and not tree.is_folder(moved)
+}
+
+// Whether the changes hold all that the tree has lost since `before`, and nothing that it hasn't.
+pub spec fn are_recorded(tree: Tree, before: Tree, changes: [Change]) -> Bool {
+  are_true = every change in changes { is_true(change, tree, before) }
+  have_names = every id: NodeId {
+    tree.entries.get(id) == before.entries.get(id)
+      or any change in changes { change.node == id and change.effect is not :wrote(_) }
+  }
+
+  have_bytes = every id: NodeId, offset: Size {
+    tree.file(id).cell_at(offset) == before.file(id).cell_at(offset)
+      or any change in changes { change.node == id and displaces(change, offset) }
+  }
+
+  are_true and have_names and have_bytes
+}
+
+// The same, for changes that are all removals.
+pub spec fn are_removals(tree: Tree, before: Tree, changes: [Change]) -> Bool {
+  are_true = every change in changes {
+    change.effect is :removed(node)
+      and before.entries.get(change.node) == node.entry
+      and before.contents.get(change.node) == node.content
+      and not tree.has(change.node)
+  }
+
+  are_true and every id: NodeId {
+    tree.agrees_on(before, id) or any change in changes { change.node == id }
+  }
+}
+
+spec fn displaces(change: Change, offset: Int) -> Bool {
+  change.effect is :removed(_) or (change.effect is :wrote(displaced) and covers(displaced, offset))
+}
+
+// Whether the change holds what was there before it, and its stamp is on what's there now.
+pub spec fn is_true(change: Change, tree: Tree, before: Tree) -> Bool {
+  id = change.node
+  match change.effect {
+    :wrote(displaced) => every extent in displaced {
+      before.file(id).is_saved_in(extent) and every offset: Size {
+        if extent.range.has(offset) { tree.file(id).cell_at(offset).stamp == change.stamp }
+      }
+    }
+    :created => not before.has(id) and tree.entries.get(id)?.stamp == change.stamp
+    :moved(from) => before.entries.get(id) == from and tree.entries.get(id)?.stamp == change.stamp
+    :removed(node) => before.entries.get(id) == node.entry
+      and before.contents.get(id) == node.content
+      and not tree.has(id)
+  }
 }

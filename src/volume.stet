@@ -67,6 +67,7 @@ pub fn Volume.apply(edit self, session: Str, action: Action) {
   var recorder = Recorder { last: @catalog.history.resume(session) }
   spec first = recorder.last
   recorder.apply(edit @catalog.tree, action)
+  spec last = recorder.last
   for index, change in take recorder.changes {
     invariant @catalog.history.count_of(first.session) == first.number + index
     invariant @catalog.history.keeps_names(old @catalog.history)
@@ -78,6 +79,9 @@ pub fn Volume.apply(edit self, session: Str, action: Action) {
 
     @catalog.history.add(edit @image, change)
   }
+
+  // Every change has gone into the history, even a removal, which leaves no stamp behind.
+  prove @catalog.history.count_of(first.session) == last.number
 }
 
 pub fn Volume.write(edit self, session: Str, path: VolumePath, position: Position, data: [u8]) {
