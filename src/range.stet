@@ -6,6 +6,21 @@ pub fn Range.size(self) -> Size { @end - @start }
 
 pub spec fn Range.has(self, offset: Int) -> Bool { @start <= offset < @end }
 
+pub spec fn include(ranges: [Range], offset: Int) -> Bool {
+  any range in ranges { range.has(offset) }
+}
+
+// Whether the ranges are ascending and disjoint.
+pub spec fn ascend(ranges: [Range]) -> Bool {
+  every later in 0..ranges.size {
+    every earlier in 0..later { ranges[earlier].end <= ranges[later].start }
+  }
+}
+
+pub spec fn end_by(ranges: [Range], limit: Int) -> Bool {
+  every range in ranges { range.end <= limit }
+}
+
 pub spec fn total_size(ranges: [Range]) -> Int { ranges.sum(each => each.end - each.start) }
 
 // Returns none if the range would be empty.
@@ -16,6 +31,13 @@ pub fn between(start: Size, end: Size) -> Range? {
 // Appends a range to a list, and joins it to the last one if they touch.
 pub fn append(edit ranges: List<Range>, next: Range) {
   claim total_size(ranges) == total_size(old ranges) + next.size()
+  claim every offset: Size {
+    include(ranges, offset) == (include(old ranges, offset) or next.has(offset))
+  }
+
+  claim if ascend(old ranges) and end_by(old ranges, next.start) {
+    ascend(ranges) and end_by(ranges, next.end)
+  }
 
   if edit ranges.last() is some(last) and last.end == next.start {
     last = Range { start: last.start, end: next.end }
@@ -26,8 +48,21 @@ pub fn append(edit ranges: List<Range>, next: Range) {
 
 // Returns the parts of `ranges` that lie inside `window`. They have to be ascending and disjoint.
 pub fn clip(ranges: [Range], window: Range) -> List<Range> {
+  claim if ascend(ranges) {
+    every offset: Size {
+      include(result, offset) == (include(ranges, offset) and window.has(offset))
+    }
+  }
+
   var parts = List<Range>()
-  for range in ranges[ranges.partition_point(each => each.end <= window.start)..] {
+  first = ranges.partition_point(each => each.end <= window.start)
+  for index, range in ranges[first..] {
+    invariant if ascend(ranges) {
+      every offset: Size {
+        include(parts, offset) == (include(ranges[..first + index], offset) and window.has(offset))
+      }
+    }
+
     part = between(max(range.start, window.start), min(range.end, window.end)) else break
     parts.push(part)
   }

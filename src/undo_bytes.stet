@@ -1,59 +1,236 @@
 // Reverses one session's writes to one file. It only edits the extent map: the displaced bytes are
 // still where they were in the image, so none is read or copied.
-import ./conflict { Conflict }
-import ./content { Content, Extent, SessionId, Stamp }
+import ./conflict { Conflict, lists_byte }
+import ./content { Cell, Content, Extent, SessionId, Stamp, covers, tile }
 import ./range as ranges { Range }
 
 pub data Write { number: u32, displaced: List<Extent> }
+
+// What a byte goes back to: each write, newest first, is taken off it while that write is on top.
+pub spec fn rewound(cell: Cell, offset: Int, session: SessionId, writes: [Write]) -> Cell {
+  oldest = writes.last() else return cell
+  before = rewound(cell, offset, session, writes[..writes.size - 1])
+  uncovered(before, offset, Stamp { session, number: oldest.number }, oldest.displaced)
+}
+
+spec fn uncovered(cell: Cell, offset: Int, stamp: Stamp, displaced: [Extent]) -> Cell {
+  extent = displaced.last() else return cell
+  before = uncovered(cell, offset, stamp, displaced[..displaced.size - 1])
+  if extent.range.has(offset) and before.stamp == stamp { extent.cell } else { before }
+}
+
+// Whether every byte has gone back as far as it can. An appended one may stay if others follow it.
+pub spec fn is_rewound(
+  file: Content,
+  before: Content,
+  session: SessionId,
+  writes: [Write],
+) -> Bool {
+  every offset: Size {
+    was = before.cell_at(offset)
+    due = rewound(was, offset, session, writes)
+    file.cell_at(offset) == due
+      or (file.cell_at(offset) == was and due.source is :absent and offset + 1 < file.size())
+  }
+}
+
+// Whether each byte of each write is listed, or is back to what it or an older write displaced.
+pub spec fn are_reversed_or_listed(file: Content, writes: [Write], conflicts: [Conflict]) -> Bool {
+  every index, write in writes {
+    every offset: Size {
+      not covers(write.displaced, offset)
+        or lists_byte(conflicts, write.number, offset)
+        or was_displaced(file.cell_at(offset), offset, writes, index)
+    }
+  }
+}
+
+// Whether one of the writes from `first` on displaced this cell.
+spec fn was_displaced(cell: Cell, offset: Int, writes: [Write], first: Int) -> Bool {
+  any index, write in writes { index >= first and holds(write.displaced, offset, cell) }
+}
+
+spec fn holds(extents: [Extent], offset: Int, cell: Cell) -> Bool {
+  any extent in extents { extent.range.has(offset) and extent.cell == cell }
+}
+
+// Parts of writes, each with its write's number.
+type Parts = List<(u32, Range)>
+
+spec fn has_part(parts: [(u32, Range)], number: u32, offset: Int) -> Bool {
+  any part in parts { part.0 == number and part.1.has(offset) }
+}
 
 // `writes` are newest first. Restoring a byte restores its stamp, which exposes it to the write
 // before, whether that's in this list or belongs to a session that's undone later.
 pub fn rewind(edit file: Content, session: SessionId, writes: [Write]) -> List<Conflict> {
   claim file.keeps_others_bytes(old file, session)
+  claim is_rewound(file, old file, session, writes)
+  claim are_reversed_or_listed(file, writes, result)
 
   before = copy file
-  var conflicts = List<Conflict>(), restored = List<(u32, Range)>()
-  for write in writes {
+  var conflicts = List<Conflict>(), restored: Parts = []
+  for index, write in writes {
     invariant file.keeps_others_bytes(before, session)
+    invariant every offset: Size {
+      file.cell_at(offset) == rewound(before.cell_at(offset), offset, session, writes[..index])
+    }
 
-    stamp = Stamp { session, number: write.number }
-    for displaced in write.displaced {
-      for found in restore(edit file, stamp, displaced) {
-        latest = found.cell.stamp else panic("a byte is stamped until its first write is undone")
-        if latest == stamp {
-          restored.push((write.number, found.range))
-        } else {
-          conflict.add(edit conflicts, Conflict {
-            number: write.number,
-            range: found.range,
-            reason: :overwritten(latest.session),
-          })
-        }
+    invariant every done in 0..index {
+      every offset: Size {
+        not covers(writes[done].displaced, offset)
+          or lists_byte(conflicts, writes[done].number, offset)
+          or (has_part(restored, writes[done].number, offset)
+            and was_displaced(file.cell_at(offset), offset, writes, done))
       }
     }
+
+    take_off(
+      edit file,
+      Stamp { session, number: write.number },
+      write.displaced,
+      edit conflicts,
+      edit restored,
+    )
   }
 
   // This has to wait until now, since an older write may fill the gap that a newer one left.
   kept = refill_gaps(edit file, before)
-  for (number, range) in restored {
-    for part in ranges.clip(kept, range) {
-      conflict.add(edit conflicts, Conflict { number, range: part, reason: :other_bytes_follow })
+  list_kept(edit conflicts, restored, kept)
+  file.compact()
+  conflicts
+}
+
+// Reverses one write. Each of its bytes ends up in `conflicts` or in `restored`.
+fn take_off(
+  edit file: Content,
+  stamp: Stamp,
+  displaced: [Extent],
+  edit conflicts: List<Conflict>,
+  edit restored: Parts,
+) {
+  claim every offset: Size {
+    file.cell_at(offset) == uncovered((old file).cell_at(offset), offset, stamp, displaced)
+  }
+
+  claim every offset: Size {
+    file.cell_at(offset) == (old file).cell_at(offset)
+      or ((old file).cell_at(offset).stamp == stamp
+        and holds(displaced, offset, file.cell_at(offset)))
+  }
+
+  claim every offset: Size {
+    not covers(displaced, offset)
+      or lists_byte(conflicts, stamp.number, offset)
+      or (has_part(restored, stamp.number, offset)
+        and holds(displaced, offset, file.cell_at(offset)))
+  }
+
+  claim conflict.keep_listing(conflicts, old conflicts) and (old restored).is_prefix_of(restored)
+
+  for index, extent in displaced {
+    invariant every offset: Size {
+      file.cell_at(offset)
+        == uncovered((old file).cell_at(offset), offset, stamp, displaced[..index])
+    }
+
+    invariant every offset: Size {
+      file.cell_at(offset) == (old file).cell_at(offset)
+        or ((old file).cell_at(offset).stamp == stamp
+          and holds(displaced, offset, file.cell_at(offset)))
+    }
+
+    invariant every offset: Size {
+      not covers(displaced[..index], offset)
+        or lists_byte(conflicts, stamp.number, offset)
+        or (has_part(restored, stamp.number, offset)
+          and holds(displaced, offset, file.cell_at(offset)))
+    }
+
+    invariant conflict.keep_listing(conflicts, old conflicts)
+      and (old restored).is_prefix_of(restored)
+
+    sort_out(restore(edit file, stamp, extent), stamp, edit conflicts, edit restored)
+  }
+}
+
+// What `restore` found with the write's stamp has been restored, and the rest is in conflict.
+fn sort_out(found: [Extent], stamp: Stamp, edit conflicts: List<Conflict>, edit restored: Parts) {
+  claim every extent in found { is_sorted_out(extent, stamp, conflicts, restored) }
+  claim conflict.keep_listing(conflicts, old conflicts) and (old restored).is_prefix_of(restored)
+
+  for index, extent in found {
+    invariant every done in found[..index] { is_sorted_out(done, stamp, conflicts, restored) }
+    invariant conflict.keep_listing(conflicts, old conflicts)
+      and (old restored).is_prefix_of(restored)
+
+    latest = extent.cell.stamp else panic("a byte is stamped until its first write is undone")
+    if latest == stamp {
+      restored.push((stamp.number, extent.range))
+    } else {
+      conflict.add(edit conflicts, Conflict {
+        number: stamp.number,
+        range: extent.range,
+        reason: :overwritten(latest.session),
+      })
+    }
+  }
+}
+
+spec fn is_sorted_out(
+  extent: Extent,
+  stamp: Stamp,
+  conflicts: [Conflict],
+  restored: [(u32, Range)],
+) -> Bool {
+  every offset: Size {
+    not extent.range.has(offset)
+      or lists_byte(conflicts, stamp.number, offset)
+      or (extent.cell.stamp == stamp and has_part(restored, stamp.number, offset))
+  }
+}
+
+// Lists the restored parts that have had to be put back.
+fn list_kept(edit conflicts: List<Conflict>, restored: [(u32, Range)], kept: [Range]) {
+  proved require ranges.ascend(kept)
+  claim conflict.keep_listing(conflicts, old conflicts)
+  claim every number: u32, offset: Size {
+    if has_part(restored, number, offset) and ranges.include(kept, offset) {
+      lists_byte(conflicts, number, offset)
     }
   }
 
-  file.compact()
-  conflicts
+  for index, (number, range) in restored {
+    invariant conflict.keep_listing(conflicts, old conflicts)
+    invariant every done: u32, offset: Size {
+      if has_part(restored[..index], done, offset) and ranges.include(kept, offset) {
+        lists_byte(conflicts, done, offset)
+      }
+    }
+
+    conflict.add_each(edit conflicts, number, ranges.clip(kept, range), :other_bytes_follow)
+  }
 }
 
 // Puts back the displaced bytes wherever the file still has `stamp`, and returns what was there.
 fn restore(edit file: Content, stamp: Stamp, displaced: Extent) -> List<Extent> {
   claim every offset: Size {
-    file.cell_at(offset) == (old file).cell_at(offset)
-      or ((old file).cell_at(offset).stamp == stamp and file.cell_at(offset) == displaced.cell)
+    was = (old file).cell_at(offset)
+    file.cell_at(offset)
+      == if displaced.range.has(offset) and was.stamp == stamp { displaced.cell } else { was }
   }
 
+  claim tile(result, displaced.range.start, displaced.range.end)
+  claim every extent in result { (old file).has_extent(extent) }
+
   found = file.extents(displaced.range.start, displaced.range.end)
-  for extent in found {
+  for index, extent in found {
+    invariant every offset: Size {
+      was = (old file).cell_at(offset)
+      file.cell_at(offset)
+        == if covers(found[..index], offset) and was.stamp == stamp { displaced.cell } else { was }
+    }
+
     if extent.cell.stamp == stamp {
       file.paint(Extent { range: extent.range, cell: displaced.cell })
     }
@@ -64,12 +241,20 @@ fn restore(edit file: Content, stamp: Stamp, displaced: Extent) -> List<Extent> 
 
 // Puts back appended bytes whose removal has left a gap inside the file, and returns their ranges.
 fn refill_gaps(edit file: Content, before: Content) -> List<Range> {
-  claim is_mix(file, old file, before)
+  claim is_refilled(file, old file, before, result) and ranges.ascend(result)
 
   var kept = List<Range>()
   gaps = file.extents(0, file.size()).filter(extent => extent.cell.source is :absent)
-  for gap in gaps {
-    for extent in before.extents(gap.range.start, gap.range.end) {
+  for index, gap in gaps {
+    invariant is_refilled(file, old file, before, kept) and ranges.ascend(kept)
+    invariant every later in gaps[index..] { ranges.end_by(kept, later.range.start) }
+
+    extents = before.extents(gap.range.start, gap.range.end)
+    for at, extent in extents {
+      invariant is_refilled(file, old file, before, kept) and ranges.ascend(kept)
+      invariant ranges.end_by(kept, gap.range.end)
+      invariant every later in extents[at..] { ranges.end_by(kept, later.range.start) }
+
       if not extent.cell.source.is_present() { continue }
       file.paint(extent)
       ranges.append(edit kept, extent.range)
@@ -79,8 +264,14 @@ fn refill_gaps(edit file: Content, before: Content) -> List<Range> {
   kept
 }
 
-spec fn is_mix(file: Content, first: Content, second: Content) -> Bool {
+spec fn is_refilled(file: Content, with_gaps: Content, before: Content, kept: [Range]) -> Bool {
   every offset: Size {
-    file.cell_at(offset) == first.cell_at(offset) or file.cell_at(offset) == second.cell_at(offset)
+    if ranges.include(kept, offset) {
+      file.cell_at(offset) == before.cell_at(offset)
+        and with_gaps.cell_at(offset).source is :absent
+        and offset < with_gaps.size()
+    } else {
+      file.cell_at(offset) == with_gaps.cell_at(offset)
+    }
   }
 }
