@@ -25,6 +25,12 @@ pub type Effect = wrote(displaced: List<Extent>) | created | moved(from: Entry) 
 // `path` is where the node was just before the change, or where it was created.
 pub data Change { stamp: Stamp, node: NodeId, path: Text, effect: Effect }
 
+pub spec fn are_newest_first(changes: [Change]) -> Bool {
+  every older in 0..changes.size {
+    every newer in 0..older { changes[newer].stamp.number > changes[older].stamp.number }
+  }
+}
+
 pub fn Change.displaced_extents(self) -> List<Extent> {
   match @effect {
     :wrote(displaced) => displaced

@@ -17,6 +17,10 @@ pub type Reason =
 // `number` is the change's. A conflict with no range is about a name.
 pub data Conflict { number: u32, range: Range? = none, reason: Reason }
 
+pub spec fn lists(conflicts: [Conflict], number: u32) -> Bool {
+  any conflict in conflicts { conflict.number == number }
+}
+
 pub spec fn Conflict.is_about(self, number: u32, offset: Int) -> Bool {
   @number == number and @range is some(range) and range.has(offset)
 }

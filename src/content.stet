@@ -109,6 +109,11 @@ pub spec fn Content.keeps_others_bytes(self, before: Content, session: SessionId
   }
 }
 
+// Whether no change has touched any of its bytes.
+pub spec fn Content.is_blank(self) -> Bool {
+  every offset: Size { @cell_at(offset).stamp is none }
+}
+
 pub spec fn Content.has_others_bytes(self, session: SessionId) -> Bool {
   any offset: Size {
     @cell_at(offset).stamp is some(stamp) and stamp.session != session

@@ -83,6 +83,17 @@ pub spec fn Tree.differs_only_in(self, before: Tree, id: NodeId) -> Bool {
   every other: NodeId { other == id or @agrees_on(before, other) }
 }
 
+pub spec fn Tree.has_children(self, id: NodeId) -> Bool {
+  @folders.get(id) is some(children) and children.size > 0
+}
+
+// Whether a place is in no folder, is another node's, or is inside the node itself.
+pub spec fn Tree.is_closed_to(self, id: NodeId, place: Place) -> Bool {
+  not @is_folder(place.folder)
+    or (@child(place.folder, place.name) is some(holder) and holder != id)
+    or @is_within(place.folder, id)
+}
+
 pub fn Tree.is_folder(self, id: NodeId) -> Bool { @folders.has(id) }
 
 pub fn Tree.child(self, folder: NodeId, name: Str) -> NodeId? {
@@ -135,6 +146,8 @@ fn Tree.is_within(self, id: NodeId, ancestor: NodeId) -> Bool {
 
 // Says why a node can't be given a place, if it can't.
 pub fn Tree.obstacle(self, id: NodeId, place: Place) -> Obstacle? {
+  claim (result is not none) == @is_closed_to(id, place)
+
   if not @is_folder(place.folder) { return :no_folder }
   if @child(place.folder, place.name) is some(holder) and holder != id { return :name_in_use }
   if @is_within(place.folder, id) { :inside_itself } else { none }

@@ -1,6 +1,6 @@
 // Reverses a session's changes, and remembers what's left, so that undo can be run again once a
 // conflict has been cleared.
-import ./change { Change }
+import ./change { Change, are_newest_first }
 import ./conflict { Conflict }
 import ./content { Extent, SessionId }
 import ./range as ranges { Range }
@@ -20,10 +20,21 @@ pub fn undo(
   edit progress: Progress,
 ) -> List<Conflict> {
   require history.all(change => change.stamp.session == session)
+  proved require are_newest_first(history)
 
   claim tree.keeps_others_work(old tree, session)
 
-  changes = history.filter_map(change => progress.remainder(change))
+  conflicts = reverse_all(edit tree, session, progress.pending(history))
+  if history.first() is some(newest) { progress.tried = newest.stamp.number }
+  progress.unresolved = ranges_by_change(conflicts)
+  conflicts
+}
+
+fn reverse_all(edit tree: Tree, session: SessionId, changes: [Change]) -> List<Conflict> {
+  proved require undo_names.are_by(changes, session) and are_newest_first(changes)
+
+  claim tree.keeps_others_work(old tree, session)
+
   var removed = undo_names.removed_by(changes)
 
   // Bytes go first, since a new file can only be removed once it's empty again.
@@ -42,13 +53,23 @@ pub fn undo(
   }
 
   conflicts.sort_by(each => (-Int(each.number), each.range?.start else 0))
-  if history.first() is some(newest) { progress.tried = newest.stamp.number }
-  progress.unresolved = ranges_by_change(conflicts)
   conflicts
+}
+
+// Returns what earlier undos have left of the history.
+pub fn Progress.pending(self, history: [Change]) -> List<Change> {
+  claim if are_newest_first(history) { are_newest_first(result) }
+  claim every part in result {
+    any change in history { change.stamp == part.stamp }
+  }
+
+  history.filter_map(change => @remainder(change))
 }
 
 // Returns the part of a change that hasn't been reversed yet.
 fn Progress.remainder(self, change: Change) -> Change? {
+  claim if result is some(part) { part.stamp == change.stamp }
+
   if change.stamp.number > @tried { return change }
   left = try @unresolved.get(change.stamp.number)
   :wrote(displaced) = change.effect else return change

@@ -1,13 +1,19 @@
 // Reverses one session's creations, moves and removals.
-import ./change { Change }
-import ./conflict { Conflict, Reason }
-import ./content { SessionId, Stamp }
+part undo_names_rules
+
+import ./change { Change, are_newest_first }
+import ./conflict { Conflict, Reason, lists }
+import ./content { Content, SessionId, Stamp }
 import ./tree { Entry, Node, NodeId, Tree }
 
 // The nodes that a session removed, and that haven't been brought back.
 pub type Removed = Map<NodeId, Node>
 
 pub fn removed_by(changes: [Change]) -> Removed {
+  claim every id, _ in result {
+    any change in changes { change.node == id and change.effect is :removed(_) }
+  }
+
   var removed: Removed = Map()
   for change in changes {
     if change.effect is :removed(node) { removed[change.node] = node }
@@ -18,25 +24,54 @@ pub fn removed_by(changes: [Change]) -> Removed {
 
 // `changes` are newest first, and their writes have been reversed already.
 pub fn rewind(edit tree: Tree, edit removed: Removed, changes: [Change]) -> List<Conflict> {
+  require removed.all((id, _) => not tree.entries.has(id) and not tree.contents.has(id))
+  proved require are_newest_first(changes)
+
+  claim are_reversed_or_listed(tree, old tree, changes, result)
+  claim are_rewound(tree, old tree, changes)
+  claim every change in changes {
+    change.effect is :wrote(_) or lists(result, change.stamp.number) or not removed.has(change.node)
+  }
+
+  claim keeps_contents(tree, removed, old tree, old removed) and are_apart(tree, removed)
   claim every session: SessionId {
     if are_by(changes, session) { tree.keeps_others_work(old tree, session) }
   }
 
   var conflicts = List<Conflict>()
   var steps = unsuperseded_steps(tree, changes, edit conflicts)
+  spec due = steps
+  spec superseded = conflicts
 
   // A new file that has to stay keeps the name that its other writer knows it by.
   staying = Set.of(
     steps.filter(step => step.target is none and is_written(tree, step.node)).map(step => step.node)
   )
-  for step in steps {
+  for index, step in steps {
+    invariant superseded.is_prefix_of(conflicts)
+    invariant every done in steps[..index] {
+      not staying.has(done.node) or lists(conflicts, done.number)
+    }
+
     if staying.has(step.node) {
       conflicts.push(Conflict { number: step.number, reason: :holds_other_work })
     }
   }
 
   steps.retain(step => not staying.has(step.node))
-  conflicts + take_steps(edit tree, edit removed, steps)
+  spec taken = steps
+  blocked = take_steps(edit tree, edit removed, steps)
+  prove every step in due { staying.has(step.node) or taken.has(step) }
+  prove every step in taken { due.has(step) and not staying.has(step.node) }
+  prove every step in taken {
+    if is_back(tree, old tree, step, taken) { is_back(tree, old tree, step, due) }
+  }
+
+  prove every step in taken {
+    if is_undone(tree, old tree, step, taken) { is_undone(tree, old tree, step, due) }
+  }
+
+  conflicts + blocked
 }
 
 pub spec fn are_by(changes: [Change], session: SessionId) -> Bool {
@@ -48,17 +83,36 @@ spec fn spare_others(steps: [Step], tree: Tree, session: SessionId) -> Bool {
 }
 
 // What reverses one change: giving a node its earlier entry, or none if it didn't exist yet.
-data Step { number: u32, node: NodeId, path: Str, target: Entry? }
+pub data Step { number: u32, node: NodeId, path: Str, target: Entry? }
 
 // Follows each node's entries backward, until it reaches one that another session made.
 fn unsuperseded_steps(tree: Tree, changes: [Change], edit conflicts: List<Conflict>) -> List<Step> {
   from changes
+  claim result == steps_due(tree.entries, changes)
+  claim if are_newest_first(changes) { descend(result) }
+  claim every change in changes {
+    change.effect is :wrote(_)
+      or lists(conflicts, change.stamp.number)
+      or result.has(step_for(change))
+  }
+
   claim every session: SessionId {
     if are_by(changes, session) { spare_others(result, tree, session) }
   }
 
   var steps = List<Step>(), earlier_stamps = Map<NodeId, Stamp>()
-  for change in changes {
+  for index, change in changes {
+    invariant steps == steps_due(tree.entries, changes[..index])
+    invariant every id: NodeId { earlier_stamps.get(id) == stamp_after(steps, id) }
+    invariant if are_newest_first(changes) {
+      descend(steps)
+        and every step in steps { index > 0 and step.number >= changes[index - 1].stamp.number }
+    }
+
+    invariant every done in changes[..index] {
+      done.effect is :wrote(_) or lists(conflicts, done.stamp.number) or steps.has(step_for(done))
+    }
+
     invariant every session: SessionId {
       if are_by(changes, session) {
         spare_others(steps, tree, session)
@@ -92,12 +146,36 @@ fn unsuperseded_steps(tree: Tree, changes: [Change], edit conflicts: List<Confli
 // A step that's blocked doesn't stop the node's older steps, so a temporary name that's now in use
 // is passed over. Blocked steps are tried again for as long as any step succeeds.
 fn take_steps(edit tree: Tree, edit removed: Removed, take steps: List<Step>) -> List<Conflict> {
+  proved require descend(steps) and are_apart(tree, removed)
+
+  claim every step in old steps {
+    is_undone(tree, old tree, step, old steps)
+      or (lists(result, step.number) and is_blocked(tree, step))
+  }
+
+  claim every step in old steps { lists(result, step.number) or not removed.has(step.node) }
+  claim every id: NodeId {
+    tree.agrees_on(old tree, id)
+      or any step in old steps { step.node == id and is_back(tree, old tree, step, old steps) }
+  }
+
+  claim keeps_contents(tree, removed, old tree, old removed) and are_apart(tree, removed)
   claim every session: SessionId {
     if spare_others(old steps, old tree, session) { tree.keeps_others_work(old tree, session) }
   }
 
   var oldest_reversed = Map<NodeId, u32>()
   loop {
+    invariant keeps_contents(tree, removed, old tree, old removed) and are_apart(tree, removed)
+    invariant keeps_folders(tree, old tree, old steps)
+    invariant every id, _ in oldest_reversed { not removed.has(id) }
+    invariant are_taken(tree, old tree, old steps, oldest_reversed)
+    invariant every step in old steps { steps.has(step) or is_passed(step, oldest_reversed) }
+    invariant descend(steps)
+    invariant every step in steps {
+      (old steps).has(step) and not is_passed(step, oldest_reversed)
+    }
+
     invariant every session: SessionId {
       if spare_others(old steps, old tree, session) {
         tree.keeps_others_work(old tree, session) and spare_others(steps, old tree, session)
@@ -105,7 +183,18 @@ fn take_steps(edit tree: Tree, edit removed: Removed, take steps: List<Step>) ->
     }
 
     var conflicts = List<Conflict>()
-    for step in steps {
+    for index, step in steps {
+      invariant keeps_contents(tree, removed, old tree, old removed) and are_apart(tree, removed)
+      invariant keeps_folders(tree, old tree, old steps)
+      invariant every id, _ in oldest_reversed { not removed.has(id) }
+      invariant are_taken(tree, old tree, old steps, oldest_reversed)
+      invariant every due in old steps { steps.has(due) or is_passed(due, oldest_reversed) }
+      invariant every later in steps[index..] { not is_passed(later, oldest_reversed) }
+      invariant conflicts.size <= index
+      invariant if conflicts.size == index {
+        every done in steps[..index] { lists(conflicts, done.number) and is_blocked(tree, done) }
+      }
+
       invariant every session: SessionId {
         if spare_others(old steps, old tree, session) { tree.keeps_others_work(old tree, session) }
       }
@@ -126,6 +215,22 @@ fn take_steps(edit tree: Tree, edit removed: Removed, take steps: List<Step>) ->
 }
 
 fn take_step(edit tree: Tree, edit removed: Removed, step: Step) fails Reason {
+  proved require are_apart(tree, removed)
+
+  claim if succeeds {
+    has_taken(tree, old tree, step)
+  } else {
+    identical(tree, old tree) and is_blocked(tree, step)
+  }
+
+  claim keeps_contents(tree, removed, old tree, old removed) and are_apart(tree, removed)
+  claim if succeeds { not removed.has(step.node) }
+  claim every id: NodeId {
+    if (old tree).is_folder(id) {
+      tree.is_folder(id) or (id == step.node and step.target is none)
+    }
+  }
+
   claim tree.differs_only_in(old tree, step.node) and loses_no_bytes(tree, old tree, step.node)
 
   target = step.target else return discard(edit tree, edit removed, step.node)
@@ -161,6 +266,8 @@ fn discard(edit tree: Tree, edit removed: Removed, id: NodeId) fails Reason {
 }
 
 fn is_written(tree: Tree, id: NodeId) -> Bool {
+  claim result == not tree.file(id).is_blank()
+
   tree.contents.get(id) is some(file) and file.reach() > 0
 }
 
