@@ -1,12 +1,14 @@
 // Reverses a session's changes, and remembers what's left, so that undo can be run again once a
 // conflict has been cleared.
+part undo_rules
+
 import ./change { Change, are_newest_first }
-import ./conflict { Conflict }
-import ./content { Extent, SessionId }
+import ./conflict { Conflict, keep_listing, lists, lists_byte }
+import ./content { Content, Extent, SessionId, covers }
 import ./range as ranges { Range }
 import ./tree { NodeId, Tree }
 import ./undo_bytes { Write }
-import ./undo_names { Removed }
+import ./undo_names { Removed, content_of }
 
 // What earlier undos of a session did. They reversed the changes numbered up to `tried`, apart from
 // those in `unresolved`. For a write, that has the ranges that are left, in ascending order.
@@ -23,6 +25,7 @@ pub fn undo(
   proved require are_newest_first(history)
 
   claim tree.keeps_others_work(old tree, session)
+  claim is_complete(tree, old tree, session, (old progress).pending(history), result)
 
   conflicts = reverse_all(edit tree, session, progress.pending(history))
   if history.first() is some(newest) { progress.tried = newest.stamp.number }
@@ -34,25 +37,60 @@ fn reverse_all(edit tree: Tree, session: SessionId, changes: [Change]) -> List<C
   proved require undo_names.are_by(changes, session) and are_newest_first(changes)
 
   claim tree.keeps_others_work(old tree, session)
+  claim is_complete(tree, old tree, session, changes, result)
 
   var removed = undo_names.removed_by(changes)
+  spec were_removed = removed
 
   // Bytes go first, since a new file can only be removed once it's empty again.
-  var by_file = Map<NodeId, List<Conflict>>()
-  writes_to = writes_by_file(changes)
-  for id, writes in writes_to {
-    invariant tree.keeps_others_work(old tree, session)
-
-    by_file[id] = rewind_file(edit tree, edit removed, id, session, writes)
+  writes = writes_by_file(changes)
+  by_file = rewind_files(edit tree, edit removed, session, writes)
+  spec middle = tree
+  spec still_removed = removed
+  prove every id: NodeId {
+    has_rewound(
+      content_of(middle, still_removed, id),
+      content_of(old tree, were_removed, id),
+      session,
+      writes_to(changes, id),
+      by_file.get(id) else [],
+    )
   }
 
   var conflicts = undo_names.rewind(edit tree, edit removed, changes)
-  for id, writes in writes_to {
+  spec for_names = conflicts
+  for id, to_file in writes {
+    invariant for_names.is_prefix_of(conflicts)
+    invariant every done, its_writes in writes {
+      _rest.has(done)
+        or if removed.has(done) {
+          are_all_listed(its_writes, conflicts)
+        } else {
+          keep_listing(conflicts, by_file.get(done) else [])
+        }
+    }
+
     // What was restored in a file that couldn't be brought back doesn't count.
-    conflicts.append(if removed.has(id) { all_gone(writes) } else { by_file[id] })
+    conflicts.append(if removed.has(id) { all_gone(to_file) } else { by_file[id] })
   }
 
+  spec unsorted = conflicts
   conflicts.sort_by(each => (-Int(each.number), each.range?.start else 0))
+  prove keep_listing(conflicts, unsorted)
+  prove every number: u32 {
+    if lists(for_names, number) { lists(conflicts, number) }
+  }
+
+  prove undo_names.are_reversed_or_listed(tree, old tree, changes, conflicts)
+  prove undo_names.are_rewound(tree, old tree, changes)
+  prove every id: NodeId {
+    if removed.has(id) {
+      are_all_listed(writes_to(changes, id), conflicts)
+    } else {
+      keep_listing(conflicts, by_file.get(id) else [])
+    }
+  }
+
   conflicts
 }
 
@@ -79,13 +117,56 @@ fn Progress.remainder(self, change: Change) -> Change? {
 }
 
 fn writes_by_file(changes: [Change]) -> Map<NodeId, List<Write>> {
+  claim every id: NodeId { (result.get(id) else []) == writes_to(changes, id) }
+
   var writes = Map<NodeId, List<Write>>()
-  for change in changes {
+  for index, change in changes {
+    invariant every id: NodeId { (writes.get(id) else []) == writes_to(changes[..index], id) }
+
     :wrote(displaced) = change.effect else continue
     writes.get_or_insert(change.node, []).push(Write { number: change.stamp.number, displaced })
   }
 
   writes
+}
+
+// Returns each file's conflicts.
+fn rewind_files(
+  edit tree: Tree,
+  edit removed: Removed,
+  session: SessionId,
+  writes: Map<NodeId, List<Write>>,
+) -> Map<NodeId, List<Conflict>> {
+  claim tree.keeps_others_work(old tree, session)
+    and keeps_names(tree, removed, old tree, old removed)
+  claim every id: NodeId {
+    now = content_of(tree, removed, id)
+    was = content_of(old tree, old removed, id)
+    if writes.get(id) is some(to_file) {
+      has_rewound(now, was, session, to_file, result.get(id) else [])
+    } else {
+      now == was and not result.has(id)
+    }
+  }
+
+  var by_file = Map<NodeId, List<Conflict>>()
+  for id, to_file in writes {
+    invariant tree.keeps_others_work(old tree, session)
+      and keeps_names(tree, removed, old tree, old removed)
+    invariant every other: NodeId {
+      now = content_of(tree, removed, other)
+      was = content_of(old tree, old removed, other)
+      if writes.get(other) is some(done) and not _rest.has(other) {
+        has_rewound(now, was, session, done, by_file.get(other) else [])
+      } else {
+        now == was and not by_file.has(other)
+      }
+    }
+
+    by_file[id] = rewind_file(edit tree, edit removed, id, session, to_file)
+  }
+
+  by_file
 }
 
 fn rewind_file(
@@ -96,6 +177,17 @@ fn rewind_file(
   writes: [Write],
 ) -> List<Conflict> {
   claim tree.keeps_others_work(old tree, session)
+  claim keeps_names(tree, removed, old tree, old removed)
+  claim has_rewound(
+    content_of(tree, removed, id),
+    content_of(old tree, old removed, id),
+    session,
+    writes,
+    result,
+  )
+  claim every other: NodeId {
+    other == id or content_of(tree, removed, other) == content_of(old tree, old removed, other)
+  }
 
   if edit tree.contents.get(id) is some(file) {
     return undo_bytes.rewind(edit file, session, writes)
@@ -109,15 +201,18 @@ fn rewind_file(
 }
 
 fn all_gone(writes: [Write]) -> List<Conflict> {
+  claim are_all_listed(writes, result)
+
   var conflicts = List<Conflict>()
-  for write in writes {
-    for extent in write.displaced {
-      conflict.add(edit conflicts, Conflict {
-        number: write.number,
-        range: extent.range,
-        reason: :gone,
-      })
-    }
+  for index, write in writes {
+    invariant are_all_listed(writes[..index], conflicts)
+
+    conflict.add_each(
+      edit conflicts,
+      write.number,
+      write.displaced.map(extent => extent.range),
+      :gone,
+    )
   }
 
   conflicts

@@ -10,12 +10,15 @@ import ./tree { Entry, Node, NodeId, Tree }
 pub type Removed = Map<NodeId, Node>
 
 pub fn removed_by(changes: [Change]) -> Removed {
+  claim every id: NodeId { result.get(id) == removed_node(changes, id) }
   claim every id, _ in result {
     any change in changes { change.node == id and change.effect is :removed(_) }
   }
 
   var removed: Removed = Map()
-  for change in changes {
+  for index, change in changes {
+    invariant every id: NodeId { removed.get(id) == removed_node(changes[..index], id) }
+
     if change.effect is :removed(node) { removed[change.node] = node }
   }
 

@@ -89,13 +89,28 @@ spec fn is_blocked(tree: Tree, step: Step) -> Bool {
   }
 }
 
+// What the oldest removal of a node took out of the tree.
+pub spec fn removed_node(changes: [Change], id: NodeId) -> Node? {
+  oldest = changes.last() else return none
+  if oldest.node == id and oldest.effect is :removed(node) {
+    node
+  } else {
+    removed_node(changes[..changes.size - 1], id)
+  }
+}
+
 // A file's bytes, whether it's in the tree or has been removed.
 pub spec fn content_of(tree: Tree, removed: Removed, id: NodeId) -> Content? {
   tree.contents.get(id) else removed.get(id)?.content
 }
 
 // Whether each file has the bytes that it had, unless it had none and is gone.
-spec fn keeps_contents(tree: Tree, removed: Removed, before: Tree, were_removed: Removed) -> Bool {
+pub spec fn keeps_contents(
+  tree: Tree,
+  removed: Removed,
+  before: Tree,
+  were_removed: Removed,
+) -> Bool {
   every id: NodeId {
     now = content_of(tree, removed, id)
     was = content_of(before, were_removed, id)
@@ -104,7 +119,7 @@ spec fn keeps_contents(tree: Tree, removed: Removed, before: Tree, were_removed:
   }
 }
 
-spec fn are_apart(tree: Tree, removed: Removed) -> Bool {
+pub spec fn are_apart(tree: Tree, removed: Removed) -> Bool {
   every id: NodeId { not (removed.has(id) and tree.has(id)) }
 }
 

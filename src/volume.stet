@@ -105,6 +105,12 @@ pub fn Volume.undo(edit self, name: Str) -> Outcome {
     }
   }
 
+  // Each change that earlier undos have left is reversed or listed.
+  claim if succeeds and @catalog.history.find_session(name) is some(id) {
+    pending = (old @catalog.undos.get(id) else Progress {}).pending(result.changes)
+    undo.is_complete(@catalog.tree, old @catalog.tree, id, pending, result.conflicts)
+  }
+
   // It changes no history, and nothing at all if it fails.
   claim identical(@catalog.history, old @catalog.history)
   claim if fails { identical(@catalog, old @catalog) }

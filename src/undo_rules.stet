@@ -1,0 +1,88 @@
+// What it means for a session's changes to have been undone. It's only for claims.
+part of undo
+
+// Whether each change is reversed or listed, and what nobody has touched since is restored.
+pub spec fn is_complete(
+  tree: Tree,
+  before: Tree,
+  session: SessionId,
+  changes: [Change],
+  conflicts: [Conflict],
+) -> Bool {
+  undo_names.are_reversed_or_listed(tree, before, changes, conflicts)
+    and undo_names.are_rewound(tree, before, changes)
+    and every id: NodeId {
+      is_file_complete(tree, before, session, changes, conflicts, id)
+    }
+}
+
+spec fn is_file_complete(
+  tree: Tree,
+  before: Tree,
+  session: SessionId,
+  changes: [Change],
+  conflicts: [Conflict],
+  id: NodeId,
+) -> Bool {
+  writes = writes_to(changes, id)
+  was = before.contents.get(id) else undo_names.removed_node(changes, id)?.content
+  start = was else return not tree.contents.has(id) and are_all_listed(writes, conflicts)
+  if tree.contents.get(id) is some(file) {
+    return undo_bytes.is_rewound(file, start, session, writes)
+      and undo_bytes.are_reversed_or_listed(file, writes, conflicts)
+  }
+
+  // A file may only be missing if the report says so, or if nothing would be left in it.
+  is_removal_listed = any change in changes {
+    change.node == id and change.effect is :removed(_) and lists(conflicts, change.stamp.number)
+  }
+
+  (is_removal_listed and are_all_listed(writes, conflicts))
+    or leaves_nothing(start, session, writes)
+}
+
+spec fn writes_to(changes: [Change], id: NodeId) -> [Write] {
+  oldest = changes.last() else return []
+  newer = writes_to(changes[..changes.size - 1], id)
+  if oldest.node == id and oldest.effect is :wrote(displaced) {
+    newer + [Write { number: oldest.stamp.number, displaced }]
+  } else {
+    newer
+  }
+}
+
+spec fn are_all_listed(writes: [Write], conflicts: [Conflict]) -> Bool {
+  every write in writes {
+    every offset: Size {
+      if covers(write.displaced, offset) { lists_byte(conflicts, write.number, offset) }
+    }
+  }
+}
+
+spec fn leaves_nothing(file: Content, session: SessionId, writes: [Write]) -> Bool {
+  every offset: Size {
+    due = undo_bytes.rewound(file.cell_at(offset), offset, session, writes)
+    due.stamp is none or due.source is :absent
+  }
+}
+
+// The rest is only for the proof.
+
+spec fn has_rewound(
+  now: Content?,
+  was: Content?,
+  session: SessionId,
+  writes: [Write],
+  conflicts: [Conflict],
+) -> Bool {
+  start = was else return now is none and are_all_listed(writes, conflicts)
+  now is some(file)
+    and undo_bytes.is_rewound(file, start, session, writes)
+    and undo_bytes.are_reversed_or_listed(file, writes, conflicts)
+}
+
+spec fn keeps_names(tree: Tree, removed: Removed, before: Tree, were_removed: Removed) -> Bool {
+  identical(tree.entries, before.entries) and every id: NodeId {
+    tree.is_folder(id) == before.is_folder(id) and removed.has(id) == were_removed.has(id)
+  }
+}
