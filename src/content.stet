@@ -86,6 +86,10 @@ pub spec fn covers(extents: [Extent], offset: Int) -> Bool {
   any extent in extents { extent.range.has(offset) }
 }
 
+pub spec fn holds(extents: [Extent], offset: Int, cell: Cell) -> Bool {
+  any extent in extents { extent.range.has(offset) and extent.cell == cell }
+}
+
 // Whether the extents are ascending, and cover exactly the bytes from `start` up to `end`.
 pub spec fn tile(extents: [Extent], start: Int, end: Int) -> Bool {
   are_inside = every extent in extents { start <= extent.range.start and extent.range.end <= end }

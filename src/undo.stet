@@ -4,7 +4,7 @@ part undo_rules
 
 import ./change { Change, are_newest_first }
 import ./conflict { Conflict, keep_listing, lists, lists_byte }
-import ./content { Content, Extent, SessionId, covers }
+import ./content { Cell, Content, Extent, SessionId, covers, holds }
 import ./range as ranges { Range }
 import ./tree { NodeId, Tree }
 import ./undo_bytes { Write }
@@ -26,6 +26,7 @@ pub fn undo(
 
   claim tree.keeps_others_work(old tree, session)
   claim is_complete(tree, old tree, session, (old progress).pending(history), result)
+  claim progress.remembers(history, result)
 
   conflicts = reverse_all(edit tree, session, progress.pending(history))
   if history.first() is some(newest) { progress.tried = newest.stamp.number }
@@ -98,7 +99,11 @@ fn reverse_all(edit tree: Tree, session: SessionId, changes: [Change]) -> List<C
 pub fn Progress.pending(self, history: [Change]) -> List<Change> {
   claim if are_newest_first(history) { are_newest_first(result) }
   claim every part in result {
-    any change in history { change.stamp == part.stamp }
+    any change in history { @leaves(change, part) }
+  }
+
+  claim every change in history {
+    @leaves(change, none) or any part in result { @leaves(change, part) }
   }
 
   history.filter_map(change => @remainder(change))
@@ -106,14 +111,27 @@ pub fn Progress.pending(self, history: [Change]) -> List<Change> {
 
 // Returns the part of a change that hasn't been reversed yet.
 fn Progress.remainder(self, change: Change) -> Change? {
-  claim if result is some(part) { part.stamp == change.stamp }
+  claim @leaves(change, result)
 
   if change.stamp.number > @tried { return change }
   left = try @unresolved.get(change.stamp.number)
   :wrote(displaced) = change.effect else return change
-  parts = displaced.flat_map(extent => ranges.clip(left, extent.range)
-    .map(range => Extent { ..extent, range }))
-  Change { ..change, effect: :wrote(parts) }
+  Change { ..change, effect: :wrote(clip_extents(displaced, left)) }
+}
+
+fn clip_extents(extents: [Extent], left: [Range]) -> List<Extent> {
+  require every index in 1..left.size { left[index - 1].end <= left[index].start }
+  claim are_clipped(result, extents, left)
+
+  prove ranges.ascend(left)
+  var parts = List<Extent>()
+  for index, extent in extents {
+    invariant are_clipped(parts, extents[..index], left)
+
+    parts.append(ranges.clip(left, extent.range).map(range => Extent { ..extent, range }))
+  }
+
+  parts
 }
 
 fn writes_by_file(changes: [Change]) -> Map<NodeId, List<Write>> {
@@ -219,8 +237,12 @@ fn all_gone(writes: [Write]) -> List<Conflict> {
 }
 
 fn ranges_by_change(conflicts: [Conflict]) -> Map<u32, List<Range>> {
+  claim are_grouped(result, conflicts)
+
   var by_change = Map<u32, List<Range>>()
-  for each in conflicts {
+  for index, each in conflicts {
+    invariant are_grouped(by_change, conflicts[..index])
+
     edit left = by_change.get_or_insert(each.number, [])
     if each.range is some(range) { ranges.append(edit left, range) }
   }

@@ -1,7 +1,7 @@
 // Reverses one session's writes to one file. It only edits the extent map: the displaced bytes are
 // still where they were in the image, so none is read or copied.
 import ./conflict { Conflict, lists_byte }
-import ./content { Cell, Content, Extent, SessionId, Stamp, covers, tile }
+import ./content { Cell, Content, Extent, SessionId, Stamp, covers, holds, tile }
 import ./range as ranges { Range }
 
 pub data Write { number: u32, displaced: List<Extent> }
@@ -48,10 +48,6 @@ pub spec fn are_reversed_or_listed(file: Content, writes: [Write], conflicts: [C
 // Whether one of the writes from `first` on displaced this cell.
 spec fn was_displaced(cell: Cell, offset: Int, writes: [Write], first: Int) -> Bool {
   any index, write in writes { index >= first and holds(write.displaced, offset, cell) }
-}
-
-spec fn holds(extents: [Extent], offset: Int, cell: Cell) -> Bool {
-  any extent in extents { extent.range.has(offset) and extent.cell == cell }
 }
 
 // Parts of writes, each with its write's number.

@@ -66,6 +66,36 @@ spec fn leaves_nothing(file: Content, session: SessionId, writes: [Write]) -> Bo
   }
 }
 
+// Whether `part` is all that earlier undos have left of a change, and no more.
+spec fn Progress.leaves(self, change: Change, part: Change?) -> Bool {
+  if change.stamp.number > @tried { return part == change }
+  left = @unresolved.get(change.stamp.number) else return part is none
+  :wrote(displaced) = change.effect else return part == change
+  part is some(write)
+    and write.stamp == change.stamp
+    and write.node == change.node
+    and write.effect is :wrote(extents)
+    and are_clipped(extents, displaced, left)
+}
+
+spec fn are_clipped(parts: [Extent], whole: [Extent], left: [Range]) -> Bool {
+  every offset: Size, cell: Cell {
+    holds(parts, offset, cell) == (holds(whole, offset, cell) and ranges.include(left, offset))
+  }
+}
+
+// Whether what's left for the next undo is just what has been listed.
+pub spec fn Progress.remembers(self, history: [Change], conflicts: [Conflict]) -> Bool {
+  (history.is_empty() or @tried == history[0].stamp.number) and are_grouped(@unresolved, conflicts)
+}
+
+spec fn are_grouped(by_change: Map<u32, List<Range>>, conflicts: [Conflict]) -> Bool {
+  has_changes = every number: u32 { by_change.has(number) == lists(conflicts, number) }
+  has_changes and every number: u32, offset: Size {
+    ranges.include(by_change.get(number) else [], offset) == lists_byte(conflicts, number, offset)
+  }
+}
+
 // The rest is only for the proof.
 
 spec fn has_rewound(

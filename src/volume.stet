@@ -105,10 +105,17 @@ pub fn Volume.undo(edit self, name: Str) -> Outcome {
     }
   }
 
-  // Each change that earlier undos have left is reversed or listed.
+  // Each change that earlier undos have left is reversed or listed, and what's listed is left.
   claim if succeeds and @catalog.history.find_session(name) is some(id) {
     pending = (old @catalog.undos.get(id) else Progress {}).pending(result.changes)
     undo.is_complete(@catalog.tree, old @catalog.tree, id, pending, result.conflicts)
+      and @catalog.undos.get(id) is some(progress)
+      and progress.remembers(result.changes, result.conflicts)
+  }
+
+  claim every id: SessionId {
+    id == (old @catalog.history).id_of(name)
+      or @catalog.undos.get(id) == (old @catalog.undos).get(id)
   }
 
   // It changes no history, and nothing at all if it fails.
