@@ -32,6 +32,16 @@ pub spec fn are_newest_first(changes: [Change]) -> Bool {
 }
 
 pub fn Change.displaced_extents(self) -> List<Extent> {
+  claim match @effect {
+    :wrote(displaced) => result == displaced
+    :removed(node) => if node.content is some(file) {
+      tile(result, 0, file.size()) and every extent in result { file.has_extent(extent) }
+    } else {
+      result.is_empty()
+    }
+    :created | :moved(_) => result.is_empty()
+  }
+
   match @effect {
     :wrote(displaced) => displaced
     :removed(node) => if node.content is some(file) { file.extents(0, file.size()) } else { [] }

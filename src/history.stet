@@ -2,7 +2,7 @@
 // first. Each record links to its session's previous one, so that undo can skip everyone else's.
 import bytes { Bytes }
 import ./change { Change }
-import ./content { SessionId, Stamp }
+import ./content { Extent, SessionId, Stamp }
 import ./image { Damage, Image, block_size, blocks_of }
 import ./range { Range }
 import ./record_log { RecordLog }
@@ -30,10 +30,21 @@ pub type History {
 
 pub History is Bytes
 
-pub fn History.new(limit: Size) -> History { History { limit, log: RecordLog() } }
+pub fn History.new(limit: Size) -> History {
+  claim result.limit == limit and result.fits()
+
+  History { limit, log: RecordLog() }
+}
 
 // Counts the records, and the whole of each block that they stop from being reused.
 pub fn History.space_used(self) -> Size { @log.space_used() + @holds.size * block_size }
+
+// Whether the records and the displaced bytes fit in the limit, and so do the blocks that they keep
+// in use. It's worked out without `space_used`.
+pub spec fn History.fits(self) -> Bool {
+  @log.total_size() + @holds.size * block_size <= @limit
+    and (@log.pages.size + @holds.size) * block_size <= @limit
+}
 
 pub fn History.keep_blocks(self, edit image: Image) {
   for block in @log.pages + @holds.keys() { image.keep(Range { start: block, end: block + 1 }) }
@@ -86,8 +97,16 @@ pub fn History.add(edit self, edit image: Image, take change: Change) {
 
   claim @keeps_names(old self)
   claim if succeeds { @space_used() <= old @limit }
+  claim @limit == old @limit and if succeeds { @fits() }
 
-  for_each_block(change, block => { @holds.get_or_insert(block, 0) += 1 })
+  // The change is stored and its blocks are held. Nothing expires while there's room.
+  claim if succeeds {
+    last hold(_, held) returned _ and held == old change and RecordLog.append.calls.size == 1
+  }
+
+  claim before History.expire_oldest(history, _) { history.space_used() > history.limit }
+
+  hold(edit @holds, change)
   edit session = @sessions[change.stamp.session]
   session.count = change.stamp.number
   session.newest =
@@ -102,18 +121,86 @@ pub fn History.add(edit self, edit image: Image, take change: Change) {
 }
 
 fn History.expire_oldest(edit self, edit image: Image) {
+  // The change whose record goes is the one that lets go of its blocks, and is counted as expired.
+  claim if succeeds {
+    last decode returned record
+      and @sessions.get(record.change.stamp.session)?.expired == record.change.stamp.number
+      and are_held(old @holds, @holds, record.change.displaced_extents())
+  }
+
   change = decode(@log.remove_oldest(edit image)).change
   @sessions[change.stamp.session].expired = change.stamp.number
-  for_each_block(change, block => {
-    @holds[block] -= 1
-    if @holds[block] == 0 { _ = @holds.swap_remove(block) }
-  })
+  release(edit @holds, change)
 }
 
-fn for_each_block(change: Change, visit: fn(Size)) {
-  for extent in change.displaced_extents() {
+// Whether `more` is `fewer` with one hold added on each block for each extent that's in it.
+spec fn are_held(more: Map<Size, Size>, fewer: Map<Size, Size>, extents: [Extent]) -> Bool {
+  every block: Size {
+    holds_on(more, block) == holds_on(fewer, block) + count_in(extents, block)
+  }
+}
+
+spec fn holds_on(holds: Map<Size, Size>, block: Size) -> Int { holds.get(block) else 0 }
+
+spec fn count_in(extents: [Extent], block: Int) -> Int {
+  extents.count(
+    extent => extent.cell.source is :stored(shift)
+      and extent.range.start + shift < (block + 1) * block_size
+      and block * block_size < extent.range.end + shift
+  )
+}
+
+// Whether it has only blocks that are held, so that its size counts those.
+spec fn is_tidy(holds: Map<Size, Size>) -> Bool {
+  every _, count in holds { count > 0 }
+}
+
+fn hold(edit holds: Map<Size, Size>, change: Change) {
+  claim are_held(holds, old holds, change.displaced_extents())
+  claim if is_tidy(old holds) { is_tidy(holds) }
+
+  extents = change.displaced_extents()
+  for index, extent in extents {
+    invariant are_held(holds, old holds, extents[..index])
+    invariant if is_tidy(old holds) { is_tidy(holds) }
+
     blocks = blocks_of(extent.addresses() else continue)
-    for block in blocks.start..blocks.end { visit(block) }
+    spec before = holds
+    for block in blocks.start..blocks.end {
+      invariant every each: Size {
+        holds_on(holds, each)
+          == holds_on(before, each) + if blocks.start <= each < block { 1 } else { 0 }
+      }
+
+      invariant if is_tidy(old holds) { is_tidy(holds) }
+
+      holds.get_or_insert(block, 0) += 1
+    }
+  }
+}
+
+fn release(edit holds: Map<Size, Size>, change: Change) {
+  claim are_held(old holds, holds, change.displaced_extents())
+  claim if is_tidy(old holds) { is_tidy(holds) }
+
+  extents = change.displaced_extents()
+  for index, extent in extents {
+    invariant are_held(old holds, holds, extents[..index])
+    invariant if is_tidy(old holds) { is_tidy(holds) }
+
+    blocks = blocks_of(extent.addresses() else continue)
+    spec before = holds
+    for block in blocks.start..blocks.end {
+      invariant every each: Size {
+        holds_on(before, each)
+          == holds_on(holds, each) + if blocks.start <= each < block { 1 } else { 0 }
+      }
+
+      invariant if is_tidy(old holds) { is_tidy(holds) }
+
+      holds[block] -= 1
+      if holds[block] == 0 { _ = holds.swap_remove(block) }
+    }
   }
 }
 

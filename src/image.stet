@@ -38,8 +38,14 @@ data Run { block: Size = 0, bytes: List<u8> = [] }
 fn Run.start(self) -> Size { @block * block_size }
 fn Run.end(self) -> Size { @start() + @bytes.size }
 
+pub spec fn reaches_into(addresses: Range, block: Int) -> Bool {
+  addresses.start < (block + 1) * block_size and block * block_size < addresses.end
+}
+
 // The numbers of the blocks that hold these addresses.
 pub fn blocks_of(addresses: Range) -> Range {
+  claim every block: Size { result.has(block) == reaches_into(addresses, block) }
+
   Range { start: addresses.start / block_size, end: addresses.end.ceil_div(block_size) }
 }
 

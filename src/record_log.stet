@@ -18,19 +18,34 @@ pub fn RecordLog.end(self) -> Size {
   (@start / block_size + @pages.size) * block_size + @tail.size
 }
 
+// The total size of the records that it holds, with the 8 bytes before each.
+pub spec fn RecordLog.total_size(self) -> Int {
+  @pages.size * block_size + @tail.size - @start % block_size
+}
+
 pub fn RecordLog.is_empty(self) -> Bool { @start == @end() }
 
 pub fn RecordLog.space_used(self) -> Size {
+  claim result >= @total_size() and result >= @pages.size * block_size
+
   @pages.size * block_size + min(@tail.size, @end() - @start)
 }
 
 // Returns the record's position.
 pub fn RecordLog.append(edit self, edit image: Image, record: [u8]) -> Size {
+  claim if succeeds {
+    result == (old self).end() and @total_size() == (old self).total_size() + 8 + record.size
+  }
+
+  claim @start == old @start
+
   position = @end()
   @tail.put_le64(u64(record.size))
   @tail.extend(record)
   full_pages = @tail.size / block_size
   for index in 0..full_pages {
+    invariant @pages.size == old @pages.size + index
+
     @pages.push(image.store_block(@tail.chunk(index, block_size)))
   }
 
@@ -44,6 +59,8 @@ pub fn RecordLog.record_at(self, edit image: Image, position: Size) -> List<u8> 
 }
 
 pub fn RecordLog.remove_oldest(edit self, edit image: Image) -> List<u8> {
+  claim if succeeds { @total_size() == (old self).total_size() - 8 - result.size }
+
   record = @record_at(edit image, @start)
   next = @start + 8 + record.size
   @pages.remove_range(0, next / block_size - @start / block_size)
@@ -52,6 +69,8 @@ pub fn RecordLog.remove_oldest(edit self, edit image: Image) -> List<u8> {
 }
 
 fn RecordLog.bytes_at(self, edit image: Image, position: Size, size: Size) -> List<u8> {
+  claim if succeeds { result.size == size and position + size <= @end() }
+
   if position < @start or position + size > @end() { fail Damage.bad_history }
   var found = List<u8>()
   while found.size < size {

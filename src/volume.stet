@@ -63,6 +63,8 @@ spec fn Catalog.has_taken(self, before: Catalog, session: Str, action: Action) -
 
 pub fn Volume.apply(edit self, session: Str, action: Action) {
   claim if succeeds { @catalog.has_taken(old @catalog, session, action) }
+  claim if succeeds and (old @catalog.history).fits() { @catalog.history.fits() }
+  claim @catalog.history.limit == old @catalog.history.limit
 
   var recorder = Recorder { last: @catalog.history.resume(session) }
   spec first = recorder.last
@@ -70,6 +72,7 @@ pub fn Volume.apply(edit self, session: Str, action: Action) {
   spec last = recorder.last
   for index, change in take recorder.changes {
     invariant @catalog.history.count_of(first.session) == first.number + index
+    invariant if (old @catalog.history).fits() { @catalog.history.fits() }
     invariant @catalog.history.keeps_names(old @catalog.history)
     invariant @catalog.history.sessions.get(first.session)?.name == session
     invariant every other: SessionId {
