@@ -46,8 +46,23 @@ pub spec fn History.fits(self) -> Bool {
     and (@log.pages.size + @holds.size) * block_size <= @limit
 }
 
+pub spec fn History.uses(self, block: Size) -> Bool { @log.pages.has(block) or @holds.has(block) }
+
 pub fn History.keep_blocks(self, edit image: Image) {
-  for block in @log.pages + @holds.keys() { image.keep(Range { start: block, end: block + 1 }) }
+  claim if succeeds {
+    every block: Size {
+      image.has_taken(block) == ((old image).has_taken(block) or @uses(block))
+    }
+  }
+
+  blocks = @log.pages + @holds.keys()
+  for index, block in blocks {
+    invariant every each: Size {
+      image.has_taken(each) == ((old image).has_taken(each) or blocks[..index].has(each))
+    }
+
+    image.keep(Range { start: block, end: block + 1 })
+  }
 }
 
 // The id that the session with this name has, or will have once it's added.

@@ -32,6 +32,15 @@ pub type Image {
   last_read: Run = Run {},
 }
 
+pub spec fn Image.has_taken(self, block: Int) -> Bool { @is_taken.get(block) else false }
+
+// Whether it has taken these blocks since `before`, and has taken or freed no others.
+pub spec fn Image.has_added(self, before: Image, start: Int, end: Int) -> Bool {
+  every block: Size {
+    @has_taken(block) == (before.has_taken(block) or start <= block < end)
+  }
+}
+
 // The contents of consecutive blocks.
 data Run { block: Size = 0, bytes: List<u8> = [] }
 
@@ -132,6 +141,8 @@ fn Image.publish(self, header: [u8]) {
 
 // Marks blocks that the catalog refers to. Call this for all of them before storing anything.
 pub fn Image.keep(edit self, blocks: Range) {
+  claim if succeeds { @has_added(old self, blocks.start, blocks.end) }
+
   if blocks.end > @is_taken.size { fail Damage.bad_catalog }
   @take_blocks(blocks)
 }
@@ -145,10 +156,14 @@ fn Image.take_blocks(edit self, blocks: Range) {
 // Takes the first run of free blocks that's long enough, which may go past the end of the file.
 fn Image.allocate(edit self, count: Size) -> Size {
   require count > 0
+  claim @has_added(old self, result, result + count)
+  claim every block in result..result + count { not (old self).has_taken(block) }
 
   while @next_free < @is_taken.size and @is_taken[@next_free] { @next_free += 1 }
   var start = @next_free, end = @next_free
   while end < start + count and end < @is_taken.size {
+    invariant every block in start..end { not @has_taken(block) }
+
     if @is_taken[end] { start = end + 1 }
     end += 1
   }

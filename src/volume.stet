@@ -1,9 +1,9 @@
 // An open volume: the tree and the history, on an image. Nothing is saved until `commit`.
 import bytes { Bytes }
 import ./change { Action, Position, Recorder, VolumePath }
-import ./content { SessionId }
+import ./content { Content, SessionId, covers }
 import ./history { History }
-import ./image as images { Access, Damage, Image, blocks_of }
+import ./image as images { Access, Damage, Image, blocks_of, block_size }
 import ./outcome { Outcome }
 import ./range { total_size }
 import ./stamps
@@ -21,6 +21,8 @@ pub fn format(path: Path, history_limit: Size) {
 }
 
 pub fn Volume.open(path: Path, access: Access) -> Volume {
+  claim if succeeds and access is :read_write { result.keeps_all() }
+
   (image, saved) = images.open(path, access)
   catalog = bytes.try_decode<Catalog>(saved) else fail Damage.bad_catalog
   var volume = Volume { image, catalog }
@@ -28,13 +30,54 @@ pub fn Volume.open(path: Path, access: Access) -> Volume {
   volume
 }
 
+// Whether no block can be given out that the history or a file still needs.
+spec fn Volume.keeps_all(self) -> Bool {
+  keeps_history(@image, @catalog.history)
+    and every _, file in @catalog.tree.contents { keeps_file(@image, file) }
+}
+
+spec fn keeps_history(image: Image, history: History) -> Bool {
+  every block: Size {
+    if history.uses(block) { image.has_taken(block) }
+  }
+}
+
+spec fn keeps_file(image: Image, file: Content) -> Bool {
+  every offset: Size { keeps_byte(image, file, offset) }
+}
+
+spec fn keeps_byte(image: Image, file: Content, offset: Int) -> Bool {
+  :stored(shift) = file.cell_at(offset).source else return true
+  image.has_taken((offset + shift) / block_size)
+}
+
 // There's no free list to get out of step. A block is free if no file or record refers to it.
 fn Volume.keep_blocks(edit self) {
+  claim if succeeds { @keeps_all() }
+
   @catalog.history.keep_blocks(edit @image)
   for _, file in @catalog.tree.contents {
-    for extent in file.extents(0, file.size()) {
-      if extent.addresses() is some(addresses) { @image.keep(blocks_of(addresses)) }
+    invariant keeps_history(@image, @catalog.history)
+    invariant every id, done in @catalog.tree.contents { _rest.has(id) or keeps_file(@image, done) }
+
+    keep_file(edit @image, file)
+  }
+}
+
+fn keep_file(edit image: Image, file: Content) {
+  claim if succeeds {
+    keeps_file(image, file)
+      and every block: Size { image.has_taken(block) or not (old image).has_taken(block) }
+  }
+
+  extents = file.extents(0, file.size())
+  for index, extent in extents {
+    invariant every block: Size { image.has_taken(block) or not (old image).has_taken(block) }
+    invariant every offset: Size {
+      if covers(extents[..index], offset) { keeps_byte(image, file, offset) }
     }
+
+    if extent.addresses() is some(addresses) { image.keep(blocks_of(addresses)) }
   }
 }
 
