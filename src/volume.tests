@@ -39,3 +39,63 @@ test "a volume whose history expires agrees with an office in memory" (seed: u32
     expect found.replace("\0", ".") == office.text_of(id).bytes
   }
 }
+
+// Counts the blocks that only the history keeps from reuse, by overwriting all that are free.
+fn blocks_kept_by_history() -> Int {
+  var volume = Volume.open("v", :read_write)
+  total = Fs.files["v"].size / block_size
+  var free = 0
+  while volume.image.store_block(List.filled(block_size, u8('?'))) < total { free += 1 }
+
+  var in_files = Set<Size>()
+  for _, file in volume.tree().contents {
+    for extent in file.extents(0, file.size()) {
+      addresses = extent.addresses() else continue
+      for block in addresses.start / block_size..=(addresses.end - 1) / block_size {
+        in_files.add(block)
+      }
+    }
+  }
+
+  root_size = Int(Fs.files["v"].load_le64(16))
+  total - free - in_files.size - 2 - root_size.ceil_div(block_size)
+}
+
+// Sessions' writes share blocks and span them, so a change can displace part of one or several.
+fn change_at_random(edit volume: Volume, edit rng: random.Rng) {
+  session = "{rng.below(3)}"
+  path = ["a", "d/a", "d/b"][rng.below(3)]
+  if volume.tree().find("d") is none { volume.apply(session, :make_folder("d")) }
+  data = List.filled(rng.below([10, 5000, 20_000][rng.below(3)]), u8('x'))
+  match if volume.tree().find(path) is none { 0 } else { rng.below(7) } {
+    0 => volume.write(session, path, :whole_file, data)
+    1 | 2 => volume.write(session, path, :offset(rng.below(9000)), data)
+    3 => volume.apply(session, :truncate(path, rng.below(9000)))
+    4 => for _ in 0..40 { volume.write(session, path, :offset(rng.below(9000)), "y") }
+    5 => volume.apply(session, :remove(if rng.below(2) == 0 { path } else { "d" }))
+    else => if volume.history().find_session(session) is not none { _ = volume.undo(session) }
+  }
+}
+
+test "the blocks that the history keeps from reuse fit in its limit" (seed: u32) {
+  var rng = random.new(seed)
+  limit = rng.below(60_000)
+  format("v", limit)
+  for _ in 0..15 {
+    var volume = Volume.open("v", :read_write)
+    for _ in 0..=rng.below(3) { change_at_random(edit volume, edit rng) }
+    volume.commit()
+    expect 0 <= blocks_kept_by_history() * block_size <= limit
+  }
+
+  // Nothing that was overwritten is needed, even once all the history has been brought back.
+  var volume = Volume.open("v", :read_only)
+  for session in copy volume.history().sessions.reversed() {
+    _ = volume.undo(session.name)
+    for id in volume.tree().contents.keys() {
+      volume.read(volume.tree().path_of(id) else panic("it's in the tree"), piece => {
+        expect not piece.has('?')
+      })
+    }
+  }
+}
