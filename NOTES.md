@@ -4,6 +4,7 @@
 - **Should a file that both sessions wrote be merged, or left whole?** The spec works in byte ranges, so undo restores every byte that nobody else wrote, and lists the rest. The result can be a mix that the file's application can't open. `undo --dry-run` names those files first.
 - **Should an undo be undoable?** Today it isn't. It records no history, so it can't push out the history that it or a later undo needs.
 - **Should a partly expired session be undone at all?** Today the changes that are still in the history are reversed, and the session is reported as incomplete.
+- **Should undo finish when two sessions each block the other?** If one session truncates a file and another then appends, undoing the first puts the old tail after the appended bytes. Today both then stay in conflict for good, and the old bytes under the append can't be reached. Undoing the later session first restores everything.
 
 ## Rules that must always hold
 1. Undo never alters a byte that another session wrote later, even if they wrote the same value.
@@ -24,7 +25,7 @@ Bytes
 Names
 - History follows a file, not its path. A moved file goes back with any later edits, into its old folder even if that has been renamed.
 - If the old folder is gone, a folder that now has its path stands in for it. Undo doesn't make one.
-- A file that the session created keeps its present name if another session has written to it. A folder that it created stays if it isn't empty.
+- A file that the session created keeps its present name if another session has written to it. If the session also removed it, it comes back under the name that it was created with. A folder that it created stays if it isn't empty.
 - A name that a file only passed through needn't be free, unless files swapped names through it.
 - If the session removed two files that had the same name, the later one gets the name back.
 

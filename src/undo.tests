@@ -49,3 +49,26 @@ test "a session can go on after an undo, and be undone again" {
     expect office.state() == "a=form"
   }
 }
+
+test "someone's edit to a new file comes back under the file's first name, if the session removed it" {
+  var office = Office([("a", "form")])
+  for round in 0..2 {
+    office.write(job, "tmp", "XX")
+    office.act(job, :move("tmp", "a"))
+    if round == 0 { office.write(secretary, "a", "!", :end_of_file) }
+  }
+
+  expect office.undo(job).map(each => Int(each.number)) == [2, 1]
+  expect office.state() == "a=form tmp=XX!"
+}
+
+test "undoing a truncation first leaves a later append in conflict for good" {
+  var office = Office([("a", "abcdef")])
+  office.act(job, :truncate("a", 0))
+  office.write(secretary, "a", "12", :end_of_file)
+  for _ in 0..2 {
+    expect office.undo(job).map(each => each.reason) == [:overwritten(secretary)]
+    expect office.undo(secretary).map(each => each.reason) == [:other_bytes_follow]
+    expect office.state() == "a=12cdef"
+  }
+}
