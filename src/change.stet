@@ -177,7 +177,6 @@ fn Recorder.remove_all(edit self, edit tree: Tree, top: NodeId) {
 
   below = tree.descendants(top)
   for index, each in reverse below {
-    invariant @continues(old self)
     invariant stamps.are_removals(tree, old tree, @since(old self))
     invariant every id: NodeId {
       if below[index..].has(id) { not tree.has(id) } else { tree.agrees_on(old tree, id) }

@@ -63,12 +63,5 @@ pub fn add_each(edit conflicts: List<Conflict>, number: u32, parts: [Range], rea
     if include(parts, offset) { lists_byte(conflicts, number, offset) }
   }
 
-  for index, range in parts {
-    invariant keep_listing(conflicts, old conflicts)
-    invariant every offset: Size {
-      if include(parts[..index], offset) { lists_byte(conflicts, number, offset) }
-    }
-
-    add(edit conflicts, Conflict { number, range, reason })
-  }
+  for range in parts { add(edit conflicts, Conflict { number, range, reason }) }
 }

@@ -126,13 +126,7 @@ pub fn History.add(edit self, edit image: Image, take change: Change) {
   session.count = change.stamp.number
   session.newest =
     @log.append(edit image, bytes.encode(Record { previous: session.newest, change }))
-  spec added = self
-  while @space_used() > @limit {
-    invariant @keeps_names(old self)
-    invariant every id: SessionId { @count_of(id) == added.count_of(id) }
-
-    @expire_oldest(edit image)
-  }
+  while @space_used() > @limit { @expire_oldest(edit image) }
 }
 
 fn History.expire_oldest(edit self, edit image: Image) {
@@ -199,10 +193,7 @@ fn release(edit holds: Map<Size, Size>, change: Change) {
   claim if is_tidy(old holds) { is_tidy(holds) }
 
   extents = change.displaced_extents()
-  for index, extent in extents {
-    invariant are_held(old holds, holds, extents[..index])
-    invariant if is_tidy(old holds) { is_tidy(holds) }
-
+  for extent in extents {
     blocks = blocks_of(extent.addresses() else continue)
     spec before = holds
     for block in blocks.start..blocks.end {

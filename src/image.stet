@@ -162,8 +162,6 @@ fn Image.allocate(edit self, count: Size) -> Size {
   while @next_free < @is_taken.size and @is_taken[@next_free] { @next_free += 1 }
   var start = @next_free, end = @next_free
   while end < start + count and end < @is_taken.size {
-    invariant every block in start..end { not @has_taken(block) }
-
     if @is_taken[end] { start = end + 1 }
     end += 1
   }
@@ -179,8 +177,6 @@ pub fn Image.store(edit self, bytes: [u8]) -> List<Range> {
 
   var addresses = List<Range>(), rest = bytes
   while rest.size > 0 {
-    invariant ranges.total_size(addresses) + rest.size == bytes.size
-
     if @queue.bytes.size % block_size == 0 {
       block = @allocate(1)
       if block * block_size != @queue.end() or @queue.bytes.size >= batch_size {

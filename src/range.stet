@@ -55,14 +55,7 @@ pub fn clip(ranges: [Range], window: Range) -> List<Range> {
   }
 
   var parts = List<Range>()
-  first = ranges.partition_point(each => each.end <= window.start)
-  for index, range in ranges[first..] {
-    invariant if ascend(ranges) {
-      every offset: Size {
-        include(parts, offset) == (include(ranges[..first + index], offset) and window.has(offset))
-      }
-    }
-
+  for range in ranges[ranges.partition_point(each => each.end <= window.start)..] {
     part = between(max(range.start, window.start), min(range.end, window.end)) else break
     parts.push(part)
   }

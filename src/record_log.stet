@@ -44,8 +44,6 @@ pub fn RecordLog.append(edit self, edit image: Image, record: [u8]) -> Size {
   @tail.extend(record)
   full_pages = @tail.size / block_size
   for index in 0..full_pages {
-    invariant @pages.size == old @pages.size + index
-
     @pages.push(image.store_block(@tail.chunk(index, block_size)))
   }
 

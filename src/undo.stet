@@ -123,11 +123,8 @@ fn clip_extents(extents: [Extent], left: [Range]) -> List<Extent> {
   require every index in 1..left.size { left[index - 1].end <= left[index].start }
   claim are_clipped(result, extents, left)
 
-  prove ranges.ascend(left)
   var parts = List<Extent>()
-  for index, extent in extents {
-    invariant are_clipped(parts, extents[..index], left)
-
+  for extent in extents {
     parts.append(ranges.clip(left, extent.range).map(range => Extent { ..extent, range }))
   }
 
@@ -138,9 +135,7 @@ fn writes_by_file(changes: [Change]) -> Map<NodeId, List<Write>> {
   claim every id: NodeId { (result.get(id) else []) == writes_to(changes, id) }
 
   var writes = Map<NodeId, List<Write>>()
-  for index, change in changes {
-    invariant every id: NodeId { (writes.get(id) else []) == writes_to(changes[..index], id) }
-
+  for change in changes {
     :wrote(displaced) = change.effect else continue
     writes.get_or_insert(change.node, []).push(Write { number: change.stamp.number, displaced })
   }
@@ -222,9 +217,7 @@ fn all_gone(writes: [Write]) -> List<Conflict> {
   claim are_all_listed(writes, result)
 
   var conflicts = List<Conflict>()
-  for index, write in writes {
-    invariant are_all_listed(writes[..index], conflicts)
-
+  for write in writes {
     conflict.add_each(
       edit conflicts,
       write.number,

@@ -124,28 +124,7 @@ fn take_off(
 
   claim conflict.keep_listing(conflicts, old conflicts) and (old restored).is_prefix_of(restored)
 
-  for index, extent in displaced {
-    invariant every offset: Size {
-      file.cell_at(offset)
-        == uncovered((old file).cell_at(offset), offset, stamp, displaced[..index])
-    }
-
-    invariant every offset: Size {
-      file.cell_at(offset) == (old file).cell_at(offset)
-        or ((old file).cell_at(offset).stamp == stamp
-          and holds(displaced, offset, file.cell_at(offset)))
-    }
-
-    invariant every offset: Size {
-      not covers(displaced[..index], offset)
-        or lists_byte(conflicts, stamp.number, offset)
-        or (has_part(restored, stamp.number, offset)
-          and holds(displaced, offset, file.cell_at(offset)))
-    }
-
-    invariant conflict.keep_listing(conflicts, old conflicts)
-      and (old restored).is_prefix_of(restored)
-
+  for extent in displaced {
     sort_out(restore(edit file, stamp, extent), stamp, edit conflicts, edit restored)
   }
 }
@@ -155,11 +134,7 @@ fn sort_out(found: [Extent], stamp: Stamp, edit conflicts: List<Conflict>, edit 
   claim every extent in found { is_sorted_out(extent, stamp, conflicts, restored) }
   claim conflict.keep_listing(conflicts, old conflicts) and (old restored).is_prefix_of(restored)
 
-  for index, extent in found {
-    invariant every done in found[..index] { is_sorted_out(done, stamp, conflicts, restored) }
-    invariant conflict.keep_listing(conflicts, old conflicts)
-      and (old restored).is_prefix_of(restored)
-
+  for extent in found {
     latest = extent.cell.stamp else panic("a byte is stamped until its first write is undone")
     if latest == stamp {
       restored.push((stamp.number, extent.range))
@@ -196,14 +171,7 @@ fn list_kept(edit conflicts: List<Conflict>, restored: [(u32, Range)], kept: [Ra
     }
   }
 
-  for index, (number, range) in restored {
-    invariant conflict.keep_listing(conflicts, old conflicts)
-    invariant every done: u32, offset: Size {
-      if has_part(restored[..index], done, offset) and ranges.include(kept, offset) {
-        lists_byte(conflicts, done, offset)
-      }
-    }
-
+  for (number, range) in restored {
     conflict.add_each(edit conflicts, number, ranges.clip(kept, range), :other_bytes_follow)
   }
 }

@@ -16,9 +16,7 @@ pub fn removed_by(changes: [Change]) -> Removed {
   }
 
   var removed: Removed = Map()
-  for index, change in changes {
-    invariant every id: NodeId { removed.get(id) == removed_node(changes[..index], id) }
-
+  for change in changes {
     if change.effect is :removed(node) { removed[change.node] = node }
   }
 

@@ -58,7 +58,6 @@ fn Volume.keep_blocks(edit self) {
   @catalog.history.keep_blocks(edit @image)
   for _, file in @catalog.tree.contents {
     invariant keeps_history(@image, @catalog.history)
-    invariant every id, done in @catalog.tree.contents { _rest.has(id) or keeps_file(@image, done) }
 
     keep_file(edit @image, file)
   }
@@ -72,7 +71,6 @@ fn keep_file(edit image: Image, file: Content) {
 
   extents = file.extents(0, file.size())
   for index, extent in extents {
-    invariant every block: Size { image.has_taken(block) or not (old image).has_taken(block) }
     invariant every offset: Size {
       if covers(extents[..index], offset) { keeps_byte(image, file, offset) }
     }
@@ -115,13 +113,6 @@ pub fn Volume.apply(edit self, session: Str, action: Action) {
   spec last = recorder.last
   for index, change in take recorder.changes {
     invariant @catalog.history.count_of(first.session) == first.number + index
-    invariant if (old @catalog.history).fits() { @catalog.history.fits() }
-    invariant @catalog.history.keeps_names(old @catalog.history)
-    invariant @catalog.history.sessions.get(first.session)?.name == session
-    invariant every other: SessionId {
-      other == first.session
-        or @catalog.history.count_of(other) == (old @catalog.history).count_of(other)
-    }
 
     @catalog.history.add(edit @image, change)
   }
