@@ -46,6 +46,10 @@ pub spec fn History.fits(self) -> Bool {
     and (@log.pages.size + @holds.size) * block_size <= @limit
 }
 
+pub spec fn History.keeps_limit(self, before: History) -> Bool {
+  @limit == before.limit and (@fits() or not before.fits())
+}
+
 pub spec fn History.uses(self, block: Size) -> Bool { @log.pages.has(block) or @holds.has(block) }
 
 pub fn History.keep_blocks(self, edit image: Image) {
@@ -226,7 +230,7 @@ pub fn History.chain(self, edit image: Image, id: SessionId) -> List<Change> {
 
   // It reads no record but those that it returns.
   claim if succeeds { RecordLog.record_at.calls.size == result.size }
-  claim never uses Image.read except [RecordLog.record_at]
+  claim never uses files except [RecordLog.record_at]
 
   session = @sessions[id]
   var changes = List<Change>(), position = session.newest

@@ -3,7 +3,7 @@ import bytes { Bytes }
 import ./change { Action, Position, Recorder, VolumePath }
 import ./content { Content, SessionId, covers }
 import ./history { History }
-import ./image as images { Access, Damage, Image, blocks_of, block_size }
+import ./image as images { Access, Damage, Image, block_size, blocks_of }
 import ./outcome { Outcome }
 import ./range { total_size }
 import ./stamps
@@ -104,8 +104,7 @@ spec fn Catalog.has_taken(self, before: Catalog, session: Str, action: Action) -
 
 pub fn Volume.apply(edit self, session: Str, action: Action) {
   claim if succeeds { @catalog.has_taken(old @catalog, session, action) }
-  claim if succeeds and (old @catalog.history).fits() { @catalog.history.fits() }
-  claim @catalog.history.limit == old @catalog.history.limit
+  claim if succeeds { @catalog.history.keeps_limit(old @catalog.history) }
 
   var recorder = Recorder { last: @catalog.history.resume(session) }
   spec first = recorder.last
@@ -122,6 +121,7 @@ pub fn Volume.apply(edit self, session: Str, action: Action) {
 }
 
 pub fn Volume.write(edit self, session: Str, path: VolumePath, position: Position, data: [u8]) {
+  claim if succeeds { @catalog.history.keeps_limit(old @catalog.history) }
   claim if succeeds {
     last Image.store returned addresses
       and total_size(addresses) == data.size
@@ -150,6 +150,7 @@ pub fn Volume.undo(edit self, name: Str) -> Outcome {
       and progress.remembers(result.changes, result.conflicts)
   }
 
+  // What's left of other sessions' undos stays as it is.
   claim every id: SessionId {
     id == (old @catalog.history).id_of(name)
       or @catalog.undos.get(id) == (old @catalog.undos).get(id)
@@ -172,6 +173,16 @@ pub fn Volume.undo(edit self, name: Str) -> Outcome {
   claim if succeeds {
     (result.verdict() is :incomplete) == (result.changes.size < result.session.count)
   }
+
+  // It only says "undone" if nothing is missing or listed.
+  claim if succeeds {
+    (result.verdict() is :undone)
+      == (result.changes.size == result.session.count and result.conflicts.is_empty())
+  }
+
+  // All that it reads from the image is that one chain.
+  claim History.chain.calls.size <= 1
+  claim never uses files except [History.chain]
 
   id = @catalog.history.find_session(name) else fail UnknownSession { name }
   changes = @catalog.history.chain(edit @image, id)
