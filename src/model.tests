@@ -348,8 +348,13 @@ fn Model.expect_nothing_reversible(self, session: SessionId, id: Int) {
 
   if not is_owed(item.names, session) { return }
   if item.names.all(version => version.is_owed_by(session)) and item.reach() > 0 { return }
-  if top(item.names[..item.names.size - 1]) is some(spot) {
-    folder = @path(spot.folder) else return
+  if top(item.names[..item.names.size - 1]) is some(earlier) {
+    // If its folder is gone, one that now has the same path has to stand in.
+    number = item.names[item.names.size - 1].number
+    change = @log.first_where(each => each.session == session and each.number == number)
+      else panic("it hasn't expired")
+    spot = if @path(earlier.folder) is none { @spot(change.path) else return } else { earlier }
+    folder = @path(spot.folder) else panic("it exists")
     expect @items.any(other => top(other.names) == spot)
       or (@path(id) is some(own) and "{folder}/".starts_with("{own}/"))
   } else {

@@ -35,6 +35,30 @@ test "each obstacle stops a change" {
   expect tree.remove(2) fails :not_empty
 }
 
+test "a folder can move up, but never into itself, however deep" {
+  var tree = Tree.new()
+  for folder in 0..6 {
+    tree.insert(Node { id: tree.new_id(), entry: entry_at(folder, "a"), content: none })
+  }
+
+  (moved, into) = (each(1..=6), each(0..=6))
+  expect tree.descendants(moved).size == 6 - moved
+  if into >= moved {
+    expect tree.move(moved, entry_at(into, "b")) fails :inside_itself
+  } else {
+    tree.move(moved, entry_at(into, "b"))
+    deepest = "a/".repeat(into) + "b" + "/a".repeat(6 - moved)
+    expect tree.path_of(6) == deepest and tree.find(deepest) == 6
+  }
+}
+
+test "a removed node's id isn't given out again after a save" {
+  var tree = sample()
+  _ = tree.remove(3)
+  var loaded = Tree.from_stand_in(tree.stand_in()) else panic("it's valid")
+  expect loaded.new_id() == 4
+}
+
 test "a saved tree reads back, unless it has a loop, a shared name or a bad id" {
   var saved = sample().stand_in()
   expect Tree.from_stand_in(saved) == sample()

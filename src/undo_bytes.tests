@@ -45,6 +45,14 @@ test "appended bytes stay if someone else's follow them" {
   expect office.state() == "a=abcXXXXX12"
 }
 
+test "so do zeros that the session added" {
+  var office = Office([("a", "abc")])
+  office.act(job, :truncate("a", 5))
+  office.write(secretary, "a", "12", :end_of_file)
+  expect rewind_job(edit office) == [clash(1, 3, 5, :other_bytes_follow)]
+  expect office.state() == "a=abc..12"
+}
+
 test "an old tail isn't attached to a file that has been replaced" {
   var office = Office([("a", "abcdefgh")])
   office.write(job, "a", "X")

@@ -63,6 +63,14 @@ test "removed files go back into a folder that has been made again" {
   expect office.state() == "d/ d/a=one"
 }
 
+test "so do files that were deeper down" {
+  var office = Office([("d/", ""), ("d/e/", ""), ("d/e/a", "one")])
+  office.act(job, :remove("d"))
+  for path in ["d", "d/e"] { office.act(secretary, :make_folder(path)) }
+  expect rewind_job(edit office) == [:blocked(:name_in_use), :blocked(:name_in_use)]
+  expect office.state() == "d/ d/e/ d/e/a=one"
+}
+
 test "a folder isn't moved into itself, nor a file into a folder that's gone" {
   var office = Office([("a/", ""), ("a/b/", ""), ("c/", ""), ("c/f", "one")])
   office.act(job, :move("a/b", "b"))
