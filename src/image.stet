@@ -95,6 +95,10 @@ pub type Access = read_only | read_write
 
 // Returns the image and its catalog. Until the image is dropped, no other command can change it.
 pub fn open(path: Path, access: Access) -> (Image, List<u8>) {
+  // Even a reader locks the file first, or a writer could reuse the blocks that it's about to read.
+  claim before io.File.read_exact(_, _, _) { io.File.lock returned _ }
+  claim before io.File.lock(shared: is_shared) { is_shared == (access is :read_only) }
+
   file = if access is :read_write { io.open_to_write(path, create: false) } else { io.open(path) }
   file.lock(shared: access is :read_only)
   first = file.read_exact(0, header_size) else fail Damage.no_header
@@ -133,6 +137,11 @@ fn Image.recover(self, header: [u8], do_headers_match: Bool) {
 
 // One copy is always whole, since each is synced before the other is touched.
 fn Image.publish(self, header: [u8]) {
+  claim before io.File.write_at(_, _, _) { io.File.sync.calls.size == io.File.write_at.calls.size }
+  claim if succeeds {
+    io.File.sync.calls.size == header_blocks and io.File.sync never failed
+  }
+
   for block in 0..header_blocks {
     @file.write_at(block * block_size, header)
     @file.sync()

@@ -44,6 +44,21 @@ test "either header is enough" {
   expect open("v", :read_only) fails Damage.no_header
 }
 
+test "a header that a crash left behind is replaced before its blocks are reused" {
+  create("v", "empty")
+  _ = save("text", "one")
+  older = copy Fs.files["v"][..block_size]
+  _ = save("text", "two")
+  Fs.files["v"][block_size..2 * block_size].copy_from(older)
+
+  // The next command overwrites the free blocks, and the power fails as it writes the first header.
+  var (image, _) = open("v", :read_write)
+  for _ in 0..8 { _ = image.store_block(pattern(block_size, 1)) }
+  _ = take image
+  Fs.files["v"][9] ^= 1
+  expect open("v", :read_only).1 == "two".bytes
+}
+
 test "damage to a block or the root is noticed" {
   create("v", "empty")
   stored = save("text", "one")
