@@ -69,17 +69,43 @@ The exit code is 0 for success, 1 for a failure and 2 for a wrong command line. 
 Undoing 2,700 changes to 900 forms took 5 ms, and 300,000 changes to 100,000 forms took 0.4 s. Every command loads the whole catalog of files, which costs about 0.1 s at that larger size.
 
 ## What's proved, and what's tested
-Proved:
-- Undo leaves alone each byte whose stamp is another session's: it stays in its file, at its offset, and refers to the same stored data.
-- Undo leaves alone each directory entry whose stamp is another session's, and no name is ever given to two files.
-- An undo's verdict is "incomplete" exactly if it found fewer changes than the session is counted as having made.
-- After each change, the history's count of its space is within the limit.
-- A commit syncs the image before it writes a header, and a dry run never commits.
+The proofs are about a volume in memory, in calls that succeed. The main claims are on `Volume.apply`, `Volume.write` and `Volume.undo` (src/volume.stet), which the commands call. Their terms are defined in src/stamps.stet, src/undo_bytes.stet, src/undo_rules.stet and src/undo_names_rules.stet.
 
-Only tested:
-- That changes get the right stamps, that undo restores all that it can, and that every change is either reversed or listed. These are compared with a model that keeps every version of every byte and name.
-- That changes and space are counted correctly, and that no block is reused while it's needed.
-- That undo doesn't read the log's blocks that hold only other sessions' history.
+### Proved
+Other sessions' work (rules 1 and 2 in NOTES.md)
+- A write, truncation, creation or move gives a new stamp of the named session to every byte and name that it touches, even if a byte's value stays the same. Apart from what an action removes, it changes no others.
+- The action's records hold the bytes, entries and files that it displaced, with their stamps.
+- Undo leaves alone each byte whose stamp is another session's: it stays in its file, at its offset, and refers to the same stored data. If such a byte lies between two of the session's writes, undo goes back no further than it.
+- Undo leaves alone each directory entry whose stamp is another session's, and no name is ever given to two files.
+
+Reversed or listed (rule 3)
+- Each byte of each write is among the conflicts, or is back to what it was before that write or an earlier one of the session's. So is each creation, move and removal. A file that nothing would be left in may be gone instead.
+- Each byte that nobody has touched since is restored, unless it was appended and other bytes follow it, or its file is still removed.
+- Each name that nobody has touched since is restored, unless something is still in the way when undo ends: the old name is in use, or its folder is gone or is inside the thing to be moved. A file or folder that the session created may also stay if it holds anything, and such a file may keep its present name.
+- A second undo takes up exactly what the first one listed, and the session's newer changes.
+
+Expiry, reading and space (rules 4 to 6)
+- Every change adds one to its own session's count, and nothing to another's. The verdict is "incomplete" exactly if undo didn't find every change from the first to that count, and "undone" exactly if it did and there are no conflicts.
+- Undo reads one record from the log for each change that it returns, and all of them are that session's.
+- After each change, the log's records and the held blocks fit in the limit, and so do all the blocks that the history keeps from reuse. Adding a change holds exactly the blocks of its displaced bytes, and expiring a record lets go of exactly that record's.
+
+Saving (part of rule 7)
+- Opening a volume to change it marks every block that a file or the history uses, and the allocator never returns a marked block.
+- The image is locked before it's read. A commit syncs it before it writes a header, and again after each header.
+- The undo command commits that one undo before it reports it, and a dry run never commits.
+
+### Only tested
+- That the catalog, the records and the files' bytes read back from the image as they were written. So no proof joins one command to the next.
+- Finding a path's file, listing all that's in a folder, and telling whether one folder is inside another. The claims use the program's own code for these.
+- That the printed report shows the conflicts that undo found, that their reasons are true, and that nothing is listed that was reversed.
+- Which folder stands in for one that's gone, and that appended bytes do stay if others follow them.
+- That fair changes are accepted, and that the oldest changes expire first.
 - That a command happens completely or not at all, under kills, power cuts, failing disks and other commands.
 
-Checked at run time: the checksum of every block that's read. An image that's been forged with valid checksums may make the program panic.
+Most of these are compared with a model that keeps every version of every byte and name (src/model.tests). It runs in memory, and against the real commands and their printed reports on a saved volume (src/audit.tests), with and without expiry. Another test overwrites every free block of an image, and counts those that only the history keeps.
+
+### Checked at run time
+- The checksum of every block that's read, and that each record in a chain has the stamp that was expected.
+- That a file that undo is to bring back isn't in the tree already, and that the ranges left by an earlier undo are in order. Otherwise it panics before anything is saved.
+
+An image that's been forged with valid checksums may make the program panic.
