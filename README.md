@@ -81,7 +81,7 @@ Other sessions' work (rules 1 and 2 in NOTES.md)
 Reversed or listed (rule 3)
 - Each byte of each write is among the conflicts, or is back to what it was before that write or an earlier one of the session's. So is each creation, move and removal. A file that nothing would be left in may be gone instead.
 - Each byte that nobody has touched since is restored, unless it was appended and other bytes follow it, or its file is still removed.
-- Each name that nobody has touched since is restored, unless something is still in the way when undo ends: the old name is in use, or its folder is gone or is inside the thing to be moved. A file or folder that the session created may also stay if it holds anything, and such a file may keep its present name.
+- Each name that nobody has touched since is restored, unless something is still in the way when undo ends: the old name is in use, or its folder is gone or is inside the thing to be moved. A file or folder that the session created may also stay if it holds anything, and such a file may keep its present name. Its creation may be listed if it's still removed.
 - A second undo takes up exactly what the first one listed, and the session's newer changes.
 
 Expiry, reading and space (rules 4 to 6)
@@ -92,13 +92,13 @@ Expiry, reading and space (rules 4 to 6)
 Saving (part of rule 7)
 - Opening a volume to change it marks every block that a file or the history uses, and the allocator never returns a marked block.
 - The image is locked before it's read. A commit syncs it before it writes a header, and again after each header.
-- The undo command commits that one undo before it reports it, and a dry run never commits.
+- The undo command commits that undo and no other change, or else fails. A dry run never commits.
 
 ### Only tested
 - That the catalog, the records and the files' bytes read back from the image as they were written. So no proof joins one command to the next.
 - Finding a path's file, listing all that's in a folder, and telling whether one folder is inside another. The claims use the program's own code for these.
 - That the printed report shows the conflicts that undo found, that their reasons are true, and that nothing is listed that was reversed.
-- Which folder stands in for one that's gone, and that appended bytes do stay if others follow them.
+- Where a file goes back to if its old folder is gone or is one that the session created, and that appended bytes do stay if others follow them.
 - That fair changes are accepted, and that the oldest changes expire first.
 - That a command happens completely or not at all, under kills, power cuts, failing disks and other commands.
 

@@ -70,8 +70,9 @@ pub spec fn Content.has_extent(self, extent: Extent) -> Bool {
 }
 
 // Whether painting the extent would bring back the bytes and stamps that the file has there now.
+// It may only call a byte absent if it's past the end, since undo treats that one as appended.
 pub spec fn Content.is_saved_in(self, extent: Extent) -> Bool {
-  every offset: Size {
+  are_alike = every offset: Size {
     if extent.range.has(offset) {
       cell = @cell_at(offset)
       cell == extent.cell
@@ -80,6 +81,8 @@ pub spec fn Content.is_saved_in(self, extent: Extent) -> Bool {
           and not extent.cell.source.is_present())
     }
   }
+
+  are_alike and (extent.cell.source is not :absent or extent.range.start >= @size())
 }
 
 pub spec fn covers(extents: [Extent], offset: Int) -> Bool {

@@ -120,7 +120,10 @@ pub fn History.add(edit self, edit image: Image, take change: Change) {
 
   // The change is stored and its blocks are held. Nothing expires while there's room.
   claim if succeeds {
-    last hold(_, held) returned _ and held == old change and RecordLog.append.calls.size == 1
+    last hold(_, held) returned _
+      and held == old change
+      and hold.calls.size == 1
+      and RecordLog.append.calls.size == 1
   }
 
   claim before History.expire_oldest(history, _) { history.space_used() > history.limit }
