@@ -72,3 +72,25 @@ test "undoing a truncation first leaves a later append in conflict for good" {
     expect office.state() == "a=12cdef"
   }
 }
+
+test "a folder that the session created stays for someone's file that has yet to go back into it" {
+  var office = Office()
+  office.act(job, :make_folder("d"))
+  office.write(secretary, "d/a", "mine")
+  office.act(job, :move("d", "old"))
+  office.act(job, :remove("old"))
+  office.write(secretary, "old", "new")
+  expect office.undo(job) == [Conflict { number: 1, reason: :blocked(:not_empty) }]
+  expect office.state() == "d/ d/a=mine old=new"
+}
+
+test "the later of two removed files gets their name back, even if it has to wait for its folder" {
+  var office = Office([("d/", ""), ("d/a", "one")])
+  office.act(job, :remove("d/a"))
+  office.write(secretary, "d/a", "two")
+  office.act(job, :move("d", "old"))
+  office.act(job, :remove("old"))
+  office.write(secretary, "old", "new")
+  expect office.undo(job) == [Conflict { number: 1, reason: :blocked(:name_in_use) }]
+  expect office.state() == "d/ d/a=two old=new"
+}
