@@ -258,6 +258,7 @@ pub fn Model.audit_undo(
 ) {
   before = copy self
   @drop_reversed(session, conflicts)
+  for id in 1..@items.size { @expect_not_overtaken(before, session, id) }
   @accept_stand_ins(before, paths)
   for id in 1..@items.size { @expect_nothing_reversible(session, id) }
   for conflict in conflicts { @expect_true_reason(session, conflict) }
@@ -284,6 +285,29 @@ fn Model.drop_reversed(edit self, session: SessionId, conflicts: [Conflict]) {
 
   // Nothing is listed twice, or listed after it has been reversed.
   expect listed == conflicts.sum(conflict => conflict.range?.size() else 1)
+}
+
+// Undo works backward, so reversing an older change never takes the folder or the name that a file
+// is still waiting for.
+fn Model.expect_not_overtaken(self, before: Model, session: SessionId, id: Int) {
+  item = @items[id]
+  if item.is_folder or not is_owed(item.names, session) or item.is_kept_from(session) { return }
+  due = top(item.names[..item.names.size - 1]) else return
+  number = item.names[item.names.size - 1].number
+  expect @items[due.folder].names.size > 0 or before.items[due.folder].names.is_empty()
+  if @path(due.folder) is none { return }
+
+  // Whatever has the name had it already, or got it back from a newer change.
+  holder = @items.find_where(other => top(other.names) == due) else return
+  var names = copy before.items[holder].names
+  while top(names) != due {
+    expect names.pop() is some(undone) and undone.number > number
+  }
+}
+
+// Whether it's a file that the session created, and that has to stay for the bytes in it.
+fn Item.is_kept_from(self, session: SessionId) -> Bool {
+  @names.all(version => version.is_owed_by(session)) and @reach() > 0
 }
 
 // Another folder may stand in for one that was gone, or that this undo has removed.
@@ -347,7 +371,7 @@ fn Model.expect_nothing_reversible(self, session: SessionId, id: Int) {
   }
 
   if not is_owed(item.names, session) { return }
-  if item.names.all(version => version.is_owed_by(session)) and item.reach() > 0 { return }
+  if item.is_kept_from(session) { return }
   if top(item.names[..item.names.size - 1]) is some(earlier) {
     // If its folder is gone, one that now has the same path has to stand in.
     number = item.names[item.names.size - 1].number
@@ -443,6 +467,34 @@ pub fn any_deed(edit rng: random.Rng) -> Deed {
 test "the audit also passes on long runs" (seed: u32) {
   var rng = random.new(seed), trial = Trial()
   for _ in 0..150 { trial.act(rng.below(3), any_deed(edit rng)) }
+}
+
+// Does something to a name that the model allows. Other sessions mostly take free names.
+fn Trial.rename(edit self, who: Who, edit rng: random.Rng) {
+  loop {
+    name = Name.all[rng.below(Name.all.size)]
+    deed: Deed = match rng.below(if who == 1 { 12 } else { 6 }) {
+      0 | 1 => :replace(name, 1)
+      2 | 3 => :make_folder(name)
+      4 | 6 => :remove(name)
+      else => :move(name, Name.all[rng.below(Name.all.size)])
+    }
+
+    if @model.allows(deed) { return @act(who, deed) }
+  }
+}
+
+test "and when the names that a session passed through are in use" (seed: u32) {
+  var rng = random.new(seed)
+  for _ in 0..30 {
+    var trial = Trial()
+    for _ in 0..20 {
+      trial.rename(if rng.below(4) == 0 { 2 } else { 1 }, edit rng)
+    }
+
+    for _ in 0..3 { trial.rename(2, edit rng) }
+    for who in [1, 2, 1] { trial.act(who, :undo) }
+  }
 }
 
 test "and when the oldest changes expire" (seed: u32) {
