@@ -5,6 +5,7 @@ import ./change { Change, are_newest_first }
 import ./conflict { Conflict, Reason, lists }
 import ./content { Content, SessionId, Stamp }
 import ./tree { Entry, Node, NodeId, Tree }
+import ./waiting { Event, Waiting }
 
 // The nodes that a session removed, and that haven't been brought back.
 pub type Removed = Map<NodeId, Node>
@@ -145,7 +146,7 @@ fn unsuperseded_steps(tree: Tree, changes: [Change], edit conflicts: List<Confli
 }
 
 // A step that's blocked doesn't stop the node's older steps, so a temporary name that's now in use
-// is passed over. Blocked steps are tried again for as long as any step succeeds.
+// is passed over. What's left after a pass is tried again, for as long as any step succeeds.
 fn take_steps(edit tree: Tree, edit removed: Removed, take steps: List<Step>) -> List<Conflict> {
   proved require descend(steps) and are_apart(tree, removed)
 
@@ -183,7 +184,7 @@ fn take_steps(edit tree: Tree, edit removed: Removed, take steps: List<Step>) ->
       }
     }
 
-    var conflicts = List<Conflict>()
+    var conflicts = List<Conflict>(), pass = Pass {}
     for index, step in steps {
       invariant keeps_contents(tree, removed, old tree, old removed) and are_apart(tree, removed)
       invariant keeps_folders(tree, old tree, old steps)
@@ -200,19 +201,74 @@ fn take_steps(edit tree: Tree, edit removed: Removed, take steps: List<Step>) ->
         if spare_others(old steps, old tree, session) { tree.keeps_others_work(old tree, session) }
       }
 
-      take_step(edit tree, edit removed, step) catch reason {
+      pass.attempt(edit tree, edit removed, edit oldest_reversed, steps, index) catch reason {
         conflicts.push(Conflict { number: step.number, reason })
         continue
       }
 
-      oldest_reversed[step.node] = step.number
+      while pass.waiting.next() is some(woken) {
+        if is_passed(steps[woken], oldest_reversed) { continue }
+        pass.attempt(edit tree, edit removed, edit oldest_reversed, steps, woken) catch _ {}
+      }
     }
 
     if conflicts.size == steps.size { return conflicts }
-    steps.retain(
-      step => not (oldest_reversed.get(step.node) is some(oldest) and oldest <= step.number)
-    )
+    steps.retain(step => not is_passed(step, oldest_reversed))
   }
+}
+
+// Whether this step, or an older one of its node, has been taken.
+fn is_passed(step: Step, oldest_reversed: Map<NodeId, u32>) -> Bool {
+  oldest_reversed.get(step.node) is some(oldest) and oldest <= step.number
+}
+
+// What one pass over the steps has found blocked so far.
+data Pass {
+  waiting: Waiting = Waiting(),
+  needed: Set<NodeId> = Set(),  // The folders that those steps lead into.
+}
+
+// Takes a step and wakes those that it makes way for, or else has it wait.
+fn Pass.attempt(
+  edit self,
+  edit tree: Tree,
+  edit removed: Removed,
+  edit oldest_reversed: Map<NodeId, u32>,
+  steps: [Step],
+  index: Size,
+) fails Reason {
+  step = steps[index]
+  from = tree.entries.get(step.node)?.place
+  {
+    if step.target is none and removed.has(step.node) and @needed.has(step.node) {
+      fail Reason.blocked(:not_empty)
+    }
+
+    take_step(edit tree, edit removed, step)
+  } catch reason {
+    @waiting.add(index, awaited(tree, step))
+    if step.target is some(entry) { @needed.add(entry.place.folder) }
+    fail reason
+  }
+
+  oldest_reversed[step.node] = step.number
+  events: List<Event> = if from is some(place) {
+    [:name_freed(place), :folder_changed(place.folder)]
+  } else {
+    [:folder_changed(step.node)]
+  }
+
+  for event in events {
+    @waiting.wake(event, other => not is_passed(steps[other], oldest_reversed))
+  }
+}
+
+// What a step that's blocked has to wait for.
+fn awaited(tree: Tree, step: Step) -> Event {
+  target = step.target else return :folder_changed(step.node)
+  entry =
+    in_surviving_folder(tree, target, step.path) else return :folder_changed(target.place.folder)
+  :name_freed(entry.place)
 }
 
 fn take_step(edit tree: Tree, edit removed: Removed, step: Step) fails Reason {

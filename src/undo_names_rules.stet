@@ -144,10 +144,6 @@ spec fn keeps_folders(tree: Tree, before: Tree, steps: [Step]) -> Bool {
   }
 }
 
-spec fn is_passed(step: Step, oldest_reversed: Map<NodeId, u32>) -> Bool {
-  oldest_reversed.get(step.node) is some(oldest) and oldest <= step.number
-}
-
 // Whether each node is where its oldest step that succeeded has put it.
 spec fn are_taken(
   tree: Tree,
