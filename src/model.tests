@@ -451,6 +451,23 @@ test "undo reverses or lists each change, and touches nobody's later work" (
   for who in [1, 2, 1, 0, 2, 1, 0] { trial.act(who, :undo) }
 }
 
+test "a file isn't left waiting on a stand-in while its own folder comes back and goes" {
+  var trial = Trial()
+  deeds: List<(Who, Deed)> = [
+    (0, :move(:b, :in_d)),
+    (1, :move(:d, :b)),
+    (1, :replace(:in_e, 0)),
+    (0, :remove(:e)),
+    (0, :make_folder(:d)),
+    (1, :patch(:in_d, 0, 1)),
+    (0, :move(:d, :e)),
+    (0, :replace(:in_e, 0)),
+  ]
+
+  for (who, deed) in deeds { trial.act(who, deed) }
+  for who in [1, 0, 1, 0] { trial.act(who, :undo) }
+}
+
 pub fn any_deed(edit rng: random.Rng) -> Deed {
   name = Name.all[rng.below(Name.all.size)]
   match rng.below(12) {

@@ -94,3 +94,34 @@ test "the later of two removed files gets their name back, even if it has to wai
   expect office.undo(job) == [Conflict { number: 1, reason: :blocked(:name_in_use) }]
   expect office.state() == "d/ d/a=two old=new"
 }
+
+test "forms go back with their folder, and not into one that has the name it was removed under" {
+  var office = Office([("forms/", ""), ("forms/a", "one")])
+  office.act(job, :move("forms", "old"))
+  office.act(job, :remove("old"))
+  office.act(secretary, :make_folder("old"))
+  expect office.undo(job).is_empty()
+  expect office.state() == "forms/ forms/a=one old/"
+}
+
+test "nor into a folder that the session put in its place, and that has yet to go back" {
+  var office = Office([("forms/", ""), ("forms/a", "one"), ("new/", "")])
+  office.act(job, :remove("forms"))
+  office.act(job, :move("new", "forms"))
+  office.write(secretary, "new", "mine")
+  expect office.undo(job).map(each => Int(each.number)) == [3, 2, 1]
+  office.act(secretary, :move("new", "notes"))
+  expect office.undo(job).is_empty()
+  expect office.state() == "forms/ forms/a=one new/ notes=mine"
+}
+
+test "even if it was someone else who removed their folder" {
+  var office = Office([("d/", ""), ("d/a", "one"), ("e/", "")])
+  office.act(job, :move("e", "tmp"))
+  office.act(job, :move("d/a", "a"))
+  office.act(secretary, :remove("d"))
+  office.act(job, :move("tmp", "d"))
+  office.write(secretary, "tmp", "mine")
+  expect office.undo(job) == [Conflict { number: 2, reason: :blocked(:no_folder) }]
+  expect office.state() == "a=one e/ tmp=mine"
+}
