@@ -310,13 +310,13 @@ fn Item.is_kept_from(self, session: SessionId) -> Bool {
   @names.all(version => version.is_owed_by(session)) and @reach() > 0
 }
 
-// Another folder may stand in for one that was gone, or that this undo has removed.
+// Another folder may only stand in for one that's still gone when the undo ends.
 fn Model.accept_stand_ins(edit self, before: Model, paths: Map<Int, Text>) {
   strays = paths.keys().filter(
     id => top(@items[id].names) is some(spot)
       and spot.folder > 0
       and @items[id].names != before.items[id].names
-      and (top(before.items[spot.folder].names) is none or top(@items[spot.folder].names) is none)
+      and top(@items[spot.folder].names) is none
   )
   for id in strays { @amend_name(id, none) }
   for id in strays.sorted_by(id => paths[id].size) { @amend_name(id, @spot(paths[id])) }
@@ -520,6 +520,28 @@ test "and when the oldest changes expire" (seed: u32) {
   for _ in 0..100 {
     trial.act(rng.below(3), any_deed(edit rng))
     while trial.model.log.size > room { trial.expire_oldest() }
+  }
+}
+
+test "names that others have taken since can delay an undo, but never misplace a file" (seed: u32) {
+  var rng = random.new(seed)
+  for _ in 0..30 {
+    var trial = Trial()
+    at_first = trial.office.state()
+    for _ in 0..rng.below(12) { trial.rename(1, edit rng) }
+    for name in Name.all {
+      if trial.model.is_free(name.path) and rng.below(2) == 0 {
+        trial.act(2, if rng.below(3) == 0 { :replace(name, 1) } else { :make_folder(name) })
+      }
+    }
+
+    if trial.office.undo(1).is_empty() {
+      now = trial.office.state()
+      for item in at_first.words() { expect now.words().has(item) }
+    }
+
+    for session in [u32(2), 1, 2, 1] { _ = trial.office.undo(session) }
+    expect trial.office.state() == at_first
   }
 }
 
