@@ -24,8 +24,10 @@ Bytes
 
 Names
 - History follows a file, not its path. A moved file goes back with any later edits, into its old folder even if that has been renamed.
-- If the old folder is gone, a folder that now has its path stands in for it. Undo doesn't make one.
-- A file that the session created keeps its present name if another session has written to it. If the session also removed it, it comes back under the name that it was created with. A folder that it created stays if it isn't empty.
+- If the session removed the old folder and it can't come back, the folder that has its name stands in for it. None does if the session moved it before removing it.
+- If the old folder is gone for another reason, the one that has its path stands in. Undo doesn't make one.
+- A folder never stands in while it has a move of its own that's waiting to be reversed.
+- A file that the session created keeps its present name if another session has written to it. If the session also removed it, it comes back under the name that it was created with. A folder that it created stays if it isn't empty. One that it created and removed is listed for as long as something is waiting to go back into it.
 - A name that a file only passed through needn't be free, unless files swapped names through it.
 - If the session removed two files that had the same name, the later one gets the name back.
 

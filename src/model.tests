@@ -361,6 +361,38 @@ fn is_owed<T>(stack: [Version<T>], session: SessionId) -> Bool {
   stack.last() is some(version) and version.is_owed_by(session)
 }
 
+// Whether the session's latest change to an item is a move or a removal that's still to be
+// reversed.
+fn Item.has_to_move(self, session: SessionId) -> Bool {
+  is_owed(@names, session) and @names.size > 1
+}
+
+// Where an item has to go back to, if its old folder exists or has a stand-in.
+fn Model.destination(self, session: SessionId, id: Int, earlier: Spot) -> Spot? {
+  if @path(earlier.folder) is not none { return earlier }
+
+  // If the session removed the folder without moving it first, the one with its name stands in.
+  gone = @items[earlier.folder]
+  if gone.has_to_move(session) {
+    unremoved = Item { ..gone, names: gone.names[..gone.names.size - 1] }
+    if unremoved.has_to_move(session) { return none }
+    spot = try @destination(session, earlier.folder, try top(unremoved.names))
+    folder = try @items.find_where(item => item.is_folder and top(item.names) == spot)
+    return if @items[folder].has_to_move(session) { none } else { Spot { ..earlier, folder } }
+  }
+
+  // Otherwise the one with its path does, unless that's about to be moved away.
+  number = (try @items[id].names.last()).number
+  change = @log.first_where(each => each.session == session and each.number == number)
+    else panic("it hasn't expired")
+  for other, item in @items {
+    path = @path(other) else continue
+    if item.has_to_move(session) and change.path.starts_with("{path}/") { return none }
+  }
+
+  @spot(change.path)
+}
+
 // Whatever the session still has on top of a stack needs a reason to be there.
 fn Model.expect_nothing_reversible(self, session: SessionId, id: Int) {
   item = @items[id]
@@ -373,11 +405,7 @@ fn Model.expect_nothing_reversible(self, session: SessionId, id: Int) {
   if not is_owed(item.names, session) { return }
   if item.is_kept_from(session) { return }
   if top(item.names[..item.names.size - 1]) is some(earlier) {
-    // If its folder is gone, one that now has the same path has to stand in.
-    number = item.names[item.names.size - 1].number
-    change = @log.first_where(each => each.session == session and each.number == number)
-      else panic("it hasn't expired")
-    spot = if @path(earlier.folder) is none { @spot(change.path) else return } else { earlier }
+    spot = @destination(session, id, earlier) else return
     folder = @path(spot.folder) else panic("it exists")
     expect @items.any(other => top(other.names) == spot)
       or (@path(id) is some(own) and "{folder}/".starts_with("{own}/"))
@@ -540,8 +568,14 @@ test "names that others have taken since can delay an undo, but never misplace a
       for item in at_first.words() { expect now.words().has(item) }
     }
 
-    for session in [u32(2), 1, 2, 1] { _ = trial.office.undo(session) }
-    expect trial.office.state() == at_first
+    // A stand-in keeps its name, so files that were swapped through that name stay in conflict.
+    for session in [u32(2), 1] { _ = trial.office.undo(session) }
+    has_stood_in = not trial.office.undo(2).is_empty()
+    is_swap_left = trial.office.undo(1).any(
+      conflict => conflict.reason is :blocked(:name_in_use)
+        and trial.office.recorders[1].changes[conflict.number - 1].effect is :moved(_)
+    )
+    expect trial.office.state() == at_first or (has_stood_in and is_swap_left)
   }
 }
 

@@ -125,3 +125,26 @@ test "even if it was someone else who removed their folder" {
   expect office.undo(job) == [Conflict { number: 2, reason: :blocked(:no_folder) }]
   expect office.state() == "a=one e/ tmp=mine"
 }
+
+test "a folder with a removed one's name stands in for it, wherever the two have been moved" {
+  var office = Office([("p/", ""), ("p/d/", ""), ("p/d/a", "one")])
+  office.act(job, :remove("p/d"))
+  office.act(secretary, :move("p", "q"))
+  office.act(secretary, :make_folder("q/d"))
+  expect office.undo(job) == [Conflict { number: 2, reason: :blocked(:name_in_use) }]
+  expect office.state() == "q/ q/d/ q/d/a=one"
+}
+
+test "a swap through a name that a stand-in has stays in conflict until that's moved" {
+  var office = Office([("a", "one"), ("d/", ""), ("d/b", "two"), ("e/", "")])
+  office.act(job, :remove("d"))
+  office.act(job, :move("e", "d"))
+  office.act(job, :move("a", "e"))
+  office.act(job, :move("d", "a"))
+  office.act(secretary, :make_folder("d"))
+  expect office.undo(job).map(each => Int(each.number)) == [5, 4, 3, 2]
+  expect office.state() == "a/ d/ d/b=two e=one"
+  office.act(secretary, :move("d", "mine"))
+  expect office.undo(job).is_empty()
+  expect office.state() == "a=one d/ e/ mine/ mine/b=two"
+}

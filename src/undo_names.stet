@@ -4,7 +4,7 @@ part undo_names_rules
 import ./change { Change, are_newest_first }
 import ./conflict { Conflict, Reason, lists }
 import ./content { Content, SessionId, Stamp }
-import ./tree { Entry, Node, NodeId, Tree }
+import ./tree { Entry, Node, NodeId, Place, Tree, root }
 import ./waiting { Event, Waiting }
 
 // The nodes that a session removed, and that haven't been brought back.
@@ -166,7 +166,7 @@ fn take_steps(edit tree: Tree, edit removed: Removed, take steps: List<Step>) ->
     if spare_others(old steps, old tree, session) { tree.keeps_others_work(old tree, session) }
   }
 
-  var oldest_reversed = Map<NodeId, u32>()
+  var oldest_reversed = Map<NodeId, u32>(), stand_ins = Map<NodeId, NodeId>()
   loop {
     invariant keeps_contents(tree, removed, old tree, old removed) and are_apart(tree, removed)
     invariant keeps_folders(tree, old tree, old steps)
@@ -184,7 +184,7 @@ fn take_steps(edit tree: Tree, edit removed: Removed, take steps: List<Step>) ->
       }
     }
 
-    var conflicts = List<Conflict>(), pass = Pass {}
+    var conflicts = List<Conflict>(), pass = Pass { stand_ins }
     for index, step in steps {
       invariant keeps_contents(tree, removed, old tree, old removed) and are_apart(tree, removed)
       invariant keeps_folders(tree, old tree, old steps)
@@ -206,13 +206,20 @@ fn take_steps(edit tree: Tree, edit removed: Removed, take steps: List<Step>) ->
         continue
       }
 
+      newer = steps[..index]
       while pass.waiting.next() is some(woken) {
-        if is_passed(steps[woken], oldest_reversed) { continue }
-        pass.attempt(edit tree, edit removed, edit oldest_reversed, steps, woken) catch _ {}
+        if is_passed(newer[woken], oldest_reversed) { continue }
+        pass.attempt(edit tree, edit removed, edit oldest_reversed, newer, woken) catch _ {}
       }
     }
 
-    if conflicts.size == steps.size { return conflicts }
+    // Stand-ins are a last resort, since a folder may yet come back while other steps succeed.
+    if conflicts.size == steps.size {
+      pass.find_stand_ins(tree, removed, steps)
+      if pass.stand_ins.size == stand_ins.size { return conflicts }
+      stand_ins = take pass.stand_ins
+    }
+
     steps.retain(step => not is_passed(step, oldest_reversed))
   }
 }
@@ -222,10 +229,15 @@ fn is_passed(step: Step, oldest_reversed: Map<NodeId, u32>) -> Bool {
   oldest_reversed.get(step.node) is some(oldest) and oldest <= step.number
 }
 
-// What one pass over the steps has found blocked so far.
+// One pass over the steps.
 data Pass {
+  // For each folder that the session removed and that can't come back, the one that has its name.
+  stand_ins: Map<NodeId, NodeId>,
   waiting: Waiting = Waiting(),
-  needed: Set<NodeId> = Set(),  // The folders that those steps lead into.
+  // The folders that blocked steps lead into.
+  needed: Set<NodeId> = Set(),
+  // The nodes that have yet to go somewhere, each with the number of its oldest blocked step.
+  stuck: Map<NodeId, u32> = Map(),
 }
 
 // Takes a step and wakes those that it makes way for, or else has it wait.
@@ -239,40 +251,82 @@ fn Pass.attempt(
 ) fails Reason {
   step = steps[index]
   from = tree.entries.get(step.node)?.place
+  to = @destination(tree, removed, step)
   {
     if step.target is none and removed.has(step.node) and @needed.has(step.node) {
       fail Reason.blocked(:not_empty)
     }
 
-    take_step(edit tree, edit removed, step)
+    take_step(edit tree, edit removed, step, to)
   } catch reason {
-    @waiting.add(index, awaited(tree, step))
-    if step.target is some(entry) { @needed.add(entry.place.folder) }
+    @hold(index, step, to)
     fail reason
   }
 
   oldest_reversed[step.node] = step.number
-  events: List<Event> = if from is some(place) {
-    [:name_freed(place), :folder_changed(place.folder)]
-  } else {
-    [:folder_changed(step.node)]
+  @release(step, from, other => not is_passed(steps[other], oldest_reversed))
+}
+
+// Wakes what was waiting for a step that has taken its node from a place, or has brought it back.
+fn Pass.release(edit self, step: Step, from: Place?, is_due: fn(Size) -> Bool) {
+  if @stuck.get(step.node) is some(oldest) and step.number <= oldest {
+    _ = @stuck.swap_remove(step.node)
   }
 
-  for event in events {
-    @waiting.wake(event, other => not is_passed(steps[other], oldest_reversed))
+  place = from else return @waiting.wake(:folder_changed(step.node), is_due)
+  @waiting.wake(:name_freed(place), is_due)
+  @waiting.wake(:folder_changed(place.folder), is_due)
+}
+
+// Has a blocked step wait for the name at its destination, or else for a folder.
+fn Pass.hold(edit self, index: Size, step: Step, to: Place?) {
+  target = step.target else return @waiting.add(index, :folder_changed(step.node))
+  folder = target.place.folder
+  @waiting.add(index, if to is some(place) { :name_freed(place) } else { :folder_changed(folder) })
+  @needed.add(folder)
+  @stuck[step.node] = min(step.number, @stuck.get(step.node) else step.number)
+}
+
+// Where a step puts its node: in its old folder, or else in one that stands in for that.
+fn Pass.destination(self, tree: Tree, removed: Removed, step: Step) -> Place? {
+  place = (try step.target).place
+  if tree.is_folder(place.folder) { return place }
+  if removed.has(place.folder) {
+    folder = try @stand_ins.get(place.folder)
+    return if tree.is_folder(folder) { Place { ..place, folder } } else { none }
+  }
+
+  // Only its path is known. A folder that has yet to move would take the node away with it.
+  by_path = try tree.place_of(step.path)
+  var above = by_path.folder
+  while above != root {
+    if @stuck.has(above) { return none }
+    above = tree.entries[above].place.folder
+  }
+
+  by_path
+}
+
+// Call this when every step is blocked. A folder that the session moved before removing it gets no
+// stand-in, since the name that it was removed under isn't where its contents belong.
+fn Pass.find_stand_ins(edit self, tree: Tree, removed: Removed, steps: [Step]) {
+  for step in steps {
+    node = removed.get(step.node) else continue
+    is_only_move = step.target == node.entry and @stuck.get(step.node) == step.number
+    if node.content is not none or not is_only_move { continue }
+    place = @destination(tree, removed, step) else continue
+    holder = tree.child(place.folder, place.name) else continue
+    if tree.is_folder(holder) and not @stuck.has(holder) {
+      _ = @stand_ins.get_or_insert(step.node, holder)
+    }
   }
 }
 
-// What a step that's blocked has to wait for.
-fn awaited(tree: Tree, step: Step) -> Event {
-  target = step.target else return :folder_changed(step.node)
-  entry =
-    in_surviving_folder(tree, target, step.path) else return :folder_changed(target.place.folder)
-  :name_freed(entry.place)
-}
-
-fn take_step(edit tree: Tree, edit removed: Removed, step: Step) fails Reason {
+fn take_step(edit tree: Tree, edit removed: Removed, step: Step, to: Place?) fails Reason {
   proved require are_apart(tree, removed)
+  proved require if step.target is some(entry) and tree.is_folder(entry.place.folder) {
+    to == entry.place
+  }
 
   claim if succeeds {
     has_taken(tree, old tree, step)
@@ -291,7 +345,8 @@ fn take_step(edit tree: Tree, edit removed: Removed, step: Step) fails Reason {
   claim tree.differs_only_in(old tree, step.node) and loses_no_bytes(tree, old tree, step.node)
 
   target = step.target else return discard(edit tree, edit removed, step.node)
-  entry = in_surviving_folder(tree, target, step.path) else fail :blocked(:no_folder)
+  place = to else fail :blocked(:no_folder)
+  entry = Entry { ..target, place }
   if removed.get(step.node) is some(node) {
     tree.insert(Node { id: step.node, entry, content: node.content }) catch obstacle {
       fail :blocked(obstacle)
@@ -300,15 +355,6 @@ fn take_step(edit tree: Tree, edit removed: Removed, step: Step) fails Reason {
     _ = removed.swap_remove(step.node)
   } else {
     tree.move(step.node, entry) catch obstacle { fail :blocked(obstacle) }
-  }
-}
-
-// If an entry's folder is gone, one that now has the same path stands in for it.
-fn in_surviving_folder(tree: Tree, entry: Entry, path: Str) -> Entry? {
-  if tree.is_folder(entry.place.folder) {
-    entry
-  } else {
-    Entry { ..entry, place: try tree.place_of(path) }
   }
 }
 
