@@ -184,37 +184,43 @@ fn take_steps(edit tree: Tree, edit removed: Removed, take steps: List<Step>) ->
       }
     }
 
-    var conflicts = List<Conflict>(), pass = Pass { stand_ins }
-    for index, step in steps {
+    var conflicts = List<Conflict>(), pass = Pass { stand_ins }, has_moved = false, tried: Size = 0
+    loop {
       invariant keeps_contents(tree, removed, old tree, old removed) and are_apart(tree, removed)
       invariant keeps_folders(tree, old tree, old steps)
       invariant every id, _ in oldest_reversed { not removed.has(id) }
       invariant are_taken(tree, old tree, old steps, oldest_reversed)
       invariant every due in old steps { steps.has(due) or is_passed(due, oldest_reversed) }
-      invariant every later in steps[index..] { not is_passed(later, oldest_reversed) }
-      invariant conflicts.size <= index
-      invariant if conflicts.size == index {
-        every done in steps[..index] { lists(conflicts, done.number) and is_blocked(tree, done) }
-      }
-
+      invariant tried <= steps.size
+      invariant has_moved or every due in steps { not is_passed(due, oldest_reversed) }
+      invariant has_moved
+        or every done in steps[..tried] { lists(conflicts, done.number) and is_blocked(tree, done) }
       invariant every session: SessionId {
         if spare_others(old steps, old tree, session) { tree.keeps_others_work(old tree, session) }
       }
 
-      pass.attempt(edit tree, edit removed, edit oldest_reversed, steps, index) catch reason {
+      // A step that has been woken is newer than any that hasn't been tried.
+      index = pass.waiting.next() else tried
+      if tried == steps.size and index == tried { break }
+      step = steps[index]
+      if index == tried { tried += 1 }
+      if is_passed(step, oldest_reversed) { continue }
+
+      from = tree.entries.get(step.node)?.place
+      to = pass.destination(tree, removed, step)
+      take_step(edit tree, edit removed, step, to, pass.needed) catch reason {
         conflicts.push(Conflict { number: step.number, reason })
+        pass.hold(index, step, to)
         continue
       }
 
-      newer = steps[..index]
-      while pass.waiting.next() is some(woken) {
-        if is_passed(newer[woken], oldest_reversed) { continue }
-        pass.attempt(edit tree, edit removed, edit oldest_reversed, newer, woken) catch _ {}
-      }
+      has_moved = true
+      oldest_reversed[step.node] = step.number
+      pass.release(step, from, other => not is_passed(steps[other], oldest_reversed))
     }
 
     // Stand-ins are a last resort, since a folder may yet come back while other steps succeed.
-    if conflicts.size == steps.size {
+    if not has_moved {
       pass.find_stand_ins(tree, removed, steps)
       if pass.stand_ins.size == stand_ins.size { return conflicts }
       stand_ins = take pass.stand_ins
@@ -238,33 +244,6 @@ data Pass {
   needed: Set<NodeId> = Set(),
   // The nodes that have yet to go somewhere, each with the number of its oldest blocked step.
   stuck: Map<NodeId, u32> = Map(),
-}
-
-// Takes a step and wakes those that it makes way for, or else has it wait.
-fn Pass.attempt(
-  edit self,
-  edit tree: Tree,
-  edit removed: Removed,
-  edit oldest_reversed: Map<NodeId, u32>,
-  steps: [Step],
-  index: Size,
-) fails Reason {
-  step = steps[index]
-  from = tree.entries.get(step.node)?.place
-  to = @destination(tree, removed, step)
-  {
-    if step.target is none and removed.has(step.node) and @needed.has(step.node) {
-      fail Reason.blocked(:not_empty)
-    }
-
-    take_step(edit tree, edit removed, step, to)
-  } catch reason {
-    @hold(index, step, to)
-    fail reason
-  }
-
-  oldest_reversed[step.node] = step.number
-  @release(step, from, other => not is_passed(steps[other], oldest_reversed))
 }
 
 // Wakes what was waiting for a step that has taken its node from a place, or has brought it back.
@@ -322,7 +301,8 @@ fn Pass.find_stand_ins(edit self, tree: Tree, removed: Removed, steps: [Step]) {
   }
 }
 
-fn take_step(edit tree: Tree, edit removed: Removed, step: Step, to: Place?) fails Reason {
+fn take_step(edit tree: Tree, edit removed: Removed, step: Step, to: Place?, needed: Set<NodeId>)
+    fails Reason {
   proved require are_apart(tree, removed)
   proved require if step.target is some(entry) and tree.is_folder(entry.place.folder) {
     to == entry.place
@@ -344,7 +324,7 @@ fn take_step(edit tree: Tree, edit removed: Removed, step: Step, to: Place?) fai
 
   claim tree.differs_only_in(old tree, step.node) and loses_no_bytes(tree, old tree, step.node)
 
-  target = step.target else return discard(edit tree, edit removed, step.node)
+  target = step.target else return discard(edit tree, edit removed, step.node, needed)
   place = to else fail :blocked(:no_folder)
   entry = Entry { ..target, place }
   if removed.get(step.node) is some(node) {
@@ -358,8 +338,9 @@ fn take_step(edit tree: Tree, edit removed: Removed, step: Step, to: Place?) fai
   }
 }
 
-fn discard(edit tree: Tree, edit removed: Removed, id: NodeId) fails Reason {
+fn discard(edit tree: Tree, edit removed: Removed, id: NodeId, needed: Set<NodeId>) fails Reason {
   if removed.get(id) is some(node) {
+    if needed.has(id) { fail :blocked(:not_empty) }
     if node.content is some(file) and file.reach() > 0 { fail :holds_other_work }
     _ = removed.swap_remove(id)
   } else {
