@@ -568,14 +568,13 @@ test "names that others have taken since can delay an undo, but never misplace a
       for item in at_first.words() { expect now.words().has(item) }
     }
 
-    // A stand-in keeps its name, so files that were swapped through that name stay in conflict.
-    for session in [u32(2), 1] { _ = trial.office.undo(session) }
-    has_stood_in = not trial.office.undo(2).is_empty()
+    // A swap stays in conflict if a stand-in or a restored file has the name that it went through.
+    for session in [u32(2), 1, 2] { _ = trial.office.undo(session) }
     is_swap_left = trial.office.undo(1).any(
       conflict => conflict.reason is :blocked(:name_in_use)
         and trial.office.recorders[1].changes[conflict.number - 1].effect is :moved(_)
     )
-    expect trial.office.state() == at_first or (has_stood_in and is_swap_left)
+    expect trial.office.state() == at_first or is_swap_left
   }
 }
 

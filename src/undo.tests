@@ -148,3 +148,17 @@ test "a swap through a name that a stand-in has stays in conflict until that's m
   expect office.undo(job).is_empty()
   expect office.state() == "a=one d/ e/ mine/ mine/b=two"
 }
+
+test "so does a swap through the name of a file that has gone back ahead of it" {
+  var office = Office([("b", "one"), ("d/", ""), ("d/x", "two"), ("e/", "")])
+  for (from, to) in [("b", "e/a"), ("d", "b"), ("e", "d"), ("b", "e"), ("d/a", "b")] {
+    office.act(job, :move(from, to))
+  }
+
+  office.act(secretary, :make_folder("d/a"))
+  expect office.undo(job).map(each => Int(each.number)) == [4, 3, 2]
+  expect office.state() == "b=one d/ d/a/ e/ e/x=two"
+  office.act(secretary, :move("b", "aside"))
+  expect office.undo(job).is_empty()
+  expect office.state() == "aside=one d/ d/x=two e/ e/a/"
+}
