@@ -57,7 +57,7 @@ Each begins with `undofs IMAGE`, and `write`, `truncate`, `mkdir`, `mv`, `rm` an
 | `ls`, `cat PATH`, `sessions` | Show the files, one file, and the sessions |
 | `undo SESSION [--dry-run] [--verbose]` | Reverses a session. **This can't be undone,** so try `--dry-run` first |
 
-A script's lines are quoted as in a shell. They're `write PATH TEXT`, `append PATH TEXT`, `patch PATH OFFSET TEXT`, and `truncate`, `mkdir`, `mv` and `rm` as above. In a quoted TEXT, `\n` is a line break and `\\` a backslash.
+A script's lines are quoted as in a shell. They're `write PATH TEXT`, `append PATH TEXT`, `patch PATH OFFSET TEXT`, and `truncate`, `mkdir`, `mv` and `rm` as above. Put a TEXT in single quotes, where `\n` is a line break and `\\` a backslash. Anywhere else the shell's rules take off one level of backslashes first, so `"C:\\new"` has a line break in it.
 
 The exit code is 0 for success, 1 for a failure and 2 for a wrong command line. Undo exits with 3 if there are conflicts, and with 4 if part of the session's history has expired.
 

@@ -44,6 +44,7 @@ fn unescape(text: Str) -> Text {
 test "lines are parsed" {
   expect parse_line("  # a comment") is none
   expect parse_line(`patch 'a b' 7 'x\ny\\n'`) == :write("a b", :offset(7), "x\ny\\n")
+  expect parse_line(`write a "x\\ny\\\\n"`) == :write("a", :whole_file, "x\ny\\n")
   expect parse_line("truncate a 0") == :act(:truncate("a", 0))
   expect parse_line([0xff]) fails :not_utf8
   expect parse_line("rm 'a") fails :open_quote
