@@ -4,7 +4,14 @@
 - **Should a file that both sessions wrote be merged, or left whole?** The spec works in byte ranges, so undo restores every byte that nobody else wrote, and lists the rest. The result can be a mix that the file's application can't open. `undo --dry-run` names those files first.
 - **Should an undo be undoable?** Today it isn't. It records no history, so it can't push out the history that it or a later undo needs.
 - **Should a partly expired session be undone at all?** Today the changes that are still in the history are reversed, and the session is reported as incomplete.
-- **Should undo finish when two sessions each block the other?** If one session truncates a file and another then appends, undoing the first puts the old tail after the appended bytes. Today both then stay in conflict for good, and the old bytes under the append can't be reached. Undoing the later session first restores everything.
+- **Should undo finish when two sessions each block the other?** If one session truncates a file and another then appends, undoing the first puts the old tail after the appended bytes. Today both then stay in conflict. To get out of it, have a third session truncate the file at the end of the append, and undo the second session, the first and the third. Undoing the later session first restores everything.
+- **Should undo reverse a swap whose temporary name is in use?** Today the swapped files are listed, even though nobody has touched them. Moving aside whatever has that name and undoing again restores them.
+- **Should a stand-in folder be used at all?** If a job removes forms/ and the secretary makes a new one, today the forms go into hers. They then stay there, even if she renames it and a second undo brings the old folder back, empty. If it was she who removed the old folder, only its path is known, so any folder that has that path will do. The alternative is to list the forms until their own folder is back.
+- **Should undo empty a new file that someone else has renamed?** Today it does, since a rename writes no bytes: the name stays and is listed, and the job's bytes are gone for good. The alternative is to keep them as a conflict.
+- **Should a job's move be reversed if it created the file and someone else has written to it?** Today it's listed, even if the move came after their write. Reversing it would also send a form that was saved through a temporary name back to that name.
+- **Should one large change be allowed to empty the history?** Today removing a file that's larger than the limit succeeds without a warning, and no session can be undone afterward. The alternatives are to refuse it, or to expire only that session's history.
+- **Should a damaged block of history stop all changes?** Today, once its records are due to expire, every change that needs room fails. Files can still be read. The alternative is to drop the history and report every session as incomplete.
+- **Should `cat` let writers in before its output has been read?** Today a pipeline that changes the volume while it's still reading a large file from `cat` waits forever. The alternative is to hold the whole file in memory.
 
 ## Rules that must always hold
 1. Undo never alters a byte that another session wrote later, even if they wrote the same value.
@@ -29,7 +36,7 @@ Names
 - A folder never stands in while it has a move of its own that's waiting to be reversed.
 - A file that the session created keeps its present name if another session has written to it. If the session also removed it, it comes back under the name that it was created with. A folder that it created stays if it isn't empty. One that it created and removed is listed for as long as something is waiting to go back into it.
 - A name that a file only passed through needn't be free, unless files swapped names through it.
-- If the session removed two files that had the same name, the later one gets the name back.
+- If two of the session's changes need the same name back, as when it removed two files that had it, the later one gets it.
 
 History
 - A session is just a name, and nothing checks who uses it. Using a name again continues that session.
@@ -40,4 +47,6 @@ History
 Commands
 - A command waits for any that's changing the volume. `cat` holds off writers until its output has been read.
 - `write` and `run` hold their whole input in memory. A file can be up to 2^56 bytes long.
+- An undo is saved before its report is printed. If the printing fails, the undo has still happened, and running it again lists the conflicts.
+- Control characters and bytes that aren't UTF-8 are kept in names, but printed as U+FFFD.
 - `format` never overwrites a file, and `mv` takes the full new path, not a folder to move into.

@@ -9,17 +9,18 @@ import ./undo { Progress }
 pub const setup: SessionId = 0
 pub const job: SessionId = 1
 pub const secretary: SessionId = 2
+pub const helper: SessionId = 3
 
 pub data Office { tree: Tree, disk: List<u8>, recorders: List<Recorder>, progress: List<Progress> }
 
 // Returns an office in which `setup` has written these files. A path that ends in / is a folder.
 pub fn Office.new(files: [(Str, Str)] = []) -> Office {
-  recorders = List.filled_by(3, id => Recorder { last: Stamp { session: u32(id), number: 0 } })
+  recorders = List.filled_by(4, id => Recorder { last: Stamp { session: u32(id), number: 0 } })
   var office = Office {
     tree: Tree.new(),
     disk: [],
     recorders,
-    progress: List.filled(3, Progress {}),
+    progress: List.filled(4, Progress {}),
   }
 
   for (path, text) in files {

@@ -1,4 +1,4 @@
-import ./office { Office, job, secretary }
+import ./office { Office, helper, job, secretary }
 
 test "undo finishes the work once a name has been freed" {
   var office = Office([("a", "form")])
@@ -62,7 +62,7 @@ test "someone's edit to a new file comes back under the file's first name, if th
   expect office.state() == "a=form tmp=XX!"
 }
 
-test "undoing a truncation first leaves a later append in conflict for good" {
+test "undoing a truncation first leaves a later append in conflict, until the tail is set aside" {
   var office = Office([("a", "abcdef")])
   office.act(job, :truncate("a", 0))
   office.write(secretary, "a", "12", :end_of_file)
@@ -71,6 +71,10 @@ test "undoing a truncation first leaves a later append in conflict for good" {
     expect office.undo(secretary).map(each => each.reason) == [:other_bytes_follow]
     expect office.state() == "a=12cdef"
   }
+
+  office.act(helper, :truncate("a", 2))
+  for session in [secretary, job, helper] { expect office.undo(session).is_empty() }
+  expect office.state() == "a=abcdef"
 }
 
 test "a folder that the session created stays for someone's file that has yet to go back into it" {
