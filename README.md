@@ -64,7 +64,7 @@ The exit code is 0 for success, 1 for a failure and 2 for a wrong command line. 
 ## How it works
 - Every byte range and directory entry carries the stamp of the change that last touched it (src/content.stet, src/tree.stet). If the stamp is still the session's, nobody has touched it since, so undo needs nobody else's history.
 - Writes go to new blocks (src/image.stet). The history keeps the displaced ones in use, in records that each link to their session's previous one (src/history.stet).
-- Undo follows that chain and puts back extents and entries, without copying any file's data (src/undo.stet).
+- Undo follows that chain and puts back extents and entries, without copying any file's data (src/undo.stet). A change that's blocked is tried again as soon as its name or folder is available (src/waiting.stet).
 
 Undoing 2,700 changes to 900 forms took 5 ms, and 300,000 changes to 100,000 forms took 0.4 s. Every command loads the whole catalog of files, which costs about 0.1 s at that larger size.
 
@@ -82,6 +82,7 @@ Reversed or listed (rule 3)
 - Each byte of each write is among the conflicts, or is back to what it was before that write or an earlier one of the session's. So is each creation, move and removal. A file that nothing would be left in may be gone instead.
 - Each byte that nobody has touched since is restored, unless it was appended and other bytes follow it, or its file is still removed.
 - Each name that nobody has touched since is restored, unless something is still in the way when undo ends: the old name is in use, or its folder is gone or is inside the thing to be moved. A file or folder that the session created may also stay if it holds anything, and such a file may keep its present name. Its creation may be listed if it's still removed.
+- A restored file or folder is in its old folder, under its old name, if that folder was there when undo began and isn't one that the session created. Otherwise where it goes is only tested, even if undo brings the folder back.
 - A second undo takes up exactly what the first one listed, and the session's newer changes.
 
 Expiry, reading and space (rules 4 to 6)
@@ -98,7 +99,8 @@ Saving (part of rule 7)
 - That the catalog, the records and the files' bytes read back from the image as they were written. So no proof joins one command to the next.
 - Finding a path's file, listing all that's in a folder, and telling whether one folder is inside another. The claims use the program's own code for these.
 - That the printed report shows the conflicts that undo found, that their reasons are true, and that nothing is listed that was reversed.
-- Where a file goes back to if its old folder is gone or is one that the session created, and that appended bytes do stay if others follow them.
+- That undo doesn't put anything in a change's way by reversing an older one first, and that it doesn't slow down when many changes wait for each other.
+- That appended bytes do stay if others follow them.
 - That fair changes are accepted, and that the oldest changes expire first.
 - That a command happens completely or not at all, under kills, power cuts, failing disks and other commands.
 
