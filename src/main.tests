@@ -153,6 +153,31 @@ test "the other kinds of conflict are explained" with scenarios {
   })
 }
 
+test "a new file that someone has filed away keeps its bytes, until that move is undone"
+    with scenarios {
+  with_forms(() => {
+    ok("write letter -s job", "Dear Ann")
+    ok("mv letter keep -s sec")
+    ok("write keep -s job --append", ", hello")
+    stdout = """
+      conflict #3 write keep, bytes 8-14: moved later by sec
+      conflict #2 write letter (now keep), bytes 0-7: moved later by sec
+      conflict #1 create letter (now keep): moved later by sec
+      job: undone with conflicts: 0 reversed, 3 in conflict, 0 expired
+
+      """
+    for _ in 0..2 {
+      result = run_command("v undo job")
+      expect ok("cat keep") == "Dear Ann, hello"
+      expect result == CommandResult { exit_code: 3, stdout }
+    }
+
+    ok("undo sec")
+    expect ok("undo job") == "job: undone: 3 reversed, 0 in conflict, 0 expired\n"
+    expect ok("ls") == "-\tforms/\n5\tforms/lunch\n11\tforms/trip\n"
+  })
+}
+
 test "a session is incomplete once any of its history has expired" with scenarios {
   with_forms("10K", () => {
     run_faulty_job()
