@@ -258,10 +258,14 @@ pub fn Model.audit_undo(
 ) {
   before = copy self
   @drop_reversed(session, conflicts)
+  for id, item in before.items {
+    if item.is_filed_away(session) { expect @items[id].bytes == item.bytes }
+  }
+
   for id in 1..@items.size { @expect_not_overtaken(before, session, id) }
   @accept_stand_ins(before, paths)
   for id in 1..@items.size { @expect_nothing_reversible(session, id) }
-  for conflict in conflicts { @expect_true_reason(session, conflict) }
+  for conflict in conflicts { @expect_true_reason(session, conflict, conflicts) }
 }
 
 fn Model.drop_reversed(edit self, session: SessionId, conflicts: [Conflict]) {
@@ -310,6 +314,13 @@ fn Item.is_kept_from(self, session: SessionId) -> Bool {
   @names.all(version => version.is_owed_by(session)) and @reach() > 0
 }
 
+// Whether the session created it, and another has moved it since.
+fn Item.is_filed_away(self, session: SessionId) -> Bool {
+  @names.first() is some(creation)
+    and creation.is_owed_by(session)
+    and @names.any(version => version.session != session and version.value is not none)
+}
+
 // Another folder may only stand in for one that's still gone when the undo ends.
 fn Model.accept_stand_ins(edit self, before: Model, paths: Map<Int, Text>) {
   strays = paths.keys().filter(
@@ -328,7 +339,8 @@ fn Model.amend_name(edit self, id: Int, take value: Spot?) {
 }
 
 // A conflict blames a session that really came later, and says that a file is gone only if it is.
-fn Model.expect_true_reason(self, session: SessionId, conflict: Conflict) {
+// A write to a file that has been filed away has the same reason as the file's creation.
+fn Model.expect_true_reason(self, session: SessionId, conflict: Conflict, all: [Conflict]) {
   for id, item in @items {
     if later_sessions(item.names, session, conflict.number) is some(later) {
       expect conflict.range is none and @is_true(conflict.reason, id, later)
@@ -337,7 +349,11 @@ fn Model.expect_true_reason(self, session: SessionId, conflict: Conflict) {
     range = conflict.range else continue
     for offset in range.start..min(range.end, item.bytes.size) {
       later = later_sessions(item.bytes[offset], session, conflict.number) else continue
-      expect @is_true(conflict.reason, id, later)
+      if item.is_filed_away(session) {
+        expect all.has(Conflict { number: item.names[0].number, reason: conflict.reason })
+      } else {
+        expect @is_true(conflict.reason, id, later)
+      }
     }
   }
 }
@@ -397,7 +413,8 @@ fn Model.destination(self, session: SessionId, id: Int, earlier: Spot) -> Spot? 
 fn Model.expect_nothing_reversible(self, session: SessionId, id: Int) {
   item = @items[id]
   for offset, stack in item.bytes {
-    if top(item.names) is none or not is_owed(stack, session) { continue }
+    if top(item.names) is none or item.is_filed_away(session) { break }
+    if not is_owed(stack, session) { continue }
     expect top(stack.filter(version => not version.is_owed_by(session))) is none
     expect item.bytes[offset..].any(later => top(later) is not none and not is_owed(later, session))
   }

@@ -26,6 +26,7 @@ pub fn undo(
 
   claim tree.keeps_others_work(old tree, session)
   claim is_complete(tree, old tree, session, (old progress).pending(history), result)
+  claim keeps_filed_away(tree, old tree, session, (old progress).pending(history))
   claim progress.remembers(history, result)
 
   conflicts = reverse_all(edit tree, session, progress.pending(history))
@@ -39,6 +40,7 @@ fn reverse_all(edit tree: Tree, session: SessionId, changes: [Change]) -> List<C
 
   claim tree.keeps_others_work(old tree, session)
   claim is_complete(tree, old tree, session, changes, result)
+  claim keeps_filed_away(tree, old tree, session, changes)
 
   var removed = undo_names.removed_by(changes)
   spec were_removed = removed

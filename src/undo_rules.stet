@@ -41,6 +41,35 @@ spec fn is_file_complete(
     or leaves_nothing(start, session, writes)
 }
 
+// Whether each file that the session created and another has moved has all the bytes that it had.
+pub spec fn keeps_filed_away(
+  tree: Tree,
+  before: Tree,
+  session: SessionId,
+  changes: [Change],
+) -> Bool {
+  every id, file in before.contents {
+    if is_filed_away(before, session, changes, id) {
+      tree.contents.get(id) == file or (file.is_blank() and not tree.contents.has(id))
+    }
+  }
+}
+
+// Whether the session created a node, and another has moved it. Then it has that one's name for it,
+// unless the session has moved or removed it since.
+spec fn is_filed_away(tree: Tree, session: SessionId, changes: [Change], id: NodeId) -> Bool {
+  is_new = any change in changes { change.node == id and change.effect is :created }
+  was_named_by_other = any change in changes {
+    change.node == id and match change.effect {
+      :moved(from) => from.stamp.session != session
+      :removed(node) => node.entry.stamp.session != session
+      :created | :wrote(_) => false
+    }
+  }
+
+  is_new and (tree.is_named_by_other(id, session) or was_named_by_other)
+}
+
 spec fn writes_to(changes: [Change], id: NodeId) -> [Write] {
   oldest = changes.last() else return []
   newer = writes_to(changes[..changes.size - 1], id)

@@ -150,6 +150,12 @@ pub fn Volume.undo(edit self, name: Str) -> Outcome {
       and progress.remembers(result.changes, result.conflicts)
   }
 
+  // A file that the session created and another has moved loses none of its bytes.
+  claim if succeeds and @catalog.history.find_session(name) is some(id) {
+    pending = (old @catalog.undos.get(id) else Progress {}).pending(result.changes)
+    undo.keeps_filed_away(@catalog.tree, old @catalog.tree, id, pending)
+  }
+
   // What's left of other sessions' undos stays as it is.
   claim every id: SessionId {
     id == (old @catalog.history).id_of(name)
