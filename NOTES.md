@@ -7,7 +7,6 @@
 - **Should undo finish when two sessions each block the other?** If one session truncates a file and another then appends, undoing the first puts the old tail after the appended bytes. Today both then stay in conflict. To get out of it, have a third session truncate the file at the end of the append, and undo the second session, the first and the third. Undoing the later session first restores everything.
 - **Should undo reverse a swap whose temporary name is in use?** Today the swapped files are listed, even though nobody has touched them. Moving aside whatever has that name and undoing again restores them.
 - **Should a stand-in folder be used at all?** If a job removes forms/ and the secretary makes a new one, today the forms go into hers. They then stay there, even if she renames it and a second undo brings the old folder back, empty. If it was she who removed the old folder, only its path is known, so any folder that has that path will do. The alternative is to list the forms until their own folder is back.
-- **Should undo empty a new file that someone else has renamed?** Today it does, since a rename writes no bytes: the name stays and is listed, and the job's bytes are gone for good. The alternative is to keep them as a conflict.
 - **Should a job's move be reversed if it created the file and someone else has written to it?** Today it's listed, even if the move came after their write. Reversing it would also send a form that was saved through a temporary name back to that name.
 - **Should one large change be allowed to empty the history?** Today removing a file that's larger than the limit succeeds without a warning, and no session can be undone afterward. The alternatives are to refuse it, or to expire only that session's history.
 - **Should a damaged block of history stop all changes?** Today, once its records are due to expire, every change that needs room fails. Files can still be read. The alternative is to drop the history and report every session as incomplete.
@@ -16,17 +15,19 @@
 ## Rules that must always hold
 1. Undo never alters a byte that another session wrote later, even if they wrote the same value.
 2. Undo never takes over a name that is now in use, and never moves or removes what another session named later.
-3. Every change is either reversed or listed as a conflict, and what nobody has touched since is restored.
+3. Every change is either reversed or listed as a conflict, and what nobody has touched since is restored, unless rule 8 keeps it.
 4. A session whose history has partly expired is reported as incomplete.
 5. Undo reads only its own session's history.
 6. The history stays within its limit.
 7. A command happens completely or not at all, even if the power fails or another runs beside it.
+8. Undo never empties or shortens a file that the session created and someone else moved, for as long as its creation is in the history.
 
 ## Other rules
 Bytes
 - Replacing or truncating a file counts as touching everything after its new end, up to the largest size that it has had. So undo never attaches an old tail to a file that someone has since rewritten.
 - The bytes that a write skips over read as zeros, and don't count as written.
 - Bytes that the session appended stay, as a conflict, if another session's bytes follow them. Those after the other session's last byte are removed.
+- If the session created a file and another has moved it, all of the session's writes to it stay, even those after the move. Each is a conflict with the same reason as the creation, until the move is undone. Moving a folder above it doesn't count.
 - A write to a file that has been removed is a conflict until the file is back.
 
 Names

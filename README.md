@@ -72,15 +72,16 @@ Undoing 2,700 changes to 900 forms took 5 ms, and 300,000 changes to 100,000 for
 The proofs are about a volume in memory, in calls that succeed. The main claims are on `Volume.apply`, `Volume.write` and `Volume.undo` (src/volume.stet), which the commands call. Their terms are defined in src/stamps.stet, src/undo_bytes.stet, src/undo_rules.stet and src/undo_names_rules.stet.
 
 ### Proved
-Other sessions' work (rules 1 and 2 in NOTES.md)
+Other sessions' work (rules 1, 2 and 8 in NOTES.md)
 - A write, truncation, creation or move gives a new stamp of the named session to every byte and name that it touches, even if a byte's value stays the same. Apart from what an action removes, it changes no others.
 - The action's records hold the bytes, entries and files that it displaced, with their stamps.
 - Undo leaves alone each byte whose stamp is another session's: it stays in its file, at its offset, and refers to the same stored data. If such a byte lies between two of the session's writes, undo goes back no further than it.
 - Undo leaves alone each directory entry whose stamp is another session's, and no name is ever given to two files.
+- If the session created a file and another has moved it, undo leaves all of its bytes alone and lists every write to it, provided that the creation hasn't expired.
 
 Reversed or listed (rule 3)
 - Each byte of each write is among the conflicts, or is back to what it was before that write or an earlier one of the session's. So is each creation, move and removal. A file that nothing would be left in may be gone instead.
-- Each byte that nobody has touched since is restored, unless it was appended and other bytes follow it, or its file is still removed.
+- Each byte that nobody has touched since is restored, unless it was appended and other bytes follow it, its file is still removed, or it's in a new file that another session has moved.
 - Each name that nobody has touched since is restored, unless something is still in the way when undo ends: the old name is in use, or its folder is gone or is inside the thing to be moved. A file or folder that the session created may also stay if it holds anything, and such a file may keep its present name. Its creation may be listed if it's still removed.
 - A restored file or folder is in its old folder, under its old name, if that folder was there when undo began and isn't one that the session created. Otherwise where it goes is only tested, even if undo brings the folder back.
 - A second undo takes up exactly what the first one listed, and the session's newer changes.

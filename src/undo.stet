@@ -3,10 +3,10 @@
 part undo_rules
 
 import ./change { Change, are_newest_first }
-import ./conflict { Conflict, keep_listing, lists, lists_byte }
+import ./conflict { Conflict, Reason, keep_listing, lists, lists_byte }
 import ./content { Cell, Content, Extent, SessionId, covers, holds }
 import ./range as ranges { Range }
-import ./tree { NodeId, Tree }
+import ./tree { Node, NodeId, Tree }
 import ./undo_bytes { Write }
 import ./undo_names { Removed, content_of }
 
@@ -47,34 +47,48 @@ fn reverse_all(edit tree: Tree, session: SessionId, changes: [Change]) -> List<C
 
   // Bytes go first, since a new file can only be removed once it's empty again.
   writes = writes_by_file(changes)
-  by_file = rewind_files(edit tree, edit removed, session, writes)
+  filed_away = find_filed_away(tree, session, changes)
+  by_file = rewind_files(edit tree, edit removed, session, writes, filed_away)
   spec middle = tree
   spec still_removed = removed
   prove every id: NodeId {
-    has_rewound(
-      content_of(middle, still_removed, id),
-      content_of(old tree, were_removed, id),
-      session,
-      writes_to(changes, id),
-      by_file.get(id) else [],
-    )
+    now = content_of(middle, still_removed, id)
+    was = content_of(old tree, were_removed, id)
+    if filed_away.has(id) {
+      now == was
+    } else {
+      has_rewound(now, was, session, writes_to(changes, id), by_file.get(id) else [])
+    }
   }
 
   var conflicts = undo_names.rewind(edit tree, edit removed, changes)
+  reasons = Map.of(conflicts, each => (each.number, each.reason))
+  prove every id: NodeId {
+    if (old tree).contents.has(id) { middle.contents.has(id) and not removed.has(id) }
+  }
+
+  prove keeps_filed_away(tree, old tree, session, changes)
   spec for_names = conflicts
   for id, to_file in writes {
     invariant for_names.is_prefix_of(conflicts)
     invariant every done, its_writes in writes {
       _rest.has(done)
-        or if removed.has(done) {
+        or if filed_away.has(done) or removed.has(done) {
           are_all_listed(its_writes, conflicts)
         } else {
           keep_listing(conflicts, by_file.get(done) else [])
         }
     }
 
-    // What was restored in a file that couldn't be brought back doesn't count.
-    conflicts.append(if removed.has(id) { all_gone(to_file) } else { by_file[id] })
+    if filed_away.get(id) is some(creation) {
+      reason = reasons.get(creation) else panic("another session's move keeps a creation listed")
+      conflicts.append(list_all(to_file, reason))
+    } else if removed.has(id) {
+      // What was restored in a file that couldn't be brought back doesn't count.
+      conflicts.append(list_all(to_file, :gone))
+    } else {
+      conflicts.append(by_file[id])
+    }
   }
 
   spec unsorted = conflicts
@@ -87,7 +101,7 @@ fn reverse_all(edit tree: Tree, session: SessionId, changes: [Change]) -> List<C
   prove undo_names.are_reversed_or_listed(tree, old tree, changes, conflicts)
   prove undo_names.are_rewound(tree, old tree, changes)
   prove every id: NodeId {
-    if removed.has(id) {
+    if filed_away.has(id) or removed.has(id) {
       are_all_listed(writes_to(changes, id), conflicts)
     } else {
       keep_listing(conflicts, by_file.get(id) else [])
@@ -145,19 +159,50 @@ fn writes_by_file(changes: [Change]) -> Map<NodeId, List<Write>> {
   writes
 }
 
-// Returns each file's conflicts.
+// The nodes that the session created and another has moved, each with the number of its creation.
+type FiledAway = Map<NodeId, u32>
+
+fn find_filed_away(tree: Tree, session: SessionId, changes: [Change]) -> FiledAway {
+  claim every id: NodeId { result.has(id) == is_filed_away(tree, session, changes, id) }
+
+  var created: FiledAway = Map(), named_by_others = Set<NodeId>()
+  for index, change in changes {
+    invariant every id: NodeId { created.has(id) == creates(changes[..index], id) }
+    invariant every id: NodeId {
+      named_by_others.has(id) == displaces_others_name(changes[..index], session, id)
+    }
+
+    match change.effect {
+      :created => created[change.node] = change.stamp.number
+      :moved(entry) | :removed(Node { entry, .. }) => if entry.stamp.session != session {
+        named_by_others.add(change.node)
+      }
+      :wrote(_) => {}
+    }
+  }
+
+  created.retain(
+    (id, _) => named_by_others.has(id)
+      or (tree.entries.get(id) is some(entry) and entry.stamp.session != session)
+  )
+  created
+}
+
+// Returns each file's conflicts. It skips those that have been filed away, since whoever moved one
+// wants what's in it.
 fn rewind_files(
   edit tree: Tree,
   edit removed: Removed,
   session: SessionId,
   writes: Map<NodeId, List<Write>>,
+  filed_away: FiledAway,
 ) -> Map<NodeId, List<Conflict>> {
   claim tree.keeps_others_work(old tree, session)
     and keeps_names(tree, removed, old tree, old removed)
   claim every id: NodeId {
     now = content_of(tree, removed, id)
     was = content_of(old tree, old removed, id)
-    if writes.get(id) is some(to_file) {
+    if writes.get(id) is some(to_file) and not filed_away.has(id) {
       has_rewound(now, was, session, to_file, result.get(id) else [])
     } else {
       now == was and not result.has(id)
@@ -171,13 +216,14 @@ fn rewind_files(
     invariant every other: NodeId {
       now = content_of(tree, removed, other)
       was = content_of(old tree, old removed, other)
-      if writes.get(other) is some(done) and not _rest.has(other) {
+      if writes.get(other) is some(done) and not _rest.has(other) and not filed_away.has(other) {
         has_rewound(now, was, session, done, by_file.get(other) else [])
       } else {
         now == was and not by_file.has(other)
       }
     }
 
+    if filed_away.has(id) { continue }
     by_file[id] = rewind_file(edit tree, edit removed, id, session, to_file)
   }
 
@@ -212,10 +258,10 @@ fn rewind_file(
     return undo_bytes.rewind(edit file, session, writes)
   }
 
-  all_gone(writes)
+  list_all(writes, :gone)
 }
 
-fn all_gone(writes: [Write]) -> List<Conflict> {
+fn list_all(writes: [Write], reason: Reason) -> List<Conflict> {
   claim are_all_listed(writes, result)
 
   var conflicts = List<Conflict>()
@@ -224,7 +270,7 @@ fn all_gone(writes: [Write]) -> List<Conflict> {
       edit conflicts,
       write.number,
       write.displaced.map(extent => extent.range),
-      :gone,
+      reason,
     )
   }
 

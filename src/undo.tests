@@ -1,3 +1,4 @@
+import ./change { Action }
 import ./office { Office, helper, job, secretary }
 
 test "undo finishes the work once a name has been freed" {
@@ -60,6 +61,28 @@ test "someone's edit to a new file comes back under the file's first name, if th
 
   expect office.undo(job).map(each => Int(each.number)) == [2, 1]
   expect office.state() == "a=form tmp=XX!"
+}
+
+test "a file that's been filed away keeps its bytes, though the session then moves or removes it" {
+  var office = Office()
+  office.write(job, "letter", "Dear Ann")
+  office.act(secretary, :move("letter", "keep"))
+  office.act(job, each(Action.move("keep", "sent"), :remove("keep")))
+  office.write(secretary, "keep", "mine")
+  expect office.undo(job).map(each => each.reason)
+    == [:blocked(:name_in_use), :moved(secretary), :moved(secretary)]
+  office.act(secretary, :move("keep", "notes"))
+  expect office.undo(job).map(each => Int(each.number)) == [2, 1]
+  expect office.state() == "keep=Dear Ann notes=mine"
+}
+
+test "writes are still reversed in an older file that's been moved, and in a folder that has" {
+  var office = Office([("form", "one"), ("d/", "")])
+  for path in ["form", "d/letter"] { office.write(job, path, "XXXX") }
+  office.act(secretary, :move("form", "keep"))
+  office.act(secretary, :move("d", "e"))
+  expect office.undo(job).is_empty()
+  expect office.state() == "e/ keep=one"
 }
 
 test "undoing a truncation first leaves a later append in conflict, until the tail is set aside" {

@@ -27,7 +27,10 @@ spec fn is_file_complete(
   writes = writes_to(changes, id)
   was = before.contents.get(id) else undo_names.removed_node(changes, id)?.content
   start = was else return not tree.contents.has(id) and are_all_listed(writes, conflicts)
+  is_kept = is_filed_away(before, session, changes, id)
+  if is_kept and not are_all_listed(writes, conflicts) { return false }
   if tree.contents.get(id) is some(file) {
+    if is_kept { return file == start }
     return undo_bytes.is_rewound(file, start, session, writes)
       and undo_bytes.are_reversed_or_listed(file, writes, conflicts)
   }
@@ -38,7 +41,7 @@ spec fn is_file_complete(
   }
 
   (is_removal_listed and are_all_listed(writes, conflicts))
-    or leaves_nothing(start, session, writes)
+    or if is_kept { start.is_blank() } else { leaves_nothing(start, session, writes) }
 }
 
 // Whether each file that the session created and another has moved has all the bytes that it had.
@@ -58,16 +61,22 @@ pub spec fn keeps_filed_away(
 // Whether the session created a node, and another has moved it. Then it has that one's name for it,
 // unless the session has moved or removed it since.
 spec fn is_filed_away(tree: Tree, session: SessionId, changes: [Change], id: NodeId) -> Bool {
-  is_new = any change in changes { change.node == id and change.effect is :created }
-  was_named_by_other = any change in changes {
+  creates(changes, id)
+    and (tree.is_named_by_other(id, session) or displaces_others_name(changes, session, id))
+}
+
+spec fn creates(changes: [Change], id: NodeId) -> Bool {
+  any change in changes { change.node == id and change.effect is :created }
+}
+
+spec fn displaces_others_name(changes: [Change], session: SessionId, id: NodeId) -> Bool {
+  any change in changes {
     change.node == id and match change.effect {
       :moved(from) => from.stamp.session != session
       :removed(node) => node.entry.stamp.session != session
       :created | :wrote(_) => false
     }
   }
-
-  is_new and (tree.is_named_by_other(id, session) or was_named_by_other)
 }
 
 spec fn writes_to(changes: [Change], id: NodeId) -> [Write] {
