@@ -16,6 +16,12 @@ fn output(command: Str) -> Text {
   result.stdout
 }
 
+// What a command prints if `count` of its own changes have expired, up to the one numbered `last`.
+pub fn expiry_warning(session: Str, count: Int, last: Int) -> Text {
+  "undofs: warning: the history couldn't keep {count} of this command's changes, "
+    + "so {session}'s changes up to #{last} can't be undone\n"
+}
+
 // Formats a volume, and has each session make something, in the order of their ids.
 pub fn Audit.new(limit: Size) -> Audit {
   _ = output("format --history {limit}")

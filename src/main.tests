@@ -4,7 +4,7 @@ import server/scenarios {
   CommandResult, check_all_or_nothing, check_concurrent, read_file_bytes, run_command,
   start_command, write_file,
 }
-import ./audit { Audit }
+import ./audit { Audit, expiry_warning }
 import ./model { any_deed }
 
 // Runs a command on the volume v, expects it to succeed, and returns what it printed.
@@ -195,6 +195,50 @@ test "a session is incomplete once any of its history has expired" with scenario
       exit_code: 4,
       stdout: "job: INCOMPLETE: 0 reversed, 0 in conflict, 3 expired\n",
     }
+  })
+}
+
+test "removing a file that's too large to keep costs nobody else their history" with scenarios {
+  scenarios.run(main, autostart: false, () => {
+    ok("format --history 12K")
+    ok("run -s setup", "write form Original\nwrite video {"x".repeat(13_000)}\n")
+    ok("run -s job", "write form 'Dear NAME'\nwrite letter 'Dear Ann'\nwrite spare 'Dear Bob'\n")
+    ok("mv letter keep -s sec")
+    removal = run_command("v rm video -s sec")
+    stdout = """
+      reversed #5 write spare
+      reversed #4 create spare
+      conflict #3 write letter (now keep), bytes 0-7: moved later by sec
+      conflict #2 create letter (now keep): moved later by sec
+      reversed #1 write form
+      job: undone with conflicts: 3 reversed, 2 in conflict, 0 expired
+
+      """
+    expect run_command("v undo job -v") == CommandResult { exit_code: 3, stdout }
+    expect ok("cat keep") == "Dear Ann" and ok("cat form") == "Original"
+    expect removal == CommandResult { stderr: expiry_warning("sec", 1, 2) }
+    expect run_command("v undo sec") == CommandResult {
+      exit_code: 4,
+      stdout: "sec: INCOMPLETE: 0 reversed, 0 in conflict, 2 expired\n",
+    }
+
+    // The session's later changes are kept as usual.
+    ok("mv form done -s sec")
+    expect run_command("v undo sec").stdout
+      == "sec: INCOMPLETE: 1 reversed, 0 in conflict, 2 expired\n"
+    expect ok("ls") == "8\tform\n8\tkeep\n"
+  })
+}
+
+test "a script that pushes out its own first changes warns once" with scenarios {
+  with_forms("10K", () => {
+    steps = "write forms/trip {"x".repeat(4096)}\n".repeat(6)
+    expect run_command("v run -s job", input: steps)
+      == CommandResult { stderr: expiry_warning("job", 4, 4) }
+
+    // This one only pushes out an earlier command's.
+    ok("write forms/lunch -s job", "Soup")
+    expect ok("sessions").contains("job: 7 changes, 5 expired (incomplete)\n")
   })
 }
 
