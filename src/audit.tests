@@ -3,7 +3,7 @@
 import server/scenarios { CommandResult, run_command }
 import ./conflict { Conflict, Reason }
 import ./content { SessionId }
-import ./model { Deed, Model, Name, Who }
+import ./model { Deed, Logged, Model, Name, Who }
 import ./range { Range }
 
 const sessions: List<Text> = ["setup", "job", "ann"]
@@ -54,27 +54,44 @@ fn Audit.change(edit self, session: SessionId, deed: Deed) {
   expect result.exit_code == if @model.allows(deed) { 0 } else { 1 }
   if result.exit_code != 0 { return }
 
-  removed = if deed is :remove(name) { @removal_order(session, name) } else { [] }
-  @model.change(session, deed, letters, removed)
-  @follow_expiry()
+  before = Int(@model.counts[session])
+  (unseen, seen) = if deed is :remove(name) { @removal_order(session, name) } else { ([], []) }
+  @model.change(session, deed, letters, unseen + seen)
+  made = @model.log.last_items(@model.counts[session] - before).list()
+  if made.last_where(change => @is_too_large(change)) is some(change) {
+    @model.expire_through(session, max(Int(change.number), before + unseen.size))
+  }
+
+  @follow_expiry(needs_room: made.any(change => not @is_too_large(change)))
+  if made.last() is some(last) { expect @model.log.has(last) != @is_too_large(last) }
+  expired = @model.expired(session)
+  expect result.stderr
+    == if expired > before { expiry_warning(sessions[session], expired - before, expired) } else { "" }
+}
+
+// Each write's bytes have a block of their own. Every limit that's tried is 0, or has room for a
+// record after its last whole block.
+fn Audit.is_too_large(self, change: Logged) -> Bool {
+  Set.of(change.displaced).size * 4096 >= @limit
 }
 
 // A dry run shows the order in which a folder's contents went. Those that it doesn't show have
-// expired already, so they came first.
-fn Audit.removal_order(self, session: SessionId, name: Name) -> List<Text> {
+// expired already, so they came first. Returns those, and then the rest.
+fn Audit.removal_order(self, session: SessionId, name: Name) -> (List<Text>, List<Text>) {
   paths = @model.paths_within(name.path)
-  if paths.size == 1 { return paths }
+  if paths.size == 1 { return ([], paths) }
   shown = parse_report(run_command("v undo {sessions[session]} -n -v").stdout)
     .filter(line => line.number > @model.counts[session])
     .map(line => line.path)
-  paths.filter(path => not shown.has(path)).sorted().reversed() + shown.reversed()
+  (paths.filter(path => not shown.has(path)).sorted().reversed(), shown.reversed())
 }
 
-// The program decides how many changes expire. The model says which, and counts them all itself.
-fn Audit.follow_expiry(edit self) {
+// The program decides how many changes expire to make room. The model says which, and counts them
+// all itself.
+fn Audit.follow_expiry(edit self, needs_room: Bool) {
   lines = output("sessions").lines().map(line => "{line}")
   expired = lines.sum(line => number_before(line, " expired") else 0)
-  while @model.counts.sum(count => Int(count)) - @model.log.size < expired {
+  while needs_room and @model.counts.sum(count => Int(count)) - @model.log.size < expired {
     @model.expire_oldest()
   }
 

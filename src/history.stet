@@ -82,6 +82,13 @@ pub spec fn History.keeps_names(self, before: History) -> Bool {
   every id, session in before.sessions { @sessions.get(id)?.name == session.name }
 }
 
+// Whether it has the records and blocks that it had `before`, and the same of other sessions.
+spec fn History.differs_only_in(self, before: History, id: SessionId) -> Bool {
+  identical(@log, before.log) and identical(@holds, before.holds) and every other: SessionId {
+    other == id or @sessions.get(other) == before.sessions.get(other)
+  }
+}
+
 pub fn History.find_session(self, name: Str) -> SessionId? {
   claim if result is some(id) {
     id == @id_of(name) < @sessions.size
@@ -117,6 +124,12 @@ pub fn History.add(edit self, edit image: Image, take change: Change) {
   claim @keeps_names(old self)
   claim if succeeds { @space_used() <= old @limit }
   claim @limit == old @limit and if succeeds { @fits() }
+
+  // Nobody else loses any history, or any room, for a change that isn't kept.
+  claim if succeeds {
+    id = (old change).stamp.session
+    @sessions[id].expired < @sessions[id].count or @differs_only_in(old self, id)
+  }
 
   // The change is stored and its blocks are held. Nothing expires while there's room.
   claim if succeeds {

@@ -1,3 +1,4 @@
+import random
 import system { FakeDisk }
 import ./content { Cell, Extent }
 import ./image as images
@@ -10,23 +11,77 @@ fn new_image() -> Image {
   image
 }
 
-// Adds a write that displaced one byte of a block.
-fn History.displace(edit self, edit image: Image, name: Str, block: Int) -> Change {
+// A session's next change, which is a write that displaced one byte of each of these blocks.
+fn History.next_write(edit self, name: Str, blocks: [Int], path: Str = "a") -> Change {
   last = @resume(name)
-  extent = Extent {
-    range: Range { start: 0, end: 1 },
-    cell: Cell { stamp: none, source: :stored(block * block_size) },
-  }
+  displaced = List.filled_by(blocks.size, at => Extent {
+    range: Range { start: at, end: at + 1 },
+    cell: Cell { stamp: none, source: :stored(blocks[at] * block_size) },
+  })
 
-  change = Change {
+  Change {
     stamp: Stamp { ..last, number: last.number + 1 },
     node: 1,
-    path: "a",
-    effect: :wrote([extent]),
+    path,
+    effect: :wrote(displaced),
   }
+}
 
+fn History.displace(edit self, edit image: Image, name: Str, block: Int) -> Change {
+  change = @next_write(name, [block])
   @add(edit image, change)
   change
+}
+
+// Every change that has a record in the log, oldest first.
+fn History.logged(self, edit image: Image) -> List<Change> {
+  var changes = List<Change>(), position = @log.start
+  while position < @log.end() {
+    record = @log.record_at(edit image, position)
+    changes.push(decode(record).change)
+    position += 8 + record.size
+  }
+
+  changes
+}
+
+fn blocks_in(changes: [Change]) -> Set<Int> {
+  extents = changes.flat_map(change => change.displaced_extents())
+  Set.of(extents.filter_map(extent => extent.addresses()).map(range => range.start / block_size))
+}
+
+// A history, and what it should hold.
+data Trial {
+  image: Image,
+  history: History,
+  // The changes that weren't too large, oldest first.
+  fitting: List<Change> = [],
+  // For each session, the number of its latest change that was.
+  too_large: Map<SessionId, u32> = Map(),
+}
+
+fn Trial.add(edit self, name: Str, blocks: [Int], path: Str = "a") {
+  change = @history.next_write(name, blocks, path)
+  record = Record { previous: @history.sessions[change.stamp.session].newest, change }
+  space_alone = 8 + bytes.encode(record).size + Set.of(blocks).size * block_size
+  before = @history.logged(edit @image)
+  @history.add(edit @image, change)
+  logged = @history.logged(edit @image)
+  if space_alone > @history.limit {
+    @too_large[change.stamp.session] = change.stamp.number
+    expect logged == before
+  } else {
+    @fitting.push(change)
+    expect logged.size > 0 and logged == @fitting.last_items(logged.size)
+  }
+
+  expect @history.space_used() <= @history.limit
+  expect Set.of(@history.holds.keys().map(block => Int(block))) == blocks_in(logged)
+  for id in 0..@history.sessions.size {
+    lost = @too_large.get(u32(id)) else 0
+    expect @history.chain(edit @image, u32(id))
+      == logged.filter(each => each.stamp.session == id and each.stamp.number > lost).reversed()
+  }
 }
 
 type Block = Int where 10 <= it <= 15
@@ -35,20 +90,32 @@ test "the newest changes are kept, and only their blocks are held" (
   writes: List<(Bool, Block)>,
   limit: u16,
 ) {
-  var image = new_image(), history = History(limit / 2), all = List<Change>()
+  var trial = Trial { image: new_image(), history: History(limit / 2) }
   for (is_job, block) in writes {
-    all.push(history.displace(edit image, if is_job { "job" } else { "secretary" }, block))
-    expect history.space_used() <= limit / 2
+    trial.add(if is_job { "job" } else { "secretary" }, [block])
   }
+}
 
-  expired = history.sessions.sum(session => Int(session.expired))
-  for id in 0..history.sessions.size {
-    expect history.chain(edit image, u32(id))
-      == all[expired..].filter(change => change.stamp.session == id).reversed()
-  }
+// A long path makes a record cross the log's pages, or be too large all by itself.
+fn Trial.add_any(edit self, edit rng: random.Rng) {
+  blocks = List.filled_by(rng.below([2, 8][rng.below(2)]), _ => 10 + rng.below(6))
+  @add("{rng.below(3)}", blocks, "a".repeat(1 + rng.below([10, 1000, 9000][rng.below(3)])))
+}
 
-  expect Set.of(history.holds.keys().map(block => Int(block)))
-    == Set.of(writes[expired..].map(write => Int(write.1)))
+test "a change is kept if it would fit alone, and otherwise only its session pays" (seed: u32) {
+  var rng = random.new(seed)
+  var trial = Trial { image: new_image(), history: History(rng.below(30_000)) }
+  for _ in 0..40 { trial.add_any(edit rng) }
+}
+
+test "a change that fills the history exactly is kept, and one more byte is too large" {
+  var empty = History(0)
+  record = Record { previous: 0, change: empty.next_write("job", [10, 11, 11]) }
+  limit = 8 + bytes.encode(record).size + 2 * block_size
+  short_by = each(0, 1)
+  var trial = Trial { image: new_image(), history: History(limit - short_by) }
+  trial.add("job", [10, 11, 11])
+  expect trial.history.sessions[0].expired == short_by
 }
 
 test "nothing expires while there's room" {

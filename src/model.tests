@@ -116,11 +116,20 @@ pub fn Model.displaced_writes(self) -> Int {
   Set.of(@log.flat_map(change => change.displaced)).size
 }
 
-pub fn Model.expire_oldest(edit self) {
-  oldest = @log.remove(0)
-  edit item = @items[oldest.item]
-  mark_expired(edit item.names, oldest)
-  for edit stack in item.bytes { mark_expired(edit stack, oldest) }
+pub fn Model.expire_oldest(edit self) { @expire(0) }
+
+// Expires a session's changes up to this one, and nobody else's.
+pub fn Model.expire_through(edit self, session: SessionId, number: Int) {
+  for index in reverse 0..@log.size {
+    if @log[index].session == session and @log[index].number <= number { @expire(index) }
+  }
+}
+
+fn Model.expire(edit self, index: Int) {
+  change = @log.remove(index)
+  edit item = @items[change.item]
+  mark_expired(edit item.names, change)
+  for edit stack in item.bytes { mark_expired(edit stack, change) }
 }
 
 fn mark_expired<T>(edit stack: List<Version<T>>, change: Logged) {
