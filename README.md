@@ -61,6 +61,8 @@ A script's lines are quoted as in a shell. They're `write PATH TEXT`, `append PA
 
 The exit code is 0 for success, 1 for a failure and 2 for a wrong command line. Undo exits with 3 if there are conflicts, and with 4 if part of the session's history has expired.
 
+When the history is full, the oldest changes expire. A change that wouldn't fit even alone still happens, but it expires at once, along with its own session's earlier changes and nobody else's. A command warns on standard error if any of its own changes have expired by the time that it ends, and still exits with 0.
+
 ## How it works
 - Every byte range and directory entry carries the stamp of the change that last touched it (src/content.stet, src/tree.stet). If the stamp is still the session's, nobody has touched it since, so undo needs nobody else's history.
 - Writes go to new blocks (src/image.stet). The history keeps the displaced ones in use, in records that each link to their session's previous one (src/history.stet).
@@ -86,10 +88,11 @@ Reversed or listed (rule 3)
 - A restored file or folder is in its old folder, under its old name, if that folder was there when undo began and isn't one that the session created. Otherwise where it goes is only tested, even if undo brings the folder back.
 - A second undo takes up exactly what the first one listed, and the session's newer changes.
 
-Expiry, reading and space (rules 4 to 6)
+Expiry, reading and space (rules 4 to 6, and 9)
 - Every change adds one to its own session's count, and nothing to another's. The verdict is "incomplete" exactly if undo didn't find every change from the first to that count, and "undone" exactly if it did and there are no conflicts.
 - Undo reads one record from the log for each change that it returns, and all of them are that session's.
-- After each change, the log's records and the held blocks fit in the limit, and so do all the blocks that the history keeps from reuse. Adding a change holds exactly the blocks of its displaced bytes, and expiring a record lets go of exactly that record's.
+- After each change, the log's records and the held blocks fit in the limit, and so do all the blocks that the history keeps from reuse. Keeping a change holds exactly the blocks of its displaced bytes, and expiring a record lets go of exactly that record's.
+- A change that isn't kept leaves the log, the held blocks and every other session as they were.
 
 Saving (part of rule 7)
 - Opening a volume to change it marks every block that a file or the history uses, and the allocator never returns a marked block.
@@ -103,6 +106,7 @@ Saving (part of rule 7)
 - That undo doesn't put anything in a change's way by reversing an older one first, and that it doesn't slow down when many changes wait for each other.
 - That appended bytes do stay if others follow them.
 - That fair changes are accepted, and that the oldest changes expire first.
+- That a change is kept exactly if it would fit in the history alone, and that the warnings are printed when they're due.
 - That a command happens completely or not at all, under kills, power cuts, failing disks and other commands.
 
 Most of these are compared with a model that keeps every version of every byte and name (src/model.tests). It runs in memory, and against the real commands and their printed reports on a saved volume (src/audit.tests), with and without expiry. Another test overwrites every free block of an image, and counts those that only the history keeps.

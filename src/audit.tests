@@ -66,7 +66,11 @@ fn Audit.change(edit self, session: SessionId, deed: Deed) {
   if made.last() is some(last) { expect @model.log.has(last) != @is_too_large(last) }
   expired = @model.expired(session)
   expect result.stderr
-    == if expired > before { expiry_warning(sessions[session], expired - before, expired) } else { "" }
+    == if expired > before {
+      expiry_warning(sessions[session], expired - before, expired)
+    } else {
+      ""
+    }
 }
 
 // Each write's bytes have a block of their own. Every limit that's tried is 0, or has room for a

@@ -8,7 +8,8 @@ import ./range { Range }
 import ./record_log { RecordLog }
 
 // A session's changes are numbered from 1 to `count`, and those up to `expired` are gone. It stays
-// listed even when they all are, so that it can still be reported as incomplete.
+// listed even when they all are, so that it can still be reported as incomplete. Records that
+// expired along with a change that was too large stay in the log until they're the oldest.
 pub data Session {
   name: Text,
   count: u32 = 0,
@@ -99,6 +100,11 @@ pub fn History.find_session(self, name: Str) -> SessionId? {
   u32(try @sessions.find_where(session => session.name == name))
 }
 
+// The session with this name, which has made no changes if it isn't listed.
+pub fn History.session(self, name: Str) -> Session {
+  if @find_session(name) is some(id) { @sessions[id] } else { Session { name } }
+}
+
 // Returns the stamp that a session's next change follows, and adds the session if it's new.
 pub fn History.resume(edit self, name: Str) -> Stamp {
   claim result.session == (old self).id_of(name) and result.number == @count_of(result.session)
@@ -122,8 +128,11 @@ pub fn History.add(edit self, edit image: Image, take change: Change) {
   }
 
   claim @keeps_names(old self)
-  claim if succeeds { @space_used() <= old @limit }
-  claim @limit == old @limit and if succeeds { @fits() }
+  claim @limit == old @limit
+    and if succeeds {
+      (@space_used() <= @limit and @fits())
+        or @differs_only_in(old self, (old change).stamp.session)
+    }
 
   // Nobody else loses any history, or any room, for a change that isn't kept.
   claim if succeeds {
@@ -131,34 +140,64 @@ pub fn History.add(edit self, edit image: Image, take change: Change) {
     @sessions[id].expired < @sessions[id].count or @differs_only_in(old self, id)
   }
 
-  // The change is stored and its blocks are held. Nothing expires while there's room.
-  claim if succeeds {
+  // One that's kept is stored and its blocks are held. Nothing expires while there's room for it.
+  claim if succeeds and @sessions[(old change).stamp.session].expired < (old change).stamp.number {
     last hold(_, held) returned _
       and held == old change
       and hold.calls.size == 1
       and RecordLog.append.calls.size == 1
   }
 
-  claim before History.expire_oldest(history, _) { history.space_used() > history.limit }
+  claim before History.expire_oldest(history, _) {
+    last History.has_room_for(asked, _) returned false and identical(asked, history)
+  }
 
-  hold(edit @holds, change)
-  edit session = @sessions[change.stamp.session]
-  session.count = change.stamp.number
-  session.newest =
-    @log.append(edit image, bytes.encode(Record { previous: session.newest, change }))
-  while @space_used() > @limit { @expire_oldest(edit image) }
+  Stamp { session: id, number } = change.stamp
+  record = Record { previous: @sessions[id].newest, change }
+  encoded = bytes.encode(record)
+  if space_alone(record.change, encoded.size) > @limit {
+    @sessions[id].count = number
+    @sessions[id].expired = number
+    return
+  }
+
+  hold(edit @holds, record.change)
+  while not @has_room_for(encoded.size) {
+    // An empty log may begin partway through a page, all of which would count.
+    if @log.is_empty() { @log = RecordLog() } else { @expire_oldest(edit image) }
+  }
+
+  @sessions[id].newest = @log.append(edit image, encoded)
+  @sessions[id].count = number
+}
+
+// The space that a history would use if it had only this change.
+fn space_alone(change: Change, record_size: Size) -> Size {
+  var held = Set<Size>()
+  for extent in change.displaced_extents() {
+    blocks = blocks_of(extent.addresses() else continue)
+    for block in blocks.start..blocks.end { held.add(block) }
+  }
+
+  RecordLog().space_with(record_size) + held.size * block_size
+}
+
+fn History.has_room_for(self, record_size: Size) -> Bool {
+  @log.space_with(record_size) + @holds.size * block_size <= @limit
 }
 
 fn History.expire_oldest(edit self, edit image: Image) {
   // The change whose record goes is the one that lets go of its blocks, and is counted as expired.
   claim if succeeds {
     last decode returned record
-      and @sessions.get(record.change.stamp.session)?.expired == record.change.stamp.number
+      and @sessions[record.change.stamp.session].expired
+        == max((old @sessions)[record.change.stamp.session].expired, record.change.stamp.number)
       and are_held(old @holds, @holds, record.change.displaced_extents())
   }
 
   change = decode(@log.remove_oldest(edit image)).change
-  @sessions[change.stamp.session].expired = change.stamp.number
+  edit session = @sessions[change.stamp.session]
+  session.expired = max(session.expired, change.stamp.number)
   release(edit @holds, change)
 }
 

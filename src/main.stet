@@ -60,10 +60,13 @@ fn Write.position(self) -> Position {
   if @at is some(offset) { :offset(offset) } else if @append { :end_of_file } else { :whole_file }
 }
 
-fn update<E>(image: Path, work: fn(edit Volume) fails E) {
+fn update<E>(image: Path, session: Str, work: fn(edit Volume) fails E) {
   var volume = Volume.open(image, :read_write)
+  earlier = volume.history().session(session).count
   work(edit volume)
+  warning = report.expiry(volume.history().session(session), earlier)
   volume.commit()
+  if warning is some(text) { io.print_error("undofs: warning: {text}") }
 }
 
 // Input is read before the volume is locked, and lists are printed after it's released, so that the
@@ -79,7 +82,11 @@ fn run(image: Path, command: Command) -> u8 {
     }
     :write(path, options) => {
       data = io.read_stdin()
-      update(image, (edit volume) => volume.write(options.session, path, options.position(), data))
+      update(
+        image,
+        options.session,
+        (edit volume) => volume.write(options.session, path, options.position(), data),
+      )
     }
     :truncate(path, size, author) => apply(image, author, :truncate(path, size))
     :mkdir(path, author) => apply(image, author, :make_folder(path))
@@ -121,7 +128,7 @@ fn undo_and_describe(image: Path, session: Str, options: Undo) -> (Text, Verdict
 data BadLine { number: Int, message: Text }
 
 fn run_script(image: Path, session: Str, source: [u8]) {
-  update(image, (edit volume) => {
+  update(image, session, (edit volume) => {
     for index, line in source.lines() {
       number = index + 1
       parsed = script.parse_line(line) catch mistake {
@@ -144,7 +151,7 @@ fn run_step(edit volume: Volume, session: Str, step: script.Step) {
 }
 
 fn apply(image: Path, author: Author, action: change.Action) {
-  update(image, (edit volume) => volume.apply(author.session, action))
+  update(image, author.session, (edit volume) => volume.apply(author.session, action))
 }
 
 fn print_view(image: Path, view: fn(Volume) -> Text) {

@@ -31,6 +31,13 @@ pub fn RecordLog.space_used(self) -> Size {
   @pages.size * block_size + min(@tail.size, @end() - @start)
 }
 
+// What `space_used` would be if a record of this size were appended.
+pub fn RecordLog.space_with(self, size: Size) -> Size {
+  tail = @tail.size + 8 + size
+  (@pages.size + tail / block_size) * block_size
+    + min(tail % block_size, @end() + 8 + size - @start)
+}
+
 // Returns the record's position.
 pub fn RecordLog.append(edit self, edit image: Image, record: [u8]) -> Size {
   claim if succeeds {

@@ -21,7 +21,9 @@ test "the log agrees with a list of records" (steps: List<Step>) {
     match step {
       :append(length) => {
         record = List.filled_by(length.size, i => u8((i + index) % 251))
+        foreseen = log.space_with(record.size)
         model.push((log.append(edit image, record), record))
+        expect log.space_used() == foreseen
       }
       :remove => if model.size > 0 { expect log.remove_oldest(edit image) == model.remove(0).1 }
     }

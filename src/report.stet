@@ -3,7 +3,7 @@ import printf
 import shlex
 import ./change { Change, Refusal }
 import ./conflict { Reason }
-import ./history { History }
+import ./history { History, Session }
 import ./image { Damage }
 import ./outcome { Outcome }
 import ./tree { Tree, root }
@@ -34,6 +34,13 @@ pub fn sessions(history: History) -> Text {
   }
 
   text + "The history takes {history.space_used()} of {history.limit} bytes.\n"
+}
+
+// Warns if any of a command's own changes have expired. Its session had made `earlier` before it.
+pub fn expiry(session: Session, earlier: u32) -> Text? {
+  if session.expired <= earlier { return none }
+  "the history couldn't keep {session.expired - earlier} of this command's changes, "
+    + "so {quoted(session.name)}'s changes up to #{session.expired} can't be undone"
 }
 
 // `tree` is as the undo left it.
