@@ -319,6 +319,55 @@ test "so does formatting" with scenarios {
   with_forms(() => check_all_or_nothing("w format", reads: ["w sessions"]))
 }
 
+const damage_warning =
+  "undofs: warning: the history is damaged, so every session's earlier changes have expired\n"
+
+// Nearly fills 32K of history with small changes, and flips a bit in the block with the oldest.
+fn with_damaged_history(scene: fn()) {
+  scenarios.run(main, autostart: false, () => {
+    ok("format --history 32K")
+    ok("run -s setup", "mkdir oldest\nmv oldest d\nwrite form Original\n")
+    ok("run -s filer", "mv d e\nmv e d\n".repeat(40))
+    while history_used() < 28 * 1024 + 100 { ok("run -s job", "mv d e\nmv e d\n".repeat(20)) }
+    expect not ok("sessions").contains("expired")
+
+    // Roots that are no longer in use may have the name too.
+    var image = read_file_bytes("v") else panic("it was formatted")
+    for start in 0..image.size by 4096 {
+      if image[start..start + 4096].contains("oldest") { image[start + 100] ^= 1 }
+    }
+
+    write_file("v", image)
+    scene()
+  })
+}
+
+fn history_used() -> Int {
+  (_, some(rest)) = ok("sessions").cut_text("The history takes ") else panic("it's listed")
+  rest.cut(' ').0.to_int() else panic("it's a number")
+}
+
+test "a change goes ahead if the history that's due to expire is damaged" with scenarios {
+  with_damaged_history(() => {
+    before = read_file_bytes("v")
+    undone = run_command("v undo filer")
+    expect undone.exit_code == 1 and undone.stderr.ends_with(" is damaged\n")
+    expect read_file_bytes("v") == before
+
+    expect run_command("v {each("write", "rm")} form -s sec", input: "Replaced")
+      == CommandResult { stderr: damage_warning }
+    expect history_used() < 2 * 4096
+    for session in ["setup", "filer", "job"] {
+      result = run_command("v undo {session}")
+      expect result.exit_code == 4 and result.stdout.contains("INCOMPLETE: 0 reversed")
+    }
+
+    ok("write form -s sec", "Again")
+    ok("undo sec")
+    expect ok("ls") == "-\td/\n8\tform\n" and ok("cat form") == "Original"
+  })
+}
+
 test "a damaged image gives the right bytes or an error" (position: u16, cuts: Bool)
     with scenarios {
   with_forms(() => {
