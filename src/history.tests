@@ -118,6 +118,48 @@ test "a change that fills the history exactly is kept, and one more byte is too 
   expect trial.history.sessions[0].expired == short_by
 }
 
+test "the change that reaches a damaged page is kept, and all that came before it expires" (
+  seed: u32,
+) {
+  var rng = random.new(seed)
+  var trial = Trial { image: new_image(), history: History(20_000 + rng.below(40_000)) }
+  while trial.history.log.pages.size < 3 { trial.add_any(edit rng) }
+
+  // A copy of the history that isn't damaged shows which change is the first to need the page.
+  var sound = copy trial.history
+  page = rng.below(sound.log.pages.size)
+  page_start = (sound.log.start / block_size + page) * block_size
+  first_damaged = max(page_start, sound.log.start)
+  flipped = sound.log.pages[page] * block_size + rng.below(block_size)
+  loop {
+    (name, path) = ("{rng.below(3)}", "a".repeat(1 + rng.below(3000)))
+    blocks = List.filled_by(rng.below(3), _ => 10 + rng.below(6))
+    trial.image.forget_last_read()
+    Fs.files["v"][flipped] ^= 1
+    change = trial.history.next_write(name, blocks, path)
+    trial.history.add(edit trial.image, change)
+    Fs.files["v"][flipped] ^= 1
+
+    sound.add(edit trial.image, sound.next_write(name, blocks, path))
+    if sound.log.start > first_damaged {
+      trial.fitting = [change]
+      break
+    }
+
+    expect trial.history.sessions == sound.sessions
+  }
+
+  expect trial.history.logged(edit trial.image) == trial.fitting
+  expect trial.history.sessions.sum(session => Int(session.count - session.expired)) == 1
+  for _ in 0..10 { trial.add_any(edit rng) }
+}
+
+// An image keeps the block that it read last, and wouldn't notice damage to that one.
+fn Image.forget_last_read(edit self) {
+  start = @store_block(List.filled(block_size, u8(0))) * block_size
+  @read(Range { start, end: start + 1 }, _ => {})
+}
+
 test "nothing expires while there's room" {
   var image = new_image(), history = History(3 * block_size)
   for block in [10, 11, 11] { _ = history.displace(edit image, "job", block) }

@@ -103,6 +103,9 @@ spec fn Catalog.has_taken(self, before: Catalog, session: Str, action: Action) -
 }
 
 pub fn Volume.apply(edit self, session: Str, action: Action) {
+  // No damage stops a change, once the volume has been opened.
+  claim never fails Damage
+
   claim if succeeds { @catalog.has_taken(old @catalog, session, action) }
   claim if succeeds { @catalog.history.keeps_limit(old @catalog.history) }
 

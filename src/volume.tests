@@ -47,6 +47,11 @@ fn blocks_kept_by_history() -> Int {
   var free = 0
   while volume.image.store_block(List.filled(block_size, u8('?'))) < total { free += 1 }
 
+  root_size = Int(Fs.files["v"].load_le64(16))
+  total - free - blocks_in_files(volume).size - 2 - root_size.ceil_div(block_size)
+}
+
+fn blocks_in_files(volume: Volume) -> Set<Size> {
   var in_files = Set<Size>()
   for _, file in volume.tree().contents {
     for extent in file.extents(0, file.size()) {
@@ -57,12 +62,11 @@ fn blocks_kept_by_history() -> Int {
     }
   }
 
-  root_size = Int(Fs.files["v"].load_le64(16))
-  total - free - in_files.size - 2 - root_size.ceil_div(block_size)
+  in_files
 }
 
 // Sessions' writes share blocks and span them, so a change can displace part of one or several.
-fn change_at_random(edit volume: Volume, edit rng: random.Rng) {
+fn change_at_random(edit volume: Volume, edit rng: random.Rng, may_undo: Bool = true) {
   session = "{rng.below(3)}"
   path = ["a", "d/a", "d/b"][rng.below(3)]
   if volume.tree().find("d") is none { volume.apply(session, :make_folder("d")) }
@@ -73,7 +77,56 @@ fn change_at_random(edit volume: Volume, edit rng: random.Rng) {
     3 => volume.apply(session, :truncate(path, rng.below(9000)))
     4 => for _ in 0..40 { volume.write(session, path, :offset(rng.below(9000)), "y") }
     5 => volume.apply(session, :remove(if rng.below(2) == 0 { path } else { "d" }))
-    else => if volume.history().find_session(session) is not none { _ = volume.undo(session) }
+    else => if may_undo and volume.history().find_session(session) is not none {
+      _ = volume.undo(session)
+    }
+  }
+}
+
+// Makes one command's changes, with enough records to fill some of the log's pages.
+fn work_at_random(image: Path, seed: Int, may_undo: Bool) {
+  var volume = Volume.open(image, :read_write), rng = random.new(seed)
+  for _ in 0..=rng.below(3) { change_at_random(edit volume, edit rng, may_undo) }
+  name = "n".repeat(1 + rng.below(3000))
+  for action in [Action.make_folder(name), :remove(name)] { volume.apply("filer", action) }
+  volume.commit()
+}
+
+fn files_of(image: Path) -> Map<Text, List<u8>> {
+  var volume = Volume.open(image, :read_only), files = Map<Text, List<u8>>()
+  for id in volume.tree().contents.keys() {
+    path = volume.tree().path_of(id) else panic("it's in the tree")
+    var found = List<u8>()
+    volume.read(path, piece => found.extend(piece))
+    files[path] = found
+  }
+
+  files
+}
+
+// Flips a bit in about half of the blocks that aren't a header's, the root's or a file's.
+fn damage_history(edit rng: random.Rng) {
+  in_files = blocks_in_files(Volume.open("v", :read_only))
+  root_start = Int(Fs.files["v"].load_le64(8))
+  root_end = root_start + Int(Fs.files["v"].load_le64(16)).ceil_div(block_size)
+  for block in 2..Fs.files["v"].size / block_size {
+    if in_files.has(block) or root_start <= block < root_end or rng.below(2) == 0 { continue }
+    Fs.files["v"][block * block_size + rng.below(block_size)] ^= 1
+  }
+}
+
+test "damage to the history never stops a change or alters a file" (seed: u32) {
+  var rng = random.new(seed)
+  limit = 10_000 + rng.below(50_000)
+  format("v", limit)
+  format("sound", limit)
+  for round in 0..16 {
+    if round >= 6 and rng.below(3) == 0 { damage_history(edit rng) }
+    work = rng.below(1 << 30)
+    work_at_random("v", work, may_undo: round < 6)
+    work_at_random("sound", work, may_undo: round < 6)
+    expect blocks_kept_by_history() * block_size <= limit
+    expect files_of("v") == files_of("sound")
   }
 }
 
