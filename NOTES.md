@@ -8,7 +8,6 @@
 - **Should undo reverse a swap whose temporary name is in use?** Today the swapped files are listed, even though nobody has touched them. Moving aside whatever has that name and undoing again restores them.
 - **Should a stand-in folder be used at all?** If a job removes forms/ and the secretary makes a new one, today the forms go into hers. They then stay there, even if she renames it and a second undo brings the old folder back, empty. If it was she who removed the old folder, only its path is known, so any folder that has that path will do. The alternative is to list the forms until their own folder is back.
 - **Should a job's move be reversed if it created the file and someone else has written to it?** Today it's listed, even if the move came after their write. Reversing it would also send a form that was saved through a temporary name back to that name.
-- **Should a damaged block of history stop all changes?** Today, once its records are due to expire, every change that needs room fails. Files can still be read. The alternative is to drop the history and report every session as incomplete.
 - **Should `cat` let writers in before its output has been read?** Today a pipeline that changes the volume while it's still reading a large file from `cat` waits forever. The alternative is to hold the whole file in memory.
 
 ## Rules that must always hold
@@ -21,6 +20,7 @@
 7. A command happens completely or not at all, even if the power fails or another runs beside it.
 8. Undo never empties or shortens a file that the session created and someone else moved, for as long as its creation is in the history.
 9. A change that's too large to keep costs no other session any history.
+10. Dropping history never alters a file, and every session that lost any is reported as incomplete.
 
 ## Other rules
 Bytes
@@ -45,6 +45,8 @@ History
 - A change is too large if it wouldn't fit in the history even alone. It still happens, and counts as expired along with its session's earlier changes. Those keep their space until they're the oldest. The session's later changes are kept as usual.
 - Each file that `rm` takes out of a folder is a change of its own. So a large folder of small files pushes out the oldest changes, whoever made them.
 - If any of a command's own changes have expired by the time that it ends, it prints one warning that they "can't be undone", and exits with 0.
+- If a change needs room and the records that are due to expire are damaged, all earlier history expires, even that of the same command's earlier changes. The change itself is kept. The command prints one warning that the "history is damaged", and exits with 0. An error from the disk itself may pass, so that fails the command and drops nothing.
+- An undo that meets a damaged record fails, and changes nothing.
 - The limit counts the records, and the whole of each 4,096-byte block that holds a displaced byte. It leaves out the list of sessions and of their unresolved conflicts, which never expire.
 - A session that has been undone keeps its history until that expires, and is then reported as incomplete like any other.
 

@@ -63,6 +63,8 @@ The exit code is 0 for success, 1 for a failure and 2 for a wrong command line. 
 
 When the history is full, the oldest changes expire. A change that wouldn't fit even alone still happens, but it expires at once, along with its own session's earlier changes and nobody else's. A command warns on standard error if any of its own changes have expired by the time that it ends, and still exits with 0.
 
+If the records that are due to expire are damaged, the change goes ahead with a warning, and every session's earlier changes expire.
+
 ## How it works
 - Every byte range and directory entry carries the stamp of the change that last touched it (src/content.stet, src/tree.stet). If the stamp is still the session's, nobody has touched it since, so undo needs nobody else's history.
 - Writes go to new blocks (src/image.stet). The history keeps the displaced ones in use, in records that each link to their session's previous one (src/history.stet).
@@ -88,11 +90,12 @@ Reversed or listed (rule 3)
 - A restored file or folder is in its old folder, under its old name, if that folder was there when undo began and isn't one that the session created. Otherwise where it goes is only tested, even if undo brings the folder back.
 - A second undo takes up exactly what the first one listed, and the session's newer changes.
 
-Expiry, reading and space (rules 4 to 6, and 9)
+Expiry, reading and space (rules 4 to 6, 9 and 10)
 - Every change adds one to its own session's count, and nothing to another's. The verdict is "incomplete" exactly if undo didn't find every change from the first to that count, and "undone" exactly if it did and there are no conflicts.
 - Undo reads one record from the log for each change that it returns, and all of them are that session's.
 - After each change, the log's records and the held blocks fit in the limit, and so do all the blocks that the history keeps from reuse. Keeping a change holds exactly the blocks of its displaced bytes, and expiring a record lets go of exactly that record's.
 - A change that isn't kept leaves the log, the held blocks and every other session as they were.
+- Once a volume is open, no damage makes a change fail. If a change drops damaged history, every earlier change of every session is counted as expired.
 
 Saving (part of rule 7)
 - Opening a volume to change it marks every block that a file or the history uses, and the allocator never returns a marked block.
@@ -107,6 +110,7 @@ Saving (part of rule 7)
 - That appended bytes do stay if others follow them.
 - That fair changes are accepted, and that the oldest changes expire first.
 - That a change is kept exactly if it would fit in the history alone, and that the warnings are printed when they're due.
+- That the files read back the same after damaged history has been dropped and its blocks reused.
 - That a command happens completely or not at all, under kills, power cuts, failing disks and other commands.
 
 Most of these are compared with a model that keeps every version of every byte and name (src/model.tests). It runs in memory, and against the real commands and their printed reports on a saved volume (src/audit.tests), with and without expiry. Another test overwrites every free block of an image, and counts those that only the history keeps.

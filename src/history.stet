@@ -90,6 +90,11 @@ spec fn History.differs_only_in(self, before: History, id: SessionId) -> Bool {
   }
 }
 
+// Whether it counts as expired just the changes that had been made `before`.
+spec fn History.has_expired_all(self, before: History) -> Bool {
+  every id, session in before.sessions { @sessions.get(id)?.expired == session.count }
+}
+
 pub fn History.find_session(self, name: Str) -> SessionId? {
   claim if result is some(id) {
     id == @id_of(name) < @sessions.size
@@ -116,7 +121,8 @@ pub fn History.resume(edit self, name: Str) -> Stamp {
   Stamp { session, number: @sessions[session].count }
 }
 
-pub fn History.add(edit self, edit image: Image, take change: Change) {
+// Returns true if the records that were due to expire were damaged, so that all had to be dropped.
+pub fn History.add(edit self, edit image: Image, take change: Change) -> ignorable Bool {
   proved require change.stamp.number == @count_of(change.stamp.session) + 1
 
   // Each change is counted once, and expiry never lowers a count.
@@ -144,7 +150,7 @@ pub fn History.add(edit self, edit image: Image, take change: Change) {
   claim if succeeds and @sessions[(old change).stamp.session].expired < (old change).stamp.number {
     last hold(_, held) returned _
       and held == old change
-      and hold.calls.size == 1
+      and hold.calls.size == 1 + History.start_over.calls.size
       and RecordLog.append.calls.size == 1
   }
 
@@ -152,23 +158,53 @@ pub fn History.add(edit self, edit image: Image, take change: Change) {
     last History.has_room_for(asked, _) returned false and identical(asked, history)
   }
 
+  claim before History.start_over(history, _) {
+    history.log.is_empty() or History.expire_oldest failed _
+  }
+
+  // If it drops the history, every earlier change of every session is counted as expired.
+  claim if succeeds and result { @has_expired_all(old self) }
+
   Stamp { session: id, number } = change.stamp
   record = Record { previous: @sessions[id].newest, change }
   encoded = bytes.encode(record)
   if space_alone(record.change, encoded.size) > @limit {
     @sessions[id].count = number
     @sessions[id].expired = number
-    return
+    return false
   }
 
   hold(edit @holds, record.change)
+  var is_damaged = false
   while not @has_room_for(encoded.size) {
+    invariant last hold(_, held) returned _ and held == record.change
+    invariant hold.calls.size == 1 + History.start_over.calls.size
+
     // An empty log may begin partway through a page, all of which would count.
-    if @log.is_empty() { @log = RecordLog() } else { @expire_oldest(edit image) }
+    if @log.is_empty() {
+      @start_over(record.change)
+      continue
+    }
+
+    @expire_oldest(edit image) catch Damage(_) {
+      @start_over(record.change)
+      is_damaged = true
+    }
   }
 
   @sessions[id].newest = @log.append(edit image, encoded)
   @sessions[id].count = number
+  is_damaged
+}
+
+// Expires every change without reading its record, and holds only the next one's blocks.
+fn History.start_over(edit self, next: Change) {
+  claim are_held(@holds, Map(), next.displaced_extents())
+
+  for edit session in @sessions { session.expired = session.count }
+  @log = RecordLog()
+  @holds.clear()
+  hold(edit @holds, next)
 }
 
 // The space that a history would use if it had only this change.

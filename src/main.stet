@@ -64,9 +64,9 @@ fn update<E>(image: Path, session: Str, work: fn(edit Volume) fails E) {
   var volume = Volume.open(image, :read_write)
   earlier = volume.history().session(session).count
   work(edit volume)
-  warning = report.expiry(volume.history().session(session), earlier)
+  warnings = report.warnings(volume.history().session(session), earlier, volume.has_dropped_history)
   volume.commit()
-  if warning is some(text) { io.print_error("undofs: warning: {text}") }
+  for warning in warnings { io.print_error("undofs: warning: {warning}") }
 }
 
 // Input is read before the volume is locked, and lists are printed after it's released, so that the

@@ -368,6 +368,29 @@ test "a change goes ahead if the history that's due to expire is damaged" with s
   })
 }
 
+test "a script's own earlier changes are dropped with the damaged history" with scenarios {
+  with_damaged_history(() => {
+    expect run_command("v run -s sec", input: "mkdir a\nrm form\nmkdir b\n")
+      == CommandResult { stderr: damage_warning + expiry_warning("sec", 1, 1) }
+    expect run_command("v undo sec").stdout
+      == "sec: INCOMPLETE: 2 reversed, 0 in conflict, 1 expired\n"
+  })
+}
+
+test "a change that's too large needs no room, so it leaves damaged history alone" with scenarios {
+  with_damaged_history(() => {
+    ok("write video -s sec", "x".repeat(40_000))
+    expect run_command("v rm video -s sec") == CommandResult { stderr: expiry_warning("sec", 1, 3) }
+    ok("undo job")
+  })
+}
+
+test "whatever fails, damaged history is dropped along with a change or not at all" with scenarios {
+  with_damaged_history(() => {
+    check_all_or_nothing("v write form -s sec", input: "New", reads: ["v sessions", "v cat form"])
+  })
+}
+
 test "a damaged image gives the right bytes or an error" (position: u16, cuts: Bool)
     with scenarios {
   with_forms(() => {

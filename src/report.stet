@@ -36,11 +36,21 @@ pub fn sessions(history: History) -> Text {
   text + "The history takes {history.space_used()} of {history.limit} bytes.\n"
 }
 
-// Warns if any of a command's own changes have expired. Its session had made `earlier` before it.
-pub fn expiry(session: Session, earlier: u32) -> Text? {
-  if session.expired <= earlier { return none }
-  "the history couldn't keep {session.expired - earlier} of this command's changes, "
-    + "so {quoted(session.name)}'s changes up to #{session.expired} can't be undone"
+// What a command has to say about lost history. Its session had made `earlier` changes before it.
+pub fn warnings(session: Session, earlier: u32, has_dropped_history: Bool) -> List<Text> {
+  var lines = List<Text>()
+  if has_dropped_history {
+    lines.push("the history is damaged, so every session's earlier changes have expired")
+  }
+
+  if session.expired > earlier {
+    lines.push(
+      "the history couldn't keep {session.expired - earlier} of this command's changes, "
+        + "so {quoted(session.name)}'s changes up to #{session.expired} can't be undone"
+    )
+  }
+
+  lines
 }
 
 // `tree` is as the undo left it.

@@ -1,6 +1,7 @@
 // An open volume: the tree and the history, on an image. Nothing is saved until `commit`.
 import bytes { Bytes }
-import ./change { Action, Position, Recorder, VolumePath }
+import io
+import ./change { Action, Position, Recorder, Refusal, VolumePath }
 import ./content { Content, SessionId, covers }
 import ./history { History }
 import ./image as images { Access, Damage, Image, block_size, blocks_of }
@@ -14,7 +15,12 @@ data Catalog { tree: Tree, history: History, undos: Map<SessionId, Progress> = M
 
 Catalog is Bytes { is_saved = true }
 
-pub type Volume { image: Image, catalog: Catalog }
+pub type Volume {
+  image: Image,
+  catalog: Catalog,
+  // Whether a change has dropped the history since the volume was opened, because it was damaged.
+  pub readonly has_dropped_history: Bool = false,
+}
 
 pub fn format(path: Path, history_limit: Size) {
   images.create(path, bytes.encode(Catalog { tree: Tree(), history: History(history_limit) }))
@@ -102,10 +108,8 @@ spec fn Catalog.has_taken(self, before: Catalog, session: Str, action: Action) -
     }
 }
 
-pub fn Volume.apply(edit self, session: Str, action: Action) {
-  // No damage stops a change, once the volume has been opened.
-  claim never fails Damage
-
+// Damage isn't among its failures, so none can stop a change once the volume has been opened.
+pub fn Volume.apply(edit self, session: Str, action: Action) fails Refusal | io.Error {
   claim if succeeds { @catalog.has_taken(old @catalog, session, action) }
   claim if succeeds { @catalog.history.keeps_limit(old @catalog.history) }
 
@@ -116,7 +120,7 @@ pub fn Volume.apply(edit self, session: Str, action: Action) {
   for index, change in take recorder.changes {
     invariant @catalog.history.count_of(first.session) == first.number + index
 
-    @catalog.history.add(edit @image, change)
+    if @catalog.history.add(edit @image, change) { @has_dropped_history = true }
   }
 
   // Every change has gone into the history, even a removal, which leaves no stamp behind.
