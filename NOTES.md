@@ -1,14 +1,7 @@
 # Notes
 
 ## Open questions
-- **Should a file that both sessions wrote be merged, or left whole?** The spec works in byte ranges, so undo restores every byte that nobody else wrote, and lists the rest. The result can be a mix that the file's application can't open. `undo --dry-run` names those files first.
-- **Should an undo be undoable?** Today it isn't. It records no history, so it can't push out the history that it or a later undo needs.
-- **Should a partly expired session be undone at all?** Today the changes that are still in the history are reversed, and the session is reported as incomplete.
-- **Should undo finish when two sessions each block the other?** If one session truncates a file and another then appends, undoing the first puts the old tail after the appended bytes. Today both then stay in conflict. To get out of it, have a third session truncate the file at the end of the append, and undo the second session, the first and the third. Undoing the later session first restores everything.
-- **Should undo reverse a swap whose temporary name is in use?** Today the swapped files are listed, even though nobody has touched them. Moving aside whatever has that name and undoing again restores them.
-- **Should a stand-in folder be used at all?** If a job removes forms/ and the secretary makes a new one, today the forms go into hers. They then stay there, even if she renames it and a second undo brings the old folder back, empty. If it was she who removed the old folder, only its path is known, so any folder that has that path will do. The alternative is to list the forms until their own folder is back.
-- **Should a job's move be reversed if it created the file and someone else has written to it?** Today it's listed, even if the move came after their write. Reversing it would also send a form that was saved through a temporary name back to that name.
-- **Should `cat` let writers in before its output has been read?** Today a pipeline that changes the volume while it's still reading a large file from `cat` waits forever. The alternative is to hold the whole file in memory.
+None.
 
 ## Rules that must always hold
 1. Undo never alters a byte that another session wrote later, even if they wrote the same value.
@@ -24,9 +17,11 @@
 
 ## Other rules
 Bytes
+- In a file that two sessions wrote, undo restores every byte that nobody else wrote, and lists the rest. The result can be a mix.
 - Replacing or truncating a file counts as touching everything after its new end, up to the largest size that it has had. So undo never attaches an old tail to a file that someone has since rewritten.
 - The bytes that a write skips over read as zeros, and don't count as written.
 - Bytes that the session appended stay, as a conflict, if another session's bytes follow them. Those after the other session's last byte are removed.
+- If one session truncates a file and another then appends, undoing the first puts the old tail after the appended bytes, and both stay in conflict. To get out of it, have a third session truncate the file at the end of the append, and undo the second session, the first and the third. Undoing the later session first restores everything.
 - If the session created a file and another has moved it, all of the session's writes to it stay, even those after the move. Each is a conflict with the same reason as the creation, until the move is undone. Moving a folder above it doesn't count.
 - A write to a file that has been removed is a conflict until the file is back.
 
@@ -34,9 +29,10 @@ Names
 - History follows a file, not its path. A moved file goes back with any later edits, into its old folder even if that has been renamed.
 - If the session removed the old folder and it can't come back, the folder that has its name stands in for it. None does if the session moved it before removing it.
 - If the old folder is gone for another reason, the one that has its path stands in. Undo doesn't make one.
+- Files that went into a stand-in stay there, even if a later undo brings their old folder back.
 - A folder never stands in while it has a move of its own that's waiting to be reversed.
-- A file that the session created keeps its present name if another session has written to it. If the session also removed it, it comes back under the name that it was created with. A folder that it created stays if it isn't empty. One that it created and removed is listed for as long as something is waiting to go back into it.
-- A name that a file only passed through needn't be free, unless files swapped names through it.
+- A file that the session created keeps its present name if another session has written to it. The session's moves of it are listed, even those that came after that write. If the session also removed it, it comes back under the name that it was created with. A folder that it created stays if it isn't empty. One that it created and removed is listed for as long as something is waiting to go back into it.
+- A name that a file only passed through needn't be free, unless files swapped names through it. Then the swapped files are listed, until whatever has that name is moved aside and undo is run again.
 - If two of the session's changes need the same name back, as when it removed two files that had it, the later one gets it.
 
 History
@@ -48,10 +44,12 @@ History
 - If a change needs room and the records that are due to expire are damaged, all earlier history expires, even that of the same command's earlier changes. The change itself is kept. The command prints one warning that the "history is damaged", and exits with 0. An error from the disk itself may pass, so that fails the command and drops nothing.
 - An undo that meets a damaged record fails, and changes nothing.
 - The limit counts the records, and the whole of each 4,096-byte block that holds a displaced byte. It leaves out the list of sessions and of their unresolved conflicts, which never expire.
+- An undo can't be undone. It records no history, so it pushes out none.
+- If a session has partly expired, the changes that are still in the history are reversed.
 - A session that has been undone keeps its history until that expires, and is then reported as incomplete like any other.
 
 Commands
-- A command waits for any that's changing the volume. `cat` holds off writers until its output has been read.
+- A command waits for any that's changing the volume. `cat` holds off writers until its output has been read, and doesn't hold the whole file in memory.
 - `write` and `run` hold their whole input in memory. A file can be up to 2^56 bytes long.
 - An undo is saved before its report is printed. If the printing fails, the undo has still happened, and running it again lists the conflicts.
 - Control characters and bytes that aren't UTF-8 are kept in names, but printed as U+FFFD.

@@ -65,6 +65,12 @@ When the history is full, the oldest changes expire. A change that wouldn't fit 
 
 If the records that are due to expire are damaged, the change goes ahead with a warning, and every session's earlier changes expire.
 
+## Limits
+- A file that two sessions wrote can end up as a mix of both, which its application may not open. `undo --dry-run` names those files first.
+- A large `cat` holds off writers until its output has been read. So a pipeline that changes the volume while it's still reading from `cat` waits forever.
+- A very large removal is best made under a session name of its own, since that session's earlier changes expire with it.
+- A new file that another session has moved is only safe from undo while its creation is in the history. After that, the writes that are left are reversed as in any older file.
+
 ## How it works
 - Every byte range and directory entry carries the stamp of the change that last touched it (src/content.stet, src/tree.stet). If the stamp is still the session's, nobody has touched it since, so undo needs nobody else's history.
 - Writes go to new blocks (src/image.stet). The history keeps the displaced ones in use, in records that each link to their session's previous one (src/history.stet).
