@@ -123,6 +123,6 @@ Most of these are compared with a model that keeps every version of every byte a
 
 ### Checked at run time
 - The checksum of every block that's read, and that each record in a chain has the stamp that was expected.
-- That a file that undo is to bring back isn't in the tree already, and that the ranges left by an earlier undo are in order. Otherwise it panics before anything is saved.
+- That a file that undo is to bring back isn't in the tree already, that the creation of a file that another session has moved is listed, and that the ranges left by an earlier undo are in order. Otherwise it panics before anything is saved.
 
 An image that's been forged with valid checksums may make the program panic.

@@ -85,7 +85,7 @@ fn keep_file(edit image: Image, file: Content) {
   }
 }
 
-pub fn Volume.commit(take self) { @image.commit(bytes.encode(@catalog)) }
+pub fn Volume.commit(take self) fails io.Error { @image.commit(bytes.encode(@catalog)) }
 
 pub fn Volume.tree(self) -> read Tree { @catalog.tree }
 
@@ -127,7 +127,8 @@ pub fn Volume.apply(edit self, session: Str, action: Action) fails Refusal | io.
   prove @catalog.history.count_of(first.session) == last.number
 }
 
-pub fn Volume.write(edit self, session: Str, path: VolumePath, position: Position, data: [u8]) {
+pub fn Volume.write(edit self, session: Str, path: VolumePath, position: Position, data: [u8])
+    fails Refusal | io.Error {
   claim if succeeds { @catalog.history.keeps_limit(old @catalog.history) }
   claim if succeeds {
     last Image.store returned addresses
