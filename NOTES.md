@@ -1,7 +1,7 @@
 # Notes
 
 ## Open questions
-None.
+- Should a file that the session created get no copy even after its creation has expired? Only that record says who created a file, so for now it's treated as any older file, and may get a copy that's pieced together.
 
 ## Rules that must always hold
 1. Undo never alters a byte that another session wrote later, even if they wrote the same value.
@@ -14,6 +14,9 @@ None.
 8. Undo never empties or shortens a file that the session created and someone else moved, for as long as its creation is in the history.
 9. A change that's too large to keep costs no other session any history.
 10. Dropping history never alters a file, and every session that lost any is reported as incomplete.
+11. A copy that's called exact is, byte for byte and in length, the file as it was just before the session first wrote to it or removed it.
+12. Outside the folder of originals, every file and name ends up as the same undo would have left it without `--originals`.
+13. An undo and its copies happen together, or not at all.
 
 ## Other rules
 Bytes
@@ -44,9 +47,20 @@ History
 - If a change needs room and the records that are due to expire are damaged, all earlier history expires, even that of the same command's earlier changes. The change itself is kept. The command prints one warning that the "history is damaged", and exits with 0. An error from the disk itself may pass, so that fails the command and drops nothing.
 - An undo that meets a damaged record fails, and changes nothing.
 - The limit counts the records, and the whole of each 4,096-byte block that holds a displaced byte. It leaves out the list of sessions and of their unresolved conflicts, which never expire.
-- An undo can't be undone. It records no history, so it pushes out none.
+- An undo can't be undone. It records no history, so it pushes out none. Only its copies do.
 - If a session has partly expired, the changes that are still in the history are reversed.
 - A session that has been undone keeps its history until that expires, and is then reported as incomplete like any other.
+
+Originals
+- A conflict over a move alone, or over a folder, gives no copy.
+- A copy's path is the one that the file had at the session's oldest change to it of any kind. The folders are made first, and then the copies, oldest first change first.
+- "The file as it is now" is as the undo has left it. A file that's still removed gives no bytes.
+- If another session had cut a byte off by the time that the session first touched it, it's lost, whatever is there now.
+- A gap that was in the session's history, or is in the file now, reads as zeros and isn't lost. One that another session has cut off or removed can't be told from data, and counts as lost. A gap counts among the bytes that the first change has to cover for a copy to be exact.
+- Whether a copy is exact goes by what had expired before the command.
+- A copy is a creation and one write, which covers its gaps and lost bytes too. An empty one is just a creation. If there are no copies, the session that `-s` names isn't added to the list.
+- A copy shares its stored bytes with the history or the file that they came from, and doesn't read them. So if one of those blocks is damaged, that shows when the copy is read.
+- A dry run is refused whenever the real one would be, but doesn't warn about the history that the copies would push out.
 
 Commands
 - A command waits for any that's changing the volume. `cat` holds off writers until its output has been read, and doesn't hold the whole file in memory.
