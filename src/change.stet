@@ -23,7 +23,14 @@ pub type Action =
 pub type Effect = wrote(displaced: List<Extent>) | created | moved(from: Entry) | removed(Node)
 
 // `path` is where the node was just before the change, or where it was created.
-pub data Change { stamp: Stamp, node: NodeId, path: Text, effect: Effect }
+pub data Change {
+  stamp: Stamp,
+  node: NodeId,
+  path: Text,
+  effect: Effect,
+  // For a write, the file's size just before it. The records in an older image don't have this.
+  old_size: Size? = none,
+}
 
 pub spec fn are_newest_first(changes: [Change]) -> Bool {
   every older in 0..changes.size {
@@ -108,9 +115,15 @@ fn place_for(tree: Tree, path: Str) -> Place {
 
 fn Recorder.next_stamp(self) -> Stamp { Stamp { ..@last, number: @last.number + 1 } }
 
-fn Recorder.record(edit self, node: NodeId, path: Str, take effect: Effect) {
+fn Recorder.record(
+  edit self,
+  node: NodeId,
+  path: Str,
+  take effect: Effect,
+  old_size: Size? = none,
+) {
   @last = @next_stamp()
-  @changes.push(Change { stamp: @last, node, path, effect })
+  @changes.push(Change { stamp: @last, node, path, effect, old_size })
 }
 
 fn Recorder.create(edit self, edit tree: Tree, path: Str, take content: Content?) -> NodeId {
@@ -345,5 +358,5 @@ fn Recorder.overwrite(
     file.paint(Extent { range, cell: Cell { stamp: @next_stamp(), source } })
   }
 
-  @record(id, path, :wrote(displaced))
+  @record(id, path, :wrote(displaced), old_size: size)
 }

@@ -19,6 +19,15 @@ test "a file that's cut inside a hole has the size that was asked for" {
   expect office.state() == "a=ab.."
 }
 
+test "a write or a truncation records the size that the file had" {
+  var office = Office([("a", "abcdefgh")])
+  office.write(job, "a", "X", :offset(2))
+  office.act(job, :truncate("a", 3))
+  office.write(job, "a", "!", :offset(9))
+  office.write(job, "a", "")
+  expect office.recorders[job].changes.filter_map(change => change.old_size) == [8, 8, 3, 10]
+}
+
 test "a move over a file records the entry and the file that it displaced" {
   var office = Office([("a", "one"), ("b", "two")])
   office.act(job, :move("a", "a"))

@@ -1,3 +1,4 @@
+import codec
 import random
 import system { FakeDisk }
 import ./content { Cell, Extent }
@@ -176,4 +177,14 @@ test "a chain is read without the pages that hold only other sessions' changes" 
   for page in history.log.pages[1..] { Fs.files["v"][page * block_size] ^= 1 }
   expect history.chain(edit image, 0) == [last, first]
   expect history.chain(edit image, 1) fails Damage.bad_block(_)
+}
+
+test "a write that was saved before records had the file's size can still be read" {
+  saved = codec.from_hex(
+    "82731120730084c60db1c93ae3ccff82766ba88f010144666f726dc1bd70a10269f40ef682c60d"
+      + "173282766ba88f0200c1b39319003082241ff461080001"
+  )
+  change = decode(saved else panic("it's hex")).change
+  expect change.path == "form" and change.old_size is none
+  expect change.displaced_extents() is [extent] and extent.range == Range { start: 0, end: 8 }
 }
