@@ -23,6 +23,11 @@ pub type Source =
 // A file ends after the last byte that's present.
 pub fn Source.is_present(self) -> Bool { self is :zeros | :stored(_) }
 
+// What a copy has in a byte's place. It reads the same, and is always present.
+pub fn Source.or_zeros(self) -> Source {
+  if self is :stored(_) { self } else { :zeros }
+}
+
 // What's known about a byte. It has no stamp if no change has touched it.
 pub data Cell { stamp: Stamp?, source: Source }
 
