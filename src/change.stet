@@ -15,6 +15,8 @@ pub type Action =
   | write(path: VolumePath, position: Position, addresses: List<Range>)
   | truncate(path: VolumePath, size: Size)
   | make_folder(path: VolumePath)
+  // Creates a file that shares the stored bytes of `from`, and has zeros wherever that has none.
+  | make_copy(path: VolumePath, from: Content, size: Size)
   // A file may replace another file.
   | move(from: VolumePath, to: VolumePath)
   // Removes a folder's contents too.
@@ -90,6 +92,7 @@ pub fn Recorder.apply(edit self, edit tree: Tree, action: Action) fails Refusal 
     :write(path, position, addresses) => @write(edit tree, path, position, addresses)
     :truncate(path, size) => @truncate(edit tree, path, size)
     :make_folder(path) => { _ = @create(edit tree, path, none) }
+    :make_copy(path, from, size) => @make_copy(edit tree, path, from, size)
     :move(from, to) => @move(edit tree, from, to)
     :remove(path) => @remove_all(edit tree, existing(tree, path))
   }
@@ -147,6 +150,13 @@ fn Recorder.create(edit self, edit tree: Tree, path: Str, take content: Content?
   tree.insert(Node { id, entry, content }) catch obstacle { fail blocked(path, obstacle) }
   @record(id, path, :created)
   id
+}
+
+// No block is ever written in place, so a later change to either file leaves the other alone.
+fn Recorder.make_copy(edit self, edit tree: Tree, path: Str, from: Content, size: Size) {
+  id = @create(edit tree, path, Content.new())
+  pieces = from.extents(0, size).map(extent => (extent.range, extent.cell.source.or_zeros()))
+  @overwrite(edit tree.contents[id], id, path, pieces)
 }
 
 fn Recorder.move(edit self, edit tree: Tree, from: Str, to: Str) {

@@ -1,4 +1,4 @@
-import ./office { Office, job }
+import ./office { Office, job, setup }
 
 test "writes replace, patch, append and leave holes, and truncation cuts and grows" {
   var office = Office([("a", "abcdefgh"), ("b", "abcdefgh"), ("c", "abcdefgh")])
@@ -26,6 +26,23 @@ test "a write or a truncation records the size that the file had" {
   office.write(job, "a", "!", :offset(9))
   office.write(job, "a", "")
   expect office.recorders[job].changes.filter_map(change => change.old_size) == [8, 8, 3, 10]
+}
+
+test "a copy is a new file like any other, which can be changed and undone by itself" {
+  var office = Office([("a", "ab")])
+  office.write(setup, "a", "c", :offset(4))
+  from = copy office.tree.contents[1]
+  for size in [0, 1, 7] { office.act(job, :make_copy("b{size}", from, size)) }
+  expect office.recorders[job].changes.size == 5
+  expect office.act(job, :make_copy("a", from, 1)) fails Refusal {
+    problem: :blocked(:name_in_use),
+    ..,
+  }
+
+  office.write(job, "b7", "X", :offset(1))
+  office.write(setup, "a", "Y", :offset(0))
+  expect office.state() == "a=Yb..c b0= b1=a b7=aX..c.."
+  expect office.undo(job).is_empty() and office.state() == "a=Yb..c"
 }
 
 test "a move over a file records the entry and the file that it displaced" {

@@ -44,6 +44,7 @@ spec fn touches_byte(tree: Tree, action: Action, id: NodeId, offset: Int) -> Boo
   match action {
     :write(path, position, addresses) => is_written(tree, path, position, addresses, id, offset)
     :truncate(path, size) => is_resized(tree, path, size, id, offset)
+    :make_copy(_, _, size) => id == tree.next_id() and offset < size
     :make_folder(_) | :move(_, _) | :remove(_) => false
   }
 }
@@ -75,7 +76,7 @@ pub spec fn is_resized(tree: Tree, path: Str, size: Size, id: NodeId, offset: In
 spec fn names(tree: Tree, action: Action, id: NodeId) -> Bool {
   match action {
     :write(path, _, _) => tree.find(path) is none and id == tree.next_id()
-    :make_folder(_) => id == tree.next_id()
+    :make_folder(_) | :make_copy(_, _, _) => id == tree.next_id()
     :move(from, to) => from != to and id == tree.find(from)
     :truncate(_, _) | :remove(_) => false
   }
@@ -85,7 +86,7 @@ spec fn removes(tree: Tree, action: Action, id: NodeId) -> Bool {
   match action {
     :move(from, to) => is_replaced(tree, from, to, id)
     :remove(path) => tree.find(path) is some(top) and (id == top or tree.descendants(top).has(id))
-    :write(_, _, _) | :truncate(_, _) | :make_folder(_) => false
+    :write(_, _, _) | :truncate(_, _) | :make_folder(_) | :make_copy(_, _, _) => false
   }
 }
 
