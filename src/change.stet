@@ -116,6 +116,12 @@ fn place_for(tree: Tree, path: Str) -> Place {
   tree.place_of(path) else fail blocked(path, :no_folder)
 }
 
+// Fails as creating something at the path would.
+pub fn check_free(tree: Tree, path: Str) {
+  place = place_for(tree, path)
+  if tree.child(place.folder, place.name) is not none { fail blocked(path, :name_in_use) }
+}
+
 fn Recorder.next_stamp(self) -> Stamp { Stamp { ..@last, number: @last.number + 1 } }
 
 fn Recorder.record(
