@@ -6,11 +6,14 @@ import ./change { Position, Refusal, VolumePath }
 import ./image { Damage }
 import ./outcome { Verdict }
 import ./report
+import ./rescue { Rescue }
 import ./script
 import ./volume as volumes { UnknownSession, Volume }
 
 // A simulated volume that can undo one session's changes and keep everyone else's.
 data Options { image: cli.File, command: Command }
+  where not (command is :undo(session, options) and options.author == session),
+    "the copies need a session other than the one that's undone"
 
 type Command =
   | format(Format)  // create an empty volume
@@ -44,15 +47,23 @@ data Write {
 } where at is none or not append, "--at and --append can't be used together"
 
 data Undo {
-  dry_run: Bool,  // say what would happen, and change nothing
-  verbose: Bool,  // also list the changes that are reversed
-}
+  dry_run: Bool,           // say what would happen, and change nothing
+  verbose: Bool,           // also list the changes that are reversed
+  originals: VolumePath?,  // save what can't be put back in this new folder
+  author: SessionName?,    // who is saving it
+} where (originals is none) == (author is none), "--originals and -s have to be used together"
 
 Options is cli.Cli { image as "IMAGE", command as "COMMAND" }
 Format is cli.Cli { history as "--history SIZE" }
 Author is cli.Cli { session as "-s --session NAME" }
 Write is cli.Cli { session as "-s --session NAME", at as "--at OFFSET" }
-Undo is cli.Cli { dry_run as "-n --dry-run", verbose as "-v --verbose" }
+
+Undo is cli.Cli {
+  dry_run as "-n --dry-run",
+  verbose as "-v --verbose",
+  originals as "--originals FOLDER",
+  author as "-s --session NAME"
+}
 
 fn parse_size(text: Str) -> Size? { Size.of(try settings.SizeBase.binary.parse_size(text)) }
 
@@ -61,7 +72,10 @@ fn Write.position(self) -> Position {
 }
 
 fn update<E>(image: Path, session: Str, work: fn(edit Volume) fails E) {
-  var volume = Volume.open(image, :read_write)
+  work_and_commit(Volume.open(image, :read_write), session, work)
+}
+
+fn work_and_commit<E>(take volume: Volume, session: Str, work: fn(edit Volume) fails E) {
   earlier = volume.history().session(session).count
   work(edit volume)
   warnings = report.warnings(volume.history().session(session), earlier, volume.has_dropped_history)
@@ -110,18 +124,33 @@ fn undo(image: Path, session: Str, options: Undo) -> u8 {
 fn undo_and_describe(image: Path, session: Str, options: Undo) -> (Text, Verdict) {
   claim if options.dry_run { Volume.commit never called }
 
-  // An undo that's reported has been committed, and it's the only change in that commit.
+  // An undo that's reported has been committed, and only its copies are in that commit with it.
   claim if succeeds and not options.dry_run { Volume.commit returned _ }
   claim before Volume.commit(_) { last Volume.undo(_, name) returned _ and name == session }
-  claim Volume.undo.calls.size <= 1 and Volume.apply never called
+  claim Volume.undo.calls.size <= 1
+  claim if options.originals is none { Volume.apply never called }
   claim if succeeds {
     last Volume.undo returned outcome and result.1 == outcome.verdict()
   }
 
   var volume = Volume.open(image, if options.dry_run { :read_only } else { :read_write })
   outcome = volume.undo(session)
-  text = report.undo(outcome, volume.tree(), volume.history(), options.verbose)
-  if not options.dry_run { volume.commit() }
+  plan = if options.originals is some(folder) {
+    rescue.plan(outcome, volume.tree(), folder)
+  } else {
+    Rescue {}
+  }
+
+  text =
+    report.undo(outcome, volume.tree(), volume.history(), options.verbose) + report.copies(plan)
+  if options.dry_run { return (text, outcome.verdict()) }
+
+  if options.author is some(author) {
+    work_and_commit(volume, author, (edit undone) => undone.save_copies(author, plan))
+  } else {
+    volume.commit()
+  }
+
   (text, outcome.verdict())
 }
 

@@ -242,6 +242,153 @@ test "a script that pushes out its own first changes warns once" with scenarios 
   })
 }
 
+// The job wrecks four forms, and the secretary then works on three of them.
+fn with_touched_forms(scene: fn()) {
+  scenarios.run(main, autostart: false, () => {
+    ok("format")
+    ok(
+      "run -s setup",
+      """
+        mkdir forms
+        write forms/trip 'Trip on 5 May'
+        write forms/lunch 'Lunch order'
+        write forms/fees 'Fee: 10 pounds'
+        write forms/bus 'Bus list'
+        """,
+    )
+    ok(
+      "run -s job",
+      """
+        write forms/trip 'Dear NAME'
+        write tmp 'Dear NAME'
+        mv tmp forms/lunch
+        patch forms/fees 5 99
+        write forms/bus 'Dear NAME'
+        """,
+    )
+    ok(
+      "run -s sec",
+      """
+        write forms/trip 'Trip on 9 May, by coach'
+        append forms/lunch '!'
+        patch forms/fees 5 12
+        truncate forms/fees 10
+        """,
+    )
+    scene()
+  })
+}
+
+const save_originals = "v undo job --originals old -s rescue"
+
+test "undo saves the originals that it can't put back, even after an earlier undo" with scenarios {
+  with_touched_forms(() => {
+    undone = """
+      conflict #6 write forms/fees, bytes 5-6: changed later by sec
+      conflict #5 move tmp (now forms/lunch): another session has written to it
+      conflict #4 remove forms/lunch: the name is in use
+      conflict #3 write tmp (now forms/lunch), bytes 0-8: another session's bytes follow these
+      conflict #2 create tmp (now forms/lunch): another session has written to it
+      conflict #1 write forms/trip, bytes 0-12: changed later by sec
+      job: undone with conflicts: 1 reversed, 6 in conflict, 0 expired
+
+      """
+    stdout = undone + """
+      saved old/forms/trip: exact
+      saved old/forms/lunch: exact
+      saved old/forms/fees: pieced together, 4 bytes lost
+
+      """
+    if each(false, true) { expect run_command("v undo job").stdout == undone }
+    before = read_file_bytes("v")
+    expect run_command("{save_originals} --dry-run") == CommandResult {
+      exit_code: 3,
+      stdout: stdout + "This was a dry run, so nothing has changed.\n",
+    }
+
+    expect read_file_bytes("v") == before
+    expect run_command(save_originals) == CommandResult { exit_code: 3, stdout }
+    expect ["trip", "lunch", "fees"].map(name => ok("cat old/forms/{name}")).join("|")
+      == "Trip on 5 May|Lunch order|Fee: 10 po\0\0\0\0"
+    expect ["trip", "lunch", "fees", "bus"].map(name => ok("cat forms/{name}")).join("|")
+      == "Trip on 9 May, by coach|Dear NAME!|Fee: 12 po|Bus list"
+  })
+}
+
+test "if the originals are refused, the undo doesn't happen either" with scenarios {
+  with_touched_forms(() => {
+    before = read_file_bytes("v")
+    command = "v undo {each("job", "sec")}{each("", " --dry-run")}"
+    expect run_command("{command} --originals forms -s rescue")
+      == refused("forms: the name is in use")
+    expect run_command("{command} --originals forms/bus/old -s rescue")
+      == refused("forms/bus/old: its folder doesn't exist")
+    for wrong in [
+      "--originals old",
+      "-s rescue",
+      "--originals old -s job",
+      "--originals ../old -s a",
+    ] {
+      result = run_command("v undo job {wrong}")
+      expect (result.exit_code, result.stdout) == (2, "")
+    }
+
+    expect read_file_bytes("v") == before
+  })
+}
+
+test "with no copies, there's no folder and no new session" with scenarios {
+  with_forms(() => {
+    run_faulty_job()
+    expect ok("undo job --originals sent -s rescue")
+      == "job: undone: 3 reversed, 0 in conflict, 0 expired\n"
+    expect ok("ls") == "-\tforms/\n5\tforms/lunch\n11\tforms/trip\n"
+    expect not ok("sessions").contains("rescue")
+  })
+}
+
+test "the copies are ordinary work, which can be changed or undone" with scenarios {
+  with_touched_forms(() => {
+    expect run_command(save_originals).exit_code == 3
+    ok("write old/forms/fees -s ann --at 0", "f")
+    expect ok("cat forms/fees") == "Fee: 12 po"
+    ok("write forms/fees -s bo --at 1", "E")
+    expect ok("cat old/forms/fees") == "fee: 10 po\0\0\0\0"
+    ok("undo ann")
+    expect ok("undo rescue") == "rescue: undone: 8 reversed, 0 in conflict, 0 expired\n"
+    expect not ok("ls").contains("old")
+  })
+}
+
+test "copies that push out their own history are right, and stay readable" with scenarios {
+  scenarios.run(main, autostart: false, () => {
+    ok("format --history 10K")
+    ok("write form -s setup", "Original")
+    ok("write form -s job", "Dear NAME")
+    ok("write form -s sec", "Retyped")
+    folder = "f".repeat(5000)
+    result = run_command("v undo job --originals {folder} -s rescue")
+    expect result.exit_code == 3
+      and result.stdout.ends_with("0 expired\nsaved {folder}/form: exact\n")
+    expect result.stderr == expiry_warning("rescue", 2, 2)
+    expect ok("sessions").contains("job: 1 change, 1 expired (incomplete)\n")
+    for _ in 0..8 { ok("write notes -s ann", "Notes") }
+    expect ok("cat {folder}/form") == "Original"
+  })
+}
+
+test "a huge sparse file is saved at once, and a single lost byte is counted" with scenarios {
+  with_forms(() => {
+    last = (1 << 56) - 1
+    ok("run -s setup", "write 'a b' Top\npatch 'a b' {last - 1} XY")
+    ok("write 'a b' -s job --at 0", "J")
+    ok("run -s sec", "patch 'a b' 0 S\ntruncate 'a b' {last}")
+    expect run_command(save_originals).stdout
+      .ends_with("saved 'old/a b': pieced together, 1 byte lost\n")
+    expect ok("ls").contains("\n{last + 1}\t'old/a b'\n")
+  })
+}
+
 test "the commands and their reports agree with the model, as the history expires" (seed: u32)
     with scenarios {
   scenarios.run(main, autostart: false, () => {
@@ -279,6 +426,7 @@ const state: List<Text> = ["v ls", "v sessions", "v cat sent", "v cat forms/trip
 
 table Concurrent | arguments: Str {
   undo           | "v undo job"
+  rescue         | "v undo job --originals old -s rescue"
   patch          | "v write sent -s ann --at 2"
   create         | "v write forms/trip -s bo"
   read           | "v cat sent"
@@ -312,6 +460,13 @@ test "so does a script that reuses blocks, fills log pages and expires history" 
     run_faulty_job()
     steps = "write sent {"x".repeat(9000)}\n" + "append sent y\n".repeat(60)
     check_all_or_nothing("v run -s ann", input: steps, reads: state)
+  })
+}
+
+test "so does an undo along with its copies" with scenarios {
+  with_touched_forms(() => {
+    reads: List<Text> = ["v ls", "v sessions", "v cat forms/bus", "v cat old/forms/trip"]
+    check_all_or_nothing(save_originals, reads: reads)
   })
 }
 
@@ -365,6 +520,17 @@ test "a change goes ahead if the history that's due to expire is damaged" with s
     ok("write form -s sec", "Again")
     ok("undo sec")
     expect ok("ls") == "-\td/\n8\tform\n" and ok("cat form") == "Original"
+  })
+}
+
+test "an undo's copies go ahead too, with the same warning" with scenarios {
+  with_damaged_history(() => {
+    // Appending displaces no block, so these still fit.
+    for session in ["merge", "sec"] { ok("write form -s {session} --append", "!") }
+    folder = "f".repeat(2000)
+    result = run_command("v undo merge --originals {folder} -s rescue")
+    expect result.exit_code == 3 and result.stderr.starts_with(damage_warning)
+    expect ok("cat {folder}/form") == "Original"
   })
 }
 

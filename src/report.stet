@@ -6,6 +6,7 @@ import ./conflict { Reason }
 import ./history { History, Session }
 import ./image { Damage }
 import ./outcome { Outcome }
+import ./rescue { Rescue }
 import ./tree { Tree, root }
 
 // A faulty program may have put anything in a name.
@@ -110,6 +111,20 @@ fn summary(outcome: Outcome) -> Text {
   in_conflict = Set.of(outcome.conflicts.map(conflict => conflict.number)).size
   counts = "{outcome.changes.size - in_conflict} reversed, {in_conflict} in conflict"
   "{quoted(outcome.session.name)}: {verdict}: {counts}, {outcome.session.expired} expired\n"
+}
+
+pub fn copies(plan: Rescue) -> Text {
+  var text = ""
+  for each in plan.copies {
+    quality = if each.original.is_exact { "exact" } else { "pieced together" }
+    text.add("saved {quoted(each.path)}: {quality}")
+    lost = each.original.lost_bytes()
+    if lost == 1 { text.add(", 1 byte lost") }
+    if lost > 1 { text.add(", {lost} bytes lost") }
+    text.add("\n")
+  }
+
+  text
 }
 
 pub fn refusal(refused: Refusal) -> Text {

@@ -21,6 +21,7 @@ pub fn plan(outcome: Outcome, tree: Tree, folder: VolumePath) -> Rescue {
   for index, file in files {
     now = tree.contents.get(file.id) else Content.new()
     copies.push(FileCopy {
+      // allow(slow-guard): It only reads this one path.
       path: names.take_free(paths[index]),
       original: original.piece_together(file.changes, now, outcome.session.expired > 0),
     })

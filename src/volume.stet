@@ -7,6 +7,7 @@ import ./history { History }
 import ./image as images { Access, Damage, Image, block_size, blocks_of }
 import ./outcome { Outcome }
 import ./range { total_size }
+import ./rescue { Rescue }
 import ./stamps
 import ./tree { Tree }
 import ./undo { Progress }
@@ -203,6 +204,15 @@ pub fn Volume.undo(edit self, name: Str) -> Outcome {
   edit progress = @catalog.undos.get_or_insert(id, Progress {})
   conflicts = undo.undo(edit @catalog.tree, id, changes, edit progress)
   Outcome { session: @catalog.history.sessions[id], changes, conflicts }
+}
+
+// The copies may push out the records that they came from. Their blocks aren't reused for that,
+// since none is freed before the volume is next opened, and by then the copies refer to them.
+pub fn Volume.save_copies(edit self, session: Str, plan: Rescue) {
+  for path in plan.folders { @apply(session, :make_folder(path)) }
+  for each in plan.copies {
+    @apply(session, :make_copy(each.path, each.original.content, each.original.size))
+  }
 }
 
 const zeros = [u8(0); 1 << 16]
