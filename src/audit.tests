@@ -3,6 +3,7 @@
 import server/scenarios { CommandResult, run_command }
 import ./conflict { Conflict, Reason }
 import ./content { SessionId }
+import ./copies_model
 import ./model { Deed, Logged, Model, Name, Who }
 import ./range { Range }
 
@@ -64,13 +65,13 @@ fn Audit.change(edit self, session: SessionId, deed: Deed) {
 
   @follow_expiry(needs_room: made.any(change => not @is_too_large(change)))
   if made.last() is some(last) { expect @model.log.has(last) != @is_too_large(last) }
+  expect result.stderr == @warning(session, before)
+}
+
+// What a command has to warn of, if its session had made `before` changes until then.
+fn Audit.warning(self, session: SessionId, before: Int) -> Text {
   expired = @model.expired(session)
-  expect result.stderr
-    == if expired > before {
-      expiry_warning(sessions[session], expired - before, expired)
-    } else {
-      ""
-    }
+  if expired > before { expiry_warning(sessions[session], expired - before, expired) } else { "" }
 }
 
 // Each write's bytes have a block of their own. Every limit that's tried is 0, or has room for a
@@ -116,9 +117,12 @@ fn number_before(line: Str, suffix: Str) -> Int? {
   (try before.words().last()).to_int()
 }
 
-fn Audit.undo(edit self, session: SessionId) {
-  dry_run = run_command("v undo {sessions[session]} -n")
-  result = run_command("v undo {sessions[session]} -v")
+// With an `author`, it also saves the originals in a new folder.
+pub fn Audit.undo(edit self, session: SessionId, author: SessionId? = none) {
+  folder = "old{@model.items.size}"
+  options = if author is some(id) { " --originals {folder} -s {sessions[id]}" } else { "" }
+  dry_run = run_command("v undo {sessions[session]} -n{options}")
+  result = run_command("v undo {sessions[session]} -v{options}")
   lines = parse_report(result.stdout)
   changes = @model.log.filter(change => change.session == session).reversed()
 
@@ -134,8 +138,6 @@ fn Audit.undo(edit self, session: SessionId) {
     expect line.now == (@model.path(item_of[line.number]) else line.path)
   }
 
-  expect state() == @model.state()
-
   reversed = lines.count(line => line.conflict is none)
   in_conflict = Set.of(conflicts.map(conflict => conflict.number)).size
   expect reversed + in_conflict == changes.size
@@ -150,8 +152,17 @@ fn Audit.undo(edit self, session: SessionId) {
   }
 
   counts = "{reversed} reversed, {in_conflict} in conflict, {lost} expired"
-  expect result.stdout.lines()[lines.size..] == ["{sessions[session]}: {verdict}: {counts}"]
-  expect (result.exit_code, result.stderr) == (exit_code, "")
+  var ending: List<Text> = ["{sessions[session]}: {verdict}: {counts}"], warning = ""
+  if author is some(id) {
+    before = Int(@model.counts[id])
+    ending.append(copies_model.save(edit @model, session, conflicts, folder, id))
+    @follow_expiry(needs_room: @model.counts[id] > before)
+    warning = @warning(id, before)
+  }
+
+  expect result.stdout.lines()[lines.size..].join("\n") == ending.join("\n")
+  expect (result.exit_code, result.stderr) == (exit_code, warning)
+  expect state() == @model.state()
 
   brief = result.stdout.lines().filter(line => not line.starts_with("reversed")).join("\n")
   expect dry_run
@@ -160,7 +171,7 @@ fn Audit.undo(edit self, session: SessionId) {
 
 // Describes the volume as the model describes itself, from `ls` and `cat`.
 fn state() -> Text {
-  listing = output("ls")
+  listing = output("ls").replace("'", "")
   var items = List<Text>()
   for line in listing.lines() {
     (size, some(path)) = line.cut('\t') else panic("it has two columns")
@@ -199,7 +210,13 @@ fn parse_line(line: Str) -> Line? {
     none
   }
 
-  Line { number, verb, path, now: (now else path).trim_suffix(")"), conflict }
+  Line {
+    number,
+    verb,
+    path: path.trim_chars("'"),
+    now: (now else path).trim_suffix(")").trim_chars("'"),
+    conflict,
+  }
 }
 
 fn parse_range(text: Str) -> Range? {

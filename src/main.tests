@@ -399,6 +399,18 @@ test "the commands and their reports agree with the model, as the history expire
   })
 }
 
+test "so do the originals that undo saves" (seed: u32) with scenarios {
+  scenarios.run(main, autostart: false, () => {
+    var rng = random.new(seed)
+    var audit = Audit([1000, 5000, 20_000, 40_000, 1 << 20][rng.below(5)])
+    for _ in 0..6 {
+      for _ in 0..6 { audit.act(rng.below(3), any_deed(edit rng)) }
+      who = rng.below(3)
+      audit.undo(u32(who), author: u32((who + 1 + rng.below(2)) % 3))
+    }
+  })
+}
+
 test "the image stops growing once the history is full" with scenarios {
   with_forms("10K", () => {
     for round in 0..200 { ok("write forms/trip -s ann", "Draft {round}") }

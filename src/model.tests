@@ -17,7 +17,8 @@ pub data Item {
 }
 
 // A change, with the path that its item had just before, or was created at. `displaced` has the
-// session and number of each write whose bytes it overwrote or removed.
+// session and number of each write whose bytes it overwrote or removed. `was` is the whole file
+// just before, and `touched` is the offsets that it wrote, cut off or removed.
 pub data Logged {
   session: SessionId,
   number: u32,
@@ -25,6 +26,8 @@ pub data Logged {
   item: Int,
   path: Text,
   displaced: List<(SessionId, u32)>,
+  was: Text,
+  touched: List<Int>,
 }
 
 pub data Model {
@@ -42,6 +45,11 @@ fn top<T: Copy + Owned>(stack: [Version<T>]) -> T? { (try stack.last()).value }
 
 fn Item.size(self) -> Int {
   (@bytes.find_last_where(stack => top(stack) is not none) else -1) + 1
+}
+
+// A file's bytes, with a dot for each zero.
+pub fn Item.text(self) -> Text {
+  @bytes[..@size()].map(stack => top(stack) else '.').into_text_lossy()
 }
 
 fn Item.reach(self) -> Int {
@@ -80,16 +88,15 @@ pub fn Model.state(self) -> Text {
   var lines = List<Text>()
   for id, item in @items {
     path = @path(id) else continue
-    text = item.bytes[..item.size()].map(stack => top(stack) else '.').into_text_lossy()
     if id > 0 {
-      lines.push(if item.is_folder { "{path}/" } else { "{path}={text}" })
+      lines.push(if item.is_folder { "{path}/" } else { "{path}={item.text()}" })
     }
   }
 
   lines.sorted().join(" ")
 }
 
-// Returns the change's number. `covered` is the bytes that it overwrites or removes.
+// Returns the change's number. `covered` is the bytes that it overwrites or removes, from `at` on.
 fn Model.record(
   edit self,
   session: SessionId,
@@ -97,13 +104,17 @@ fn Model.record(
   item: Int,
   path: Str,
   covered: [List<Version<u8>>] = [],
+  at: Int = 0,
 ) -> u32 {
   displaced = covered
     .filter_map(stack => stack.last())
     .filter(version => (version.value else '.') != '.')
     .map(version => (version.session, version.number))
+  was = @items.get(item)?.text() else ""
+  touched =
+    List.filled_by(if verb == "remove" { was.size } else { covered.size }, index => at + index)
   @counts[session] += 1
-  @log.push(Logged { session, number: @counts[session], verb, item, path, displaced })
+  @log.push(Logged { session, number: @counts[session], verb, item, path, displaced, was, touched })
   @counts[session]
 }
 
@@ -152,19 +163,19 @@ fn Model.name(edit self, session: SessionId, id: Int, take value: Spot?) {
   @items[id].names.push(Version { session, number, value })
 }
 
-fn Model.create(edit self, session: SessionId, path: Str, is_folder: Bool) -> Int {
+pub fn Model.create(edit self, session: SessionId, path: Str, is_folder: Bool) -> Int {
   number = @record(session, "create", @items.size, path)
   @items.push(Item { is_folder, names: [Version { session, number, value: @spot(path) }] })
   @items.size - 1
 }
 
 // With `cuts`, everything after the text becomes absent.
-fn Model.put(edit self, session: SessionId, id: Int, at: Int, text: Str, cuts: Bool) {
+pub fn Model.put(edit self, session: SessionId, id: Int, at: Int, text: Str, cuts: Bool) {
   end = max(at + text.size, if cuts { @items[id].reach() } else { 0 })
   if end <= at { return }
   @items[id].bytes.grow_to(end, [])
   path = @path(id) else panic("it exists")
-  number = @record(session, "write", id, path, copy @items[id].bytes[at..end])
+  number = @record(session, "write", id, path, copy @items[id].bytes[at..end], at)
   for offset in at..end {
     @items[id].bytes[offset].push(Version { session, number, value: text.get(offset - at) })
   }
@@ -440,9 +451,9 @@ fn Model.expect_nothing_reversible(self, session: SessionId, id: Int) {
   }
 }
 
-data Trial { office: Office, model: Model = Model {} }
+pub data Trial { office: Office, model: Model = Model {} }
 
-fn Trial.new() -> Trial {
+pub fn Trial.new() -> Trial {
   var trial = Trial { office: Office() }
   for name in [Name.d, :e] { trial.act(0, :make_folder(name)) }
   for name in [Name.a, :b, :in_d] { trial.act(0, :replace(name, 5)) }
@@ -450,7 +461,7 @@ fn Trial.new() -> Trial {
 }
 
 // Does the deed to both. The office has to refuse it exactly if the model does.
-fn Trial.act(edit self, who: Who, deed: Deed) {
+pub fn Trial.act(edit self, who: Who, deed: Deed) {
   session = u32(who)
   if deed is :undo {
     conflicts = @office.undo(session)
@@ -473,7 +484,7 @@ fn Trial.act(edit self, who: Who, deed: Deed) {
   expect @office.state() == @model.state()
 }
 
-fn Trial.expire_oldest(edit self) {
+pub fn Trial.expire_oldest(edit self) {
   oldest = @model.log.first() else return
   _ = @office.recorders[oldest.session].changes.remove(0)
   @model.expire_oldest()
