@@ -1,5 +1,5 @@
 // What a session can do to the tree, and the record of what each change displaced.
-import ./content { Cell, Content, Extent, Source, Stamp, covers, tile }
+import ./content { Cell, Content, Extent, Source, Stamp, covers, tile, untouched }
 import ./range { Range, between, total_size }
 import ./stamps
 import ./tree { Entry, Node, NodeId, Obstacle, Place, Tree }
@@ -88,6 +88,8 @@ pub fn Recorder.apply(edit self, edit tree: Tree, action: Action) fails Refusal 
     stamps.are_right(tree, old tree, action, stamps.between(old @last, @last))
   }
 
+  claim if succeeds { stamps.adds_what_it_should(tree, old tree, action) }
+
   match action {
     :write(path, position, addresses) => @write(edit tree, path, position, addresses)
     :truncate(path, size) => @truncate(edit tree, path, size)
@@ -143,6 +145,7 @@ fn Recorder.create(edit self, edit tree: Tree, path: Str, take content: Content?
 
   claim if succeeds {
     result == (old tree).next_id()
+      and tree.next_id() == result + 1
       and @last == (old self).next_stamp()
       and tree.differs_only_in(old tree, result)
       and not (old tree).entries.has(result)
@@ -160,6 +163,23 @@ fn Recorder.create(edit self, edit tree: Tree, path: Str, take content: Content?
 
 // No block is ever written in place, so a later change to either file leaves the other alone.
 fn Recorder.make_copy(edit self, edit tree: Tree, path: Str, from: Content, size: Size) {
+  claim @continues(old self)
+  claim if succeeds { stamps.are_recorded(tree, old tree, @since(old self)) }
+  claim if succeeds {
+    id = (old tree).next_id()
+    tree.adds_one_to(old tree)
+      and stamps.between(old @last, @last).has(tree.entries.get(id)?.stamp)
+      and tree.file(id).is_copy_of(from, size)
+      and every offset: Size {
+        cell = tree.file(id).cell_at(offset)
+        if offset < size {
+          stamps.between(old @last, @last).has(cell.stamp)
+        } else {
+          cell == untouched
+        }
+      }
+  }
+
   id = @create(edit tree, path, Content.new())
   pieces = from.extents(0, size).map(extent => (extent.range, extent.cell.source.or_zeros()))
   @overwrite(edit tree.contents[id], id, path, pieces)
@@ -327,6 +347,14 @@ spec fn spans(pieces: [(Range, Source)], offset: Int) -> Bool {
   pieces.size > 0 and pieces[0].0.start <= offset < pieces[pieces.size - 1].0.end
 }
 
+spec fn are_painted(file: Content, pieces: [(Range, Source)]) -> Bool {
+  every piece in pieces {
+    every offset: Size {
+      if piece.0.has(offset) { file.cell_at(offset).source == piece.1 }
+    }
+  }
+}
+
 // Makes one change of pieces that follow each other with no gaps.
 fn Recorder.overwrite(
   edit self,
@@ -346,12 +374,13 @@ fn Recorder.overwrite(
     }
   }
 
+  claim are_painted(file, pieces)
   claim pieces.is_empty()
     or (@since(old self) is [change]
       and change.node == id
+      and stamps.was_made_to(change, old file)
       and change.effect is :wrote(displaced)
-      and tile(displaced, pieces[0].0.start, pieces[pieces.size - 1].0.end)
-      and every extent in displaced { (old file).is_saved_in(extent) })
+      and tile(displaced, pieces[0].0.start, pieces[pieces.size - 1].0.end))
 
   if pieces.is_empty() { return }
   var displaced = file.extents(pieces[0].0.start, pieces[pieces.size - 1].0.end)
@@ -363,6 +392,8 @@ fn Recorder.overwrite(
 
   for index, (range, source) in pieces {
     invariant index == 0 or pieces[0].0.start < pieces[index - 1].0.end
+    invariant every done in 0..index { pieces[done].0.end <= pieces[index - 1].0.end }
+    invariant are_painted(file, pieces[..index])
     invariant every offset: Size {
       if spans(pieces[..index], offset) {
         file.cell_at(offset).stamp == @next_stamp()

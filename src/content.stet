@@ -121,6 +121,14 @@ pub spec fn Content.keeps_others_bytes(self, before: Content, session: SessionId
   }
 }
 
+// Whether it has this size, and reads as `from` does, with zeros wherever that has nothing stored.
+pub spec fn Content.is_copy_of(self, from: Content, size: Size) -> Bool {
+  every offset: Size {
+    @cell_at(offset).source
+      == if offset < size { from.cell_at(offset).source.or_zeros() } else { :absent }
+  }
+}
+
 // Whether no change has touched any of its bytes.
 pub spec fn Content.is_blank(self) -> Bool {
   every offset: Size { @cell_at(offset).stamp is none }
@@ -164,6 +172,7 @@ fn Content.end_of_last(self, among: Size, is_wanted: fn(Cell) -> Bool) -> Size {
 pub fn Content.extents(self, start: Size, end: Size) -> List<Extent> {
   claim every extent in result { @has_extent(extent) }
   claim tile(result, start, end)
+  claim every index in 1..result.size { result[index - 1].range.end == result[index].range.start }
 
   var found = List<Extent>(), at = start
   while at < end {

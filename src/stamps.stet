@@ -1,7 +1,7 @@
 // Which bytes and names each action touches. Undo trusts the stamps, so these have to get a new
 // one, and no others may. It's only for claims.
 import ./change { Action, Change, Position }
-import ./content { Stamp, covers }
+import ./content { Content, Stamp, covers, tile }
 import ./range { Range, total_size }
 import ./tree { NodeId, Tree }
 
@@ -38,6 +38,16 @@ pub spec fn are_right(tree: Tree, before: Tree, action: Action, numbers: Numbers
   }
 
   for_bytes and for_names
+}
+
+// Whether a new folder or copy is all that has changed, and a copy has the bytes that it should.
+pub spec fn adds_what_it_should(tree: Tree, before: Tree, action: Action) -> Bool {
+  match action {
+    :make_folder(_) => tree.adds_one_to(before)
+    :make_copy(_, from, size) =>
+      tree.adds_one_to(before) and tree.file(before.next_id()).is_copy_of(from, size)
+    :write(_, _, _) | :truncate(_, _) | :move(_, _) | :remove(_) => true
+  }
 }
 
 spec fn touches_byte(tree: Tree, action: Action, id: NodeId, offset: Int) -> Bool {
@@ -133,12 +143,24 @@ spec fn displaces(change: Change, offset: Int) -> Bool {
   change.effect is :removed(_) or (change.effect is :wrote(displaced) and covers(displaced, offset))
 }
 
+// Whether the change is a write or a removal that found the file like this.
+pub spec fn was_made_to(change: Change, file: Content) -> Bool {
+  match change.effect {
+    :wrote(displaced) => change.old_size == file.size()
+      and displaced.size > 0
+      and tile(displaced, displaced[0].range.start, displaced[displaced.size - 1].range.end)
+      and every extent in displaced { file.is_saved_in(extent) }
+    :removed(node) => node.content == file
+    :created | :moved(_) => false
+  }
+}
+
 // Whether the change holds what was there before it, and its stamp is on what's there now.
 pub spec fn is_true(change: Change, tree: Tree, before: Tree) -> Bool {
   id = change.node
   match change.effect {
-    :wrote(displaced) => every extent in displaced {
-      before.file(id).is_saved_in(extent) and every offset: Size {
+    :wrote(displaced) => was_made_to(change, before.file(id)) and every extent in displaced {
+      every offset: Size {
         if extent.range.has(offset) { tree.file(id).cell_at(offset).stamp == change.stamp }
       }
     }

@@ -83,6 +83,17 @@ pub spec fn Tree.differs_only_in(self, before: Tree, id: NodeId) -> Bool {
   every other: NodeId { other == id or @agrees_on(before, other) }
 }
 
+// Whether each file and folder that it had `before` has the same name and bytes.
+pub spec fn Tree.only_adds_to(self, before: Tree) -> Bool {
+  every id: NodeId { not before.has(id) or @agrees_on(before, id) }
+}
+
+// Whether all that has changed since `before` is that the next id has been given to a new node.
+pub spec fn Tree.adds_one_to(self, before: Tree) -> Bool {
+  id = before.next_id()
+  @next_id() == id + 1 and not before.has(id) and @has(id) and @differs_only_in(before, id)
+}
+
 pub spec fn Tree.has_children(self, id: NodeId) -> Bool {
   @folders.get(id) is some(children) and children.size > 0
 }

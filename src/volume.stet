@@ -7,9 +7,9 @@ import ./history { History }
 import ./image as images { Access, Damage, Image, block_size, blocks_of }
 import ./outcome { Outcome }
 import ./range { total_size }
-import ./rescue { Rescue }
+import ./rescue { FileCopy, Rescue }
 import ./stamps
-import ./tree { Tree }
+import ./tree { NodeId, Tree }
 import ./undo { Progress }
 
 data Catalog { tree: Tree, history: History, undos: Map<SessionId, Progress> = Map() }
@@ -112,6 +112,10 @@ spec fn Catalog.has_taken(self, before: Catalog, session: Str, action: Action) -
 // Damage isn't among its failures, so none can stop a change once the volume has been opened.
 pub fn Volume.apply(edit self, session: Str, action: Action) fails Refusal | io.Error {
   claim if succeeds { @catalog.has_taken(old @catalog, session, action) }
+  claim if succeeds {
+    stamps.adds_what_it_should(@catalog.tree, old @catalog.tree, action)
+  }
+
   claim if succeeds { @catalog.history.keeps_limit(old @catalog.history) }
 
   var recorder = Recorder { last: @catalog.history.resume(session) }
@@ -209,9 +213,36 @@ pub fn Volume.undo(edit self, name: Str) -> Outcome {
 // The copies may push out the records that they came from. Their blocks aren't reused for that,
 // since none is freed before the volume is next opened, and by then the copies refer to them.
 pub fn Volume.save_copies(edit self, session: Str, plan: Rescue) {
-  for path in plan.folders { @apply(session, :make_folder(path)) }
-  for each in plan.copies {
+  claim if succeeds { @catalog.tree.only_adds_to(old @catalog.tree) }
+  claim if succeeds { @catalog.history.keeps_limit(old @catalog.history) }
+  claim if succeeds {
+    are_saved(@catalog.tree, (old @catalog.tree).next_id() + plan.folders.size, plan.copies)
+  }
+
+  for index, path in plan.folders {
+    invariant @catalog.tree.only_adds_to(old @catalog.tree)
+    invariant @catalog.history.keeps_limit(old @catalog.history)
+    invariant @catalog.tree.next_id() == (old @catalog.tree).next_id() + index
+
+    @apply(session, :make_folder(path))
+  }
+
+  spec first = @catalog.tree.next_id()
+  for index, each in plan.copies {
+    invariant @catalog.tree.only_adds_to(old @catalog.tree)
+    invariant @catalog.history.keeps_limit(old @catalog.history)
+    invariant @catalog.tree.next_id() == first + index
+    invariant are_saved(@catalog.tree, first, plan.copies[..index])
+
     @apply(session, :make_copy(each.path, each.original.content, each.original.size))
+  }
+}
+
+// Whether the files with ids from `first` on have these copies' bytes.
+spec fn are_saved(tree: Tree, first: Int, copies: [FileCopy]) -> Bool {
+  every index, each in copies {
+    NodeId.of(first + index) is some(id)
+      and tree.file(id).is_copy_of(each.original.content, each.original.size)
   }
 }
 
