@@ -211,6 +211,28 @@ pub fn Content.paint(edit self, extent: Extent) {
   }
 }
 
+// Gives every byte in the range the cell that it has in `other`.
+pub fn Content.paint_from(edit self, other: Content, range: Range) {
+  claim every offset: Size {
+    @cell_at(offset)
+      == if range.has(offset) { other.cell_at(offset) } else { (old self).cell_at(offset) }
+  }
+
+  extents = other.extents(range.start, range.end)
+  for index, extent in extents {
+    invariant every offset: Size {
+      @cell_at(offset)
+        == if covers(extents[..index], offset) {
+          other.cell_at(offset)
+        } else {
+          (old self).cell_at(offset)
+        }
+    }
+
+    @paint(extent)
+  }
+}
+
 // Joins neighboring extents that are alike, as the two sides of a write are once it's undone.
 pub fn Content.compact(edit self) {
   claim every offset: Size { @cell_at(offset) == (old self).cell_at(offset) }

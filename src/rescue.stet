@@ -13,6 +13,16 @@ pub data Rescue { folders: List<VolumePath> = [], copies: List<FileCopy> = [] }
 
 // `tree` is as the undo left it. This fails if `folder` couldn't be made there.
 pub fn plan(outcome: Outcome, tree: Tree, folder: VolumePath) -> Rescue {
+  // An exact copy is of a file as it was just before the session's first change to it.
+  claim if succeeds {
+    every each in result.copies {
+      not each.original.is_exact
+        or (outcome.session.expired == 0 and any first in outcome.changes {
+          is_first_change(first, outcome.changes) and each.original.is_file_before(first)
+        })
+    }
+  }
+
   change.check_free(tree, folder)
   files = files_to_copy(outcome)
   paths = files.map(file => "{folder}/{file.path}")
@@ -30,12 +40,29 @@ pub fn plan(outcome: Outcome, tree: Tree, folder: VolumePath) -> Rescue {
   Rescue { folders: folders.map(path => path), copies }
 }
 
+// Whether it's the oldest write to its file or removal of it. `changes` are newest first.
+spec fn is_first_change(change: Change, changes: [Change]) -> Bool {
+  any index, each in changes {
+    each == change
+      and change.effect is :wrote(_) | :removed(_)
+      and every older in index + 1..changes.size {
+        changes[older].node != change.node or not displaces_bytes(changes[older])
+      }
+  }
+}
+
 // `path` is from the session's oldest change to the file. `changes` are its writes to the file and
 // its removals of it, oldest first.
 data File { id: NodeId, path: Text, changes: List<Change> }
 
+spec fn File.begins_in(self, changes: [Change]) -> Bool {
+  @changes.first() is some(first) and is_first_change(first, changes)
+}
+
 // Returns them in the order of their first changes.
 fn files_to_copy(outcome: Outcome) -> List<File> {
+  claim every file in result { file.begins_in(outcome.changes) }
+
   listed = Set.of(outcome.conflicts.map(conflict => conflict.number))
   var wanted = Set<NodeId>()
   for change in outcome.changes {
@@ -43,7 +70,13 @@ fn files_to_copy(outcome: Outcome) -> List<File> {
   }
 
   var paths = Map<NodeId, Text>(), files = Map<NodeId, File>()
-  for change in reverse outcome.changes {
+  for index, change in reverse outcome.changes {
+    invariant every _, file in files { file.begins_in(outcome.changes) }
+    invariant every done in index..outcome.changes.size {
+      older = outcome.changes[done]
+      files.has(older.node) or not wanted.has(older.node) or not displaces_bytes(older)
+    }
+
     id = change.node
     if change.effect is :created { _ = wanted.swap_remove(id) }
     if not wanted.has(id) { continue }
