@@ -127,8 +127,19 @@ fn undo_and_describe(image: Path, session: Str, options: Undo) -> (Text, Verdict
   // An undo that's reported has been committed, and only its copies are in that commit with it.
   claim if succeeds and not options.dry_run { Volume.commit returned _ }
   claim before Volume.commit(_) { last Volume.undo(_, name) returned _ and name == session }
-  claim Volume.undo.calls.size <= 1
-  claim if options.originals is none { Volume.apply never called }
+  claim Volume.undo.calls.size <= 1 and Volume.commit.calls.size <= 1
+  claim before Volume.apply(_, name, action) {
+    options.author == name and action is :make_folder(_) | :make_copy(_, _, _)
+  }
+
+  // With --originals, nothing is committed until all the copies that were planned have been made.
+  claim before Volume.commit(_) {
+    options.originals is none
+      or (last rescue.plan returned planned
+        and last Volume.save_copies(_, _, saved) returned _
+        and saved == planned)
+  }
+
   claim if succeeds {
     last Volume.undo returned outcome and result.1 == outcome.verdict()
   }
