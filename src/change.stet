@@ -394,6 +394,8 @@ fn Recorder.overwrite(
     invariant index == 0 or pieces[0].0.start < pieces[index - 1].0.end
     invariant every done in 0..index { pieces[done].0.end <= pieces[index - 1].0.end }
     invariant are_painted(file, pieces[..index])
+
+    // The pieces so far have the new stamp, and no other byte has changed.
     invariant every offset: Size {
       if spans(pieces[..index], offset) {
         file.cell_at(offset).stamp == @next_stamp()

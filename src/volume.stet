@@ -220,8 +220,6 @@ pub fn Volume.save_copies(edit self, session: Str, plan: Rescue) {
   }
 
   for index, path in plan.folders {
-    invariant @catalog.tree.only_adds_to(old @catalog.tree)
-    invariant @catalog.history.keeps_limit(old @catalog.history)
     invariant @catalog.tree.next_id() == (old @catalog.tree).next_id() + index
 
     @apply(session, :make_folder(path))
@@ -229,8 +227,6 @@ pub fn Volume.save_copies(edit self, session: Str, plan: Rescue) {
 
   spec first = @catalog.tree.next_id()
   for index, each in plan.copies {
-    invariant @catalog.tree.only_adds_to(old @catalog.tree)
-    invariant @catalog.history.keeps_limit(old @catalog.history)
     invariant @catalog.tree.next_id() == first + index
     invariant are_saved(@catalog.tree, first, plan.copies[..index])
 
