@@ -45,6 +45,32 @@ merge: undone with conflicts: 2 reversed, 1 in conflict, 0 expired
 Lunch order
 ```
 
+## Saving the originals
+The trip form is still a mix of the original and the secretary's edit. `--originals` does the same undo, and then saves a copy of each such file in a new folder, as the work of another session:
+
+```sh
+undofs school.img undo merge --originals old -s rescue
+undofs school.img cat old/forms/trip
+```
+```text
+conflict #1 write forms/trip, bytes 8-8: changed later by secretary
+merge: undone with conflicts: 2 reversed, 1 in conflict, 0 expired
+saved old/forms/trip: exact
+Trip on 5 May
+```
+
+A file gets a copy if the session didn't create it, and a write to it or its removal is listed as a conflict. The copy goes under the folder at the file's old path, with `~` added until the name is free. If there are no copies, the folder isn't made.
+
+The copy has the length that the file had before the session's first change, which is its oldest write to it or removal of it in the history. Each byte is what it was before the session first touched it, or else comes from the file as it is now.
+
+| A copy is | If |
+|-|-|
+| `exact` | The first change wrote over, cut off or removed every byte, and none of the session's changes had expired |
+| `pieced together` | It isn't exact, so it may have other sessions' edits in it |
+| `pieced together, 4 bytes lost` | Some bytes are in neither the session's history nor the file. They read as zeros |
+
+The copies are ordinary files, and `undo rescue` removes them. Their records can push out the history that they came from, which doesn't harm them. If the folder couldn't be made once the undo is done, the command fails and nothing is undone.
+
 ## Commands
 Each begins with `undofs IMAGE`, and `write`, `truncate`, `mkdir`, `mv`, `rm` and `run` take `-s SESSION`.
 
@@ -56,6 +82,7 @@ Each begins with `undofs IMAGE`, and `write`, `truncate`, `mkdir`, `mv`, `rm` an
 | `run` | Makes all the changes in a script on standard input, or none |
 | `ls`, `cat PATH`, `sessions` | Show the files, one file, and the sessions |
 | `undo SESSION [--dry-run] [--verbose]` | Reverses a session. **This can't be undone,** so try `--dry-run` first |
+| `undo SESSION --originals FOLDER -s NAME` | Also saves the originals that it can't put back. NAME can't be SESSION |
 
 A script's lines are quoted as in a shell. They're `write PATH TEXT`, `append PATH TEXT`, `patch PATH OFFSET TEXT`, and `truncate`, `mkdir`, `mv` and `rm` as above. Put a TEXT in single quotes, where `\n` is a line break and `\\` a backslash. Anywhere else the shell's rules take off one level of backslashes first, so `"C:\\new"` has a line break in it.
 
@@ -69,22 +96,25 @@ If the records that are due to expire are damaged, the change goes ahead with a 
 - A file that two sessions wrote can end up as a mix of both, which its application may not open. `undo --dry-run` names those files first.
 - A large `cat` holds off writers until its output has been read. So a pipeline that changes the volume while it's still reading from `cat` waits forever.
 - A very large removal is best made under a session name of its own, since that session's earlier changes expire with it.
-- A new file that another session has moved is only safe from undo while its creation is in the history. After that, the writes that are left are reversed as in any older file.
+- A new file that another session has moved is only safe from undo while its creation is in the history. After that, the writes that are left are reversed as in any older file. For the same reason, a file whose creation has expired may get a copy.
+- A write that was recorded before undofs had `--originals` only tells the file's length if it ran past the end, from inside the file or from offset 0. If a first change doesn't tell, the copy is never called exact. It ends at the last byte that can be found for it, short of any that the change found to be past the end.
+- Once this version has written to a file, an older undofs takes that record for damage.
 
 ## How it works
 - Every byte range and directory entry carries the stamp of the change that last touched it (src/content.stet, src/tree.stet). If the stamp is still the session's, nobody has touched it since, so undo needs nobody else's history.
 - Writes go to new blocks (src/image.stet). The history keeps the displaced ones in use, in records that each link to their session's previous one (src/history.stet).
 - Undo follows that chain and puts back extents and entries, without copying any file's data (src/undo.stet). A change that's blocked is tried again as soon as its name or folder is available (src/waiting.stet).
+- A copy of an original is an extent map that's pieced together from the same chain (src/rescue.stet, src/original.stet). It shares blocks with the history and the file, so no data is copied.
 
-Undoing 2,700 changes to 900 forms took 5 ms, and 300,000 changes to 100,000 forms took 0.4 s. Every command loads the whole catalog of files, which costs about 0.1 s at that larger size.
+Undoing 2,700 changes to 900 forms took 5 ms, and 300,000 changes to 100,000 forms took 0.4 s. An undo that saved 100,000 originals took 0.7 s. Every command loads the whole catalog of files, which costs about 0.1 s at that larger size.
 
 ## What's proved, and what's tested
-The proofs are about a volume in memory, in calls that succeed. The main claims are on `Volume.apply`, `Volume.write` and `Volume.undo` (src/volume.stet), which the commands call. Their terms are defined in src/stamps.stet, src/undo_bytes.stet, src/undo_rules.stet and src/undo_names_rules.stet.
+The proofs are about a volume in memory, in calls that succeed. The main claims are on `Volume.apply`, `Volume.write`, `Volume.undo` and `Volume.save_copies` (src/volume.stet) and `plan` (src/rescue.stet), which the commands call. Their terms are defined in src/stamps.stet, src/undo_bytes.stet, src/undo_rules.stet, src/undo_names_rules.stet and src/original.stet.
 
 ### Proved
 Other sessions' work (rules 1, 2 and 8 in NOTES.md)
 - A write, truncation, creation or move gives a new stamp of the named session to every byte and name that it touches, even if a byte's value stays the same. Apart from what an action removes, it changes no others.
-- The action's records hold the bytes, entries and files that it displaced, with their stamps.
+- The action's records hold the bytes, entries and files that it displaced, with their stamps. A write's record has the size that the file had.
 - Undo leaves alone each byte whose stamp is another session's: it stays in its file, at its offset, and refers to the same stored data. If such a byte lies between two of the session's writes, undo goes back no further than it.
 - Undo leaves alone each directory entry whose stamp is another session's, and no name is ever given to two files.
 - If the session created a file and another has moved it, undo leaves all of its bytes alone and lists every write to it, provided that the creation hasn't expired.
@@ -103,10 +133,15 @@ Expiry, reading and space (rules 4 to 6, 9 and 10)
 - A change that isn't kept leaves the log, the held blocks and every other session as they were.
 - Once a volume is open, no damage makes a change fail. If a change drops damaged history, every earlier change of every session is counted as expired.
 
-Saving (part of rule 7)
+Originals (rule 11, and part of rule 12)
+- If a copy is exact, none of the session's changes had expired, and it has the length and the stored bytes of a file just before the session's oldest write to it or removal of it. That isn't proved for a write that an older undofs recorded.
+- Given a file's changes, each byte of its copy is what the first of them to touch it found, or else the file's byte now, or else lost. Finding those after the first is only tested.
+- Saving the copies makes a file with each one's length and bytes, and changes the name and bytes of nothing that was there.
+
+Saving (part of rules 7 and 13)
 - Opening a volume to change it marks every block that a file or the history uses, and the allocator never returns a marked block.
 - The image is locked before it's read. A commit syncs it before it writes a header, and again after each header.
-- The undo command commits that undo and no other change, or else fails. A dry run never commits.
+- The undo command commits once, or else fails. That commit has the undo and all the copies that were planned, and no other change but new folders and copies of the session that `-s` names. A dry run never commits.
 
 ### Only tested
 - That the catalog, the records and the files' bytes read back from the image as they were written. So no proof joins one command to the next.
@@ -114,12 +149,14 @@ Saving (part of rule 7)
 - That the printed report shows the conflicts that undo found, that their reasons are true, and that nothing is listed that was reversed.
 - That undo doesn't put anything in a change's way by reversing an older one first, and that it doesn't slow down when many changes wait for each other.
 - That appended bytes do stay if others follow them.
+- Which files get a copy, its path and order, the count of lost bytes, and that nothing new is made outside the folder.
+- That a folder that can't be made is refused, and that a copy stays readable once its history has expired.
 - That fair changes are accepted, and that the oldest changes expire first.
 - That a change is kept exactly if it would fit in the history alone, and that the warnings are printed when they're due.
 - That the files read back the same after damaged history has been dropped and its blocks reused.
 - That a command happens completely or not at all, under kills, power cuts, failing disks and other commands.
 
-Most of these are compared with a model that keeps every version of every byte and name (src/model.tests). It runs in memory, and against the real commands and their printed reports on a saved volume (src/audit.tests), with and without expiry. Another test overwrites every free block of an image, and counts those that only the history keeps.
+Most of these are compared with a model that keeps every version of every byte and name (src/model.tests, src/copies_model.tests). It runs in memory, and against the real commands and their printed reports on a saved volume (src/audit.tests), with and without expiry. Another test overwrites every free block of an image, and counts those that only the history keeps.
 
 ### Checked at run time
 - The checksum of every block that's read, and that each record in a chain has the stamp that was expected.
