@@ -1,7 +1,7 @@
 # Notes
 
 ## Open questions
-- Should a file that the session created get no copy even after its creation has expired? Only that record says who created a file, so for now it's treated as any older file, and may get a copy that's pieced together.
+- Should `limit` refuse a SIZE that's less than the history takes, or ask first? The ticket says that any SIZE is accepted, silently, and that undo gives the same result afterward, but rule 6 can't hold along with both. For now, changes expire at once until the history fits, and can't be undone after that. So a mistyped `limit 64` drops nearly all of it.
 
 ## Rules that must always hold
 1. Undo never alters a byte that another session wrote later, even if they wrote the same value.
@@ -17,6 +17,8 @@
 11. A copy that's called exact is, byte for byte and in length, the file as it was just before the session first wrote to it or removed it.
 12. Outside the folder of originals, every file and name ends up as the same undo would have left it without `--originals`.
 13. An undo and its copies happen together, or not at all.
+14. Setting the limit never alters a file or a name.
+15. If setting the limit fails or is interrupted, the volume has either the old limit or the new one, and still opens.
 
 ## Other rules
 Bytes
@@ -51,7 +53,14 @@ History
 - If a session has partly expired, the changes that are still in the history are reversed.
 - A session that has been undone keeps its history until that expires, and is then reported as incomplete like any other.
 
+Setting the limit
+- If the history fits in the new limit, nothing expires, and every undo gives the result that it would have.
+- Otherwise each change that's too large for the new limit expires, along with its session's earlier changes, and every expired record gives up its space. Then the oldest changes expire until the rest fit. Nothing is printed.
+- If the oldest records have to go and are damaged, the limit is still set, and all the history expires with the warning that the "history is damaged". If damage is anywhere else, changes that are too large just wait their turn as the oldest.
+- What has expired stays expired, whatever the limit becomes.
+
 Originals
+- A file whose creation has expired is treated as any older file, and may get a copy.
 - A conflict over a move alone, or over a folder, gives no copy.
 - A copy's path is the one that the file had at the session's oldest change to it of any kind. The folders are made first, and then the copies, oldest first change first.
 - "The file as it is now" is as the undo has left it. A file that's still removed gives no bytes.
