@@ -77,6 +77,7 @@ Each begins with `undofs IMAGE`, and `write`, `truncate`, `mkdir`, `mv`, `rm` an
 | Command | What it does |
 |-|-|
 | `format [--history SIZE]` | Creates a volume, with 64M of history by default |
+| `limit SIZE` | Changes the history's limit. If the history takes more than SIZE, **changes expire at once,** so look at `sessions` first |
 | `write PATH [--at OFFSET \| --append]` | Writes standard input to a file |
 | `truncate PATH SIZE`, `mkdir PATH`, `mv FROM TO`, `rm PATH` | The usual. `rm` removes a folder's contents too |
 | `run` | Makes all the changes in a script on standard input, or none |

@@ -197,14 +197,32 @@ pub fn History.add(edit self, edit image: Image, take change: Change) -> ignorab
   is_damaged
 }
 
-// Expires every change without reading its record, and holds only the next one's blocks.
+// Expires changes if they no longer fit. Like `add`, it returns true if damage cost all of them.
+pub fn History.set_limit(edit self, edit image: Image, limit: Size) -> ignorable Bool {
+  @limit = limit
+  while @space_used() > limit {
+    @expire_oldest(edit image) catch Damage(_) {
+      @expire_all()
+      return true
+    }
+  }
+
+  false
+}
+
+// Expires every change, and holds only the next one's blocks.
 fn History.start_over(edit self, next: Change) {
   claim are_held(@holds, Map(), next.displaced_extents())
 
+  @expire_all()
+  hold(edit @holds, next)
+}
+
+// It reads no record, so damage can't stop it.
+fn History.expire_all(edit self) {
   for edit session in @sessions { session.expired = session.count }
   @log = RecordLog()
   @holds.clear()
-  hold(edit @holds, next)
 }
 
 // The space that a history would use if it had only this change.

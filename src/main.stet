@@ -28,6 +28,8 @@ type Command =
   | run(Author)                   // make all the changes in a script on standard input, or none
   | sessions                      // list the sessions, and how much of each has expired
   | undo(session: Text, Undo)     // reverse a session's changes, and list the conflicts
+  // set the most space that the history may take, and expire what no longer fits
+  | limit(size: SizeText)
 
 type SessionName = Text where not it.is_empty(), "can't be empty"
 type SizeText = Text where parse_size(it) is not none, "has to be a size, such as 4096 or 64M"
@@ -67,6 +69,8 @@ Undo is cli.Cli {
 
 fn parse_size(text: Str) -> Size? { Size.of(try settings.SizeBase.binary.parse_size(text)) }
 
+fn size_of(text: SizeText) -> Size { parse_size(text) else panic("it was checked") }
+
 fn Write.position(self) -> Position {
   if @at is some(offset) { :offset(offset) } else if @append { :end_of_file } else { :whole_file }
 }
@@ -80,15 +84,16 @@ fn work_and_commit<E>(take volume: Volume, session: Str, work: fn(edit Volume) f
   work(edit volume)
   warnings = report.warnings(volume.history().session(session), earlier, volume.has_dropped_history)
   volume.commit()
-  for warning in warnings { io.print_error("undofs: warning: {warning}") }
+  for warning in warnings { warn(warning) }
 }
+
+fn warn(warning: Str) { io.print_error("undofs: warning: {warning}") }
 
 // Input is read before the volume is locked, and lists are printed after it's released, so that the
 // commands in a pipeline don't wait for each other.
 fn run(image: Path, command: Command) -> u8 {
   match command {
-    :format(options) =>
-      volumes.format(image, parse_size(options.history) else panic("it was checked"))
+    :format(options) => volumes.format(image, size_of(options.history))
     :ls => print_view(image, volume => report.listing(volume.tree()))
     :cat(path) => {
       var volume = Volume.open(image, :read_only)
@@ -109,9 +114,18 @@ fn run(image: Path, command: Command) -> u8 {
     :run(author) => run_script(image, author.session, io.read_stdin())
     :sessions => print_view(image, volume => report.sessions(volume.history()))
     :undo(session, options) => return undo(image, session, options)
+    :limit(size) => set_limit(image, size_of(size))
   }
 
   0
+}
+
+fn set_limit(image: Path, limit: Size) {
+  var volume = Volume.open(image, :read_write)
+  volume.set_limit(limit)
+  has_dropped_history = volume.has_dropped_history
+  volume.commit()
+  if has_dropped_history { warn(report.dropped_history) }
 }
 
 fn undo(image: Path, session: Str, options: Undo) -> u8 {

@@ -242,6 +242,75 @@ test "a script that pushes out its own first changes warns once" with scenarios 
   })
 }
 
+test "the limit can be raised and lowered" with scenarios {
+  scenarios.run(main, autostart: false, () => {
+    ok("format --history 2000")
+    expect ok("limit 1M") == ""
+    expect ok("sessions") == "The history takes 0 of 1048576 bytes.\n"
+    ok("write trip -s setup", "Trip on 5 May\n")
+    ok("write trip -s job", "Dear NAME\n")
+    expect ok("limit 64K") == ""
+    wrong = run_command("v limit lots")
+    expect (wrong.exit_code, wrong.stdout) == (2, "") and wrong.stderr.contains("size")
+    expect ok("undo job -v")
+      == "reversed #1 write trip\njob: undone: 1 reversed, 0 in conflict, 0 expired\n"
+  })
+}
+
+test "a limit that the history fits in changes nothing else, even between two undos"
+    with scenarios {
+  with_forms(() => {
+    run_faulty_job()
+    ok("write forms/lunch -s ann", "Mine")
+    undone = run_command("v undo job -v")
+    (files, sessions) = (ok("ls"), ok("sessions"))
+    limit = each(history_used(), 1 << 20, 1 << 56)
+    expect ok("limit {limit}") == ""
+    expect ok("ls") == files and ok("sessions") == sessions.replace("of 1048576", "of {limit}")
+    expect run_command("v undo job -v") == undone
+  })
+}
+
+test "a limit that the history doesn't fit in expires the oldest changes, for good" with scenarios {
+  with_forms(() => {
+    run_faulty_job()
+    expect ok("limit 5K") == "" and history_used() <= 5 * 1024
+    ok("limit 1M")
+    expect run_command("v undo job") == CommandResult {
+      exit_code: 4,
+      stdout: "job: INCOMPLETE: 2 reversed, 0 in conflict, 1 expired\n",
+    }
+
+    ok("limit 0")
+    expect ok("sessions") == """
+      setup: 5 changes, 5 expired (incomplete)
+      job: 3 changes, 3 expired (incomplete)
+      The history takes 0 of 0 bytes.
+
+      """
+    expect run_command("v mkdir out -s ann")
+      == CommandResult { stderr: expiry_warning("ann", 1, 1) }
+    expect ok("cat forms/lunch") == "Lunch" and ok("cat forms/trip") == "Dear NAME, hello"
+  })
+}
+
+test "a limit that's refused changes nothing, and creates nothing" with scenarios {
+  with_forms(() => {
+    before = read_file_bytes("v")
+    for wrong in ["", "''", "-1", "1M 2M", "1M -s ann", "{(1 << 56) + 1}"] {
+      result = run_command("v limit {wrong}")
+      expect (result.exit_code, result.stdout) == (2, "")
+    }
+
+    write_file("notes", "Notes")
+    expect run_command("notes limit 1M")
+      == refused("notes: it isn't a volume, or both of its headers are damaged")
+    expect run_command("w limit 1M") == refused("w: no such file or folder")
+    expect read_file_bytes("v") == before and read_file_bytes("notes") == "Notes".bytes
+    expect read_file_bytes("w") is none
+  })
+}
+
 // The job wrecks four forms, and the secretary then works on three of them.
 fn with_touched_forms(scene: fn()) {
   scenarios.run(main, autostart: false, () => {
@@ -442,6 +511,7 @@ table Concurrent | arguments: Str {
   patch          | "v write sent -s ann --at 2"
   create         | "v write forms/trip -s bo"
   read           | "v cat sent"
+  limit          | "v limit 5K"
 }
 
 test "two commands at once act as if one ran after the other" (
@@ -479,6 +549,13 @@ test "so does an undo along with its copies" with scenarios {
   with_touched_forms(() => {
     reads: List<Text> = ["v ls", "v sessions", "v cat forms/bus", "v cat old/forms/trip"]
     check_all_or_nothing(save_originals, reads: reads)
+  })
+}
+
+test "so does setting the limit" with scenarios {
+  with_forms(() => {
+    run_faulty_job()
+    check_all_or_nothing("v limit {each("2M", "5K")}", reads: state)
   })
 }
 
@@ -560,6 +637,19 @@ test "a change that's too large needs no room, so it leaves damaged history alon
     ok("write video -s sec", "x".repeat(40_000))
     expect run_command("v rm video -s sec") == CommandResult { stderr: expiry_warning("sec", 1, 3) }
     ok("undo job")
+  })
+}
+
+test "a new limit only drops damaged history if that has to make room" with scenarios {
+  with_damaged_history(() => {
+    ok("limit {history_used()}")
+    expect not ok("sessions").contains("expired")
+    expect run_command("v limit 16K") == CommandResult { stderr: damage_warning }
+    expect ok("sessions").count("(incomplete)") == 3
+    expect ok("sessions").ends_with("The history takes 0 of 16384 bytes.\n")
+    ok("write form -s sec", "Replaced")
+    ok("undo sec")
+    expect ok("cat form") == "Original"
   })
 }
 

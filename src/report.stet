@@ -37,13 +37,13 @@ pub fn sessions(history: History) -> Text {
   text + "The history takes {history.space_used()} of {history.limit} bytes.\n"
 }
 
+pub const dropped_history =
+  "the history is damaged, so every session's earlier changes have expired"
+
 // What a command has to say about lost history. Its session had made `earlier` changes before it.
 pub fn warnings(session: Session, earlier: u32, has_dropped_history: Bool) -> List<Text> {
   var lines = List<Text>()
-  if has_dropped_history {
-    lines.push("the history is damaged, so every session's earlier changes have expired")
-  }
-
+  if has_dropped_history { lines.push(dropped_history) }
   if session.expired > earlier {
     lines.push(
       "the history couldn't keep {session.expired - earlier} of this command's changes, "

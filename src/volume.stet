@@ -145,6 +145,10 @@ pub fn Volume.write(edit self, session: Str, path: VolumePath, position: Positio
   @apply(session, :write(path, position, addresses))
 }
 
+pub fn Volume.set_limit(edit self, limit: Size) fails io.Error {
+  if @catalog.history.set_limit(edit @image, limit) { @has_dropped_history = true }
+}
+
 pub data UnknownSession { name: Text }
 
 pub fn Volume.undo(edit self, name: Str) -> Outcome {
