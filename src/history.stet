@@ -200,6 +200,10 @@ pub fn History.add(edit self, edit image: Image, take change: Change) -> ignorab
 // Expires changes if they no longer fit. Like `add`, it returns true if damage cost all of them.
 pub fn History.set_limit(edit self, edit image: Image, limit: Size) -> ignorable Bool {
   @limit = limit
+  if @space_used() <= limit { return false }
+
+  // This reads every record. Damage to one only costs the whole history once it's due to expire.
+  @drop_too_large(edit image) catch Damage(_) {}
   while @space_used() > limit {
     @expire_oldest(edit image) catch Damage(_) {
       @expire_all()
@@ -208,6 +212,37 @@ pub fn History.set_limit(edit self, edit image: Image, limit: Size) -> ignorable
   }
 
   false
+}
+
+// Expires each change that wouldn't fit even alone, with its session's earlier ones, so that it
+// pushes out nobody else's. The log is then rewritten without the records that have expired.
+fn History.drop_too_large(edit self, edit image: Image) {
+  var kept = History { limit: @limit, sessions: @sessions, log: RecordLog() }
+  var has_any_to_drop = false
+  @log.each_record(edit image, (edit _image, encoded) => {
+    change = decode(encoded).change
+    edit session = kept.sessions[change.stamp.session]
+    if space_alone(change, encoded.size) > @limit {
+      session.expired = max(session.expired, change.stamp.number)
+    }
+
+    if change.stamp.number <= session.expired { has_any_to_drop = true }
+  })
+
+  if not has_any_to_drop { return }
+  @log.each_record(edit image, (edit same_image, encoded) => {
+    kept.keep_unless_expired(edit same_image, decode(encoded).change)
+  })
+
+  self = kept
+}
+
+fn History.keep_unless_expired(edit self, edit image: Image, take change: Change) {
+  edit session = @sessions[change.stamp.session]
+  if change.stamp.number <= session.expired { return }
+  hold(edit @holds, change)
+  session.newest =
+    @log.append(edit image, bytes.encode(Record { previous: session.newest, change }))
 }
 
 // Expires every change, and holds only the next one's blocks.

@@ -34,16 +34,20 @@ fn History.displace(edit self, edit image: Image, name: Str, block: Int) -> Chan
   change
 }
 
-// Every change that has a record in the log, oldest first.
-fn History.logged(self, edit image: Image) -> List<Change> {
-  var changes = List<Change>(), position = @log.start
+// Every record in the log, oldest first.
+fn History.records(self, edit image: Image) -> List<List<u8>> {
+  var records = List<List<u8>>(), position = @log.start
   while position < @log.end() {
     record = @log.record_at(edit image, position)
-    changes.push(decode(record).change)
+    records.push(record)
     position += 8 + record.size
   }
 
-  changes
+  records
+}
+
+fn History.logged(self, edit image: Image) -> List<Change> {
+  @records(edit image).map(record => decode(record).change)
 }
 
 fn blocks_in(changes: [Change]) -> Set<Int> {
@@ -76,6 +80,11 @@ fn Trial.add(edit self, name: Str, blocks: [Int], path: Str = "a") {
     expect logged.size > 0 and logged == @fitting.last_items(logged.size)
   }
 
+  @expect_in_step(logged)
+}
+
+// The held blocks and each session's chain have to agree with the records in the log.
+fn Trial.expect_in_step(edit self, logged: [Change]) {
   expect @history.space_used() <= @history.limit
   expect Set.of(@history.holds.keys().map(block => Int(block))) == blocks_in(logged)
   for id in 0..@history.sessions.size {
@@ -107,6 +116,61 @@ test "a change is kept if it would fit alone, and otherwise only its session pay
   var rng = random.new(seed)
   var trial = Trial { image: new_image(), history: History(rng.below(30_000)) }
   for _ in 0..40 { trial.add_any(edit rng) }
+}
+
+fn Trial.set_limit(edit self, limit: Size) {
+  var wanted = @history.logged(edit @image)
+  has_to_shrink = @history.space_used() > limit
+  if has_to_shrink {
+    for index, record in @history.records(edit @image) {
+      Stamp { session, number } = wanted[index].stamp
+      if 8 + record.size + blocks_in([wanted[index]]).size * block_size > limit {
+        @too_large[session] = max(@too_large.get(session) else 0, number)
+      }
+    }
+
+    wanted.retain(each => each.stamp.number > (@too_large.get(each.stamp.session) else 0))
+  }
+
+  expect not @history.set_limit(edit @image, limit) and @history.limit == limit
+  @fitting = @history.logged(edit @image)
+  expect @fitting == wanted.last_items(if has_to_shrink { @fitting.size } else { wanted.size })
+  @expect_in_step(@fitting)
+
+  // One more change wouldn't have fitted, even if its record began at the very end of a page.
+  if @fitting.size < wanted.size {
+    with_one_more = wanted.last_items(@fitting.size + 1)
+    sizes = with_one_more.sum(change => 8 + bytes.encode(Record { previous: 1 << 20, change }).size)
+    expect sizes + (blocks_in(with_one_more).size + 1) * block_size > limit
+  }
+}
+
+test "a new limit drops what's too large for it, and then only as much as it has to" (seed: u32) {
+  var rng = random.new(seed)
+  var trial = Trial { image: new_image(), history: History(rng.below(80_000)) }
+  for _ in 0..4 {
+    for _ in 0..rng.below(20) { trial.add_any(edit rng) }
+    used = trial.history.space_used()
+    trial.set_limit([rng.below(80_000), rng.below(used + 1), used, max(used - 1, 0)][rng.below(4)])
+  }
+}
+
+test "a change that fills a new limit exactly is kept, and with one byte less only it goes" {
+  var trial = Trial { image: new_image(), history: History(1 << 20) }
+  trial.add("secretary", [12])
+  trial.add("job", [10, 11, 11])
+  short_by = each(0, 1)
+  trial.set_limit(8 + trial.history.records(edit trial.image)[1].size + 2 * block_size - short_by)
+  expect trial.history.sessions.map(session => Int(session.expired)) == [1 - short_by, short_by]
+}
+
+test "a new limit leaves damage alone if it isn't due to expire" {
+  var image = new_image(), history = History(1 << 20)
+  _ = history.displace(edit image, "job", 10)
+  while history.log.pages.size < 3 { _ = history.displace(edit image, "secretary", 11) }
+  Fs.files["v"][history.log.pages[2] * block_size] ^= 1
+  expect not history.set_limit(edit image, history.space_used() - 1)
+  expect history.sessions.map(session => Int(session.expired)) == [1, 0]
 }
 
 test "a change that fills the history exactly is kept, and one more byte is too large" {

@@ -294,6 +294,29 @@ test "a limit that the history doesn't fit in expires the oldest changes, for go
   })
 }
 
+// The job's changes are older than the removal of a file that takes four blocks.
+fn with_removed_video(scene: fn()) {
+  with_forms(() => {
+    ok("write video -s setup", "x".repeat(13_000))
+    run_faulty_job()
+    ok("run -s cleaner", "mkdir bin\nrm video\n" + "mv bin tray\nmv tray bin\n".repeat(25))
+    scene()
+  })
+}
+
+test "a change that's too large for a new limit costs nobody else their history" with scenarios {
+  with_removed_video(() => {
+    expect ok("limit 16K") == ""
+    expect ok("sessions").starts_with(
+      "setup: 7 changes\njob: 3 changes\ncleaner: 52 changes, 2 expired (incomplete)\n"
+    )
+    expect run_command("v undo cleaner").stdout
+      == "cleaner: INCOMPLETE: 50 reversed, 0 in conflict, 2 expired\n"
+    expect ok("undo job") == "job: undone: 3 reversed, 0 in conflict, 0 expired\n"
+    expect ok("cat forms/trip") == "Trip: 5 May" and ok("cat forms/lunch") == "Lunch"
+  })
+}
+
 test "a limit that's refused changes nothing, and creates nothing" with scenarios {
   with_forms(() => {
     before = read_file_bytes("v")
@@ -557,6 +580,10 @@ test "so does setting the limit" with scenarios {
     run_faulty_job()
     check_all_or_nothing("v limit {each("2M", "5K")}", reads: state)
   })
+}
+
+test "so does a limit for which the log is rewritten" with scenarios {
+  with_removed_video(() => check_all_or_nothing("v limit 16K", reads: state))
 }
 
 test "so does formatting" with scenarios {

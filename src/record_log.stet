@@ -63,6 +63,16 @@ pub fn RecordLog.record_at(self, edit image: Image, position: Size) -> List<u8> 
   @bytes_at(edit image, position + 8, size)
 }
 
+// Goes from the oldest to the newest, and lends `visit` the image.
+pub fn RecordLog.each_record<E>(self, edit image: Image, visit: fn(edit Image, [u8]) fails E) {
+  var position = @start
+  while position < @end() {
+    record = @record_at(edit image, position)
+    visit(edit image, record)
+    position += 8 + record.size
+  }
+}
+
 pub fn RecordLog.remove_oldest(edit self, edit image: Image) -> List<u8> {
   claim if succeeds { @total_size() == (old self).total_size() - 8 - result.size }
 
