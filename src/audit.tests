@@ -68,6 +68,18 @@ fn Audit.change(edit self, session: SessionId, deed: Deed) {
   expect result.stderr == @warning(session, before)
 }
 
+pub fn Audit.set_limit(edit self, limit: Size) {
+  used = number_before(output("sessions"), " of {@limit} bytes.") else panic("it's listed")
+  expect output("limit {limit}") == ""
+  @limit = limit
+  for change in @model.log.filter(change => @is_too_large(change)) {
+    @model.expire_through(change.session, Int(change.number))
+  }
+
+  @follow_expiry(needs_room: used > limit)
+  expect state() == @model.state()
+}
+
 // What a command has to warn of, if its session had made `before` changes until then.
 fn Audit.warning(self, session: SessionId, before: Int) -> Text {
   expired = @model.expired(session)

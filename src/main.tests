@@ -503,6 +503,18 @@ test "so do the originals that undo saves" (seed: u32) with scenarios {
   })
 }
 
+test "and so does a volume whose limit keeps changing" (seed: u32) with scenarios {
+  scenarios.run(main, autostart: false, () => {
+    var rng = random.new(seed), audit = Audit(1 << 20)
+    for _ in 0..5 {
+      for _ in 0..8 { audit.act(rng.below(3), any_deed(edit rng)) }
+      audit.set_limit([0, 1000, 5000, 10_000, 20_000, 40_000, 1 << 20][rng.below(7)])
+    }
+
+    for who in [1, 2, 0, 1] { audit.act(who, :undo) }
+  })
+}
+
 test "the image stops growing once the history is full" with scenarios {
   with_forms("10K", () => {
     for round in 0..200 { ok("write forms/trip -s ann", "Draft {round}") }

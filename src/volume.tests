@@ -141,7 +141,26 @@ test "the blocks that the history keeps from reuse fit in its limit" (seed: u32)
     expect 0 <= blocks_kept_by_history() * block_size <= limit
   }
 
-  // Nothing that was overwritten is needed, even once all the history has been brought back.
+  expect_nothing_overwritten()
+}
+
+test "a new limit alters no file, and frees just the blocks that it should" (seed: u32) {
+  var rng = random.new(seed)
+  format("v", 1 << 20)
+  for _ in 0..4 {
+    for _ in 0..3 { work_at_random("v", rng.below(1 << 30), may_undo: true) }
+    (files, limit) = (files_of("v"), rng.below(60_000))
+    var volume = Volume.open("v", :read_write)
+    volume.set_limit(limit)
+    volume.commit()
+    expect 0 <= blocks_kept_by_history() * block_size <= limit
+    expect files_of("v") == files
+    expect_nothing_overwritten()
+  }
+}
+
+// Nothing that was overwritten is needed, even once all the history has been brought back.
+fn expect_nothing_overwritten() {
   var volume = Volume.open("v", :read_only)
   for session in copy volume.history().sessions.reversed() {
     _ = volume.undo(session.name)
