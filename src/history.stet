@@ -95,6 +95,22 @@ spec fn History.has_expired_all(self, before: History) -> Bool {
   every id, session in before.sessions { @sessions.get(id)?.expired == session.count }
 }
 
+// Whether it has the same sessions and changes as `before`, and nothing that had expired is back.
+spec fn History.only_expires(self, before: History) -> Bool {
+  @sessions.size == before.sessions.size and every id, was in before.sessions {
+    now = @sessions[id]
+    now.name == was.name and now.count == was.count and now.expired >= was.expired
+  }
+}
+
+// Whether it has this limit and fits in it, and is otherwise as it was if it already did.
+pub spec fn History.has_taken_limit(self, before: History, limit: Size) -> Bool {
+  @limit == limit
+    and @fits()
+    and @only_expires(before)
+    and (before.space_used() > limit or identical(self, History { ..before, limit }))
+}
+
 pub fn History.find_session(self, name: Str) -> SessionId? {
   claim if result is some(id) {
     id == @id_of(name) < @sessions.size
@@ -199,12 +215,17 @@ pub fn History.add(edit self, edit image: Image, take change: Change) -> ignorab
 
 // Expires changes if they no longer fit. Like `add`, it returns true if damage cost all of them.
 pub fn History.set_limit(edit self, edit image: Image, limit: Size) -> ignorable Bool {
+  claim if succeeds { @has_taken_limit(old self, limit) }
+  claim if succeeds and result { @has_expired_all(old self) }
+
   @limit = limit
   if @space_used() <= limit { return false }
 
   // This reads every record. Damage to one only costs the whole history once it's due to expire.
   @drop_too_large(edit image) catch Damage(_) {}
   while @space_used() > limit {
+    invariant @only_expires(old self)
+
     @expire_oldest(edit image) catch Damage(_) {
       @expire_all()
       return true
@@ -217,6 +238,9 @@ pub fn History.set_limit(edit self, edit image: Image, limit: Size) -> ignorable
 // Expires each change that wouldn't fit even alone, with its session's earlier ones, so that it
 // pushes out nobody else's. The log is then rewritten without the records that have expired.
 fn History.drop_too_large(edit self, edit image: Image) {
+  claim @limit == old @limit and @only_expires(old self)
+  claim if fails { identical(self, old self) }
+
   var kept = History { limit: @limit, sessions: @sessions, log: RecordLog() }
   var has_any_to_drop = false
   @log.each_record(edit image, (edit _image, encoded) => {

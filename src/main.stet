@@ -121,6 +121,12 @@ fn run(image: Path, command: Command) -> u8 {
 }
 
 fn set_limit(image: Path, limit: Size) {
+  // It commits once, with the new limit and no change or undo.
+  claim if succeeds { Volume.commit returned _ }
+  claim Volume.commit.calls.size <= 1
+  claim before Volume.commit(_) { last Volume.set_limit(_, size) returned _ and size == limit }
+  claim Volume.apply never called and Volume.undo never called
+
   var volume = Volume.open(image, :read_write)
   volume.set_limit(limit)
   has_dropped_history = volume.has_dropped_history

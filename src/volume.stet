@@ -146,6 +146,13 @@ pub fn Volume.write(edit self, session: Str, path: VolumePath, position: Positio
 }
 
 pub fn Volume.set_limit(edit self, limit: Size) fails io.Error {
+  claim if succeeds {
+    @catalog.history.has_taken_limit(old @catalog.history, limit)
+  }
+
+  // No file or name changes, and nor does what's left of any undo.
+  claim identical(@catalog, Catalog { ..old @catalog, history: @catalog.history })
+
   if @catalog.history.set_limit(edit @image, limit) { @has_dropped_history = true }
 }
 
