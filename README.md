@@ -93,7 +93,10 @@ When the history is full, the oldest changes expire. A change that wouldn't fit 
 
 If the records that are due to expire are damaged, the change goes ahead with a warning, and every session's earlier changes expire.
 
+`limit` takes a SIZE as `format --history` does, and prints nothing. If the history fits in it, nothing else changes. Otherwise the changes that are too large for it expire, along with their own sessions' earlier ones, and then the oldest do, until the rest fit. Damaged records that are due to expire are treated as above. A larger limit never brings anything back.
+
 ## Limits
+- A lower limit frees blocks for reuse, but the image file never shrinks. If a change that's too large has to be taken out, the other records are written again, which can grow the file by their size.
 - A file that two sessions wrote can end up as a mix of both, which its application may not open. `undo --dry-run` names those files first.
 - A large `cat` holds off writers until its output has been read. So a pipeline that changes the volume while it's still reading from `cat` waits forever.
 - A very large removal is best made under a session name of its own, since that session's earlier changes expire with it.
@@ -107,10 +110,10 @@ If the records that are due to expire are damaged, the change goes ahead with a 
 - Undo follows that chain and puts back extents and entries, without copying any file's data (src/undo.stet). A change that's blocked is tried again as soon as its name or folder is available (src/waiting.stet).
 - A copy of an original is an extent map that's pieced together from the same chain (src/rescue.stet, src/original.stet). It shares blocks with the history and the file, so no data is copied.
 
-Undoing 2,700 changes to 900 forms took 5 ms, and 300,000 changes to 100,000 forms took 0.4 s. An undo that saved 100,000 originals took 0.7 s. Every command loads the whole catalog of files, which costs about 0.1 s at that larger size.
+Undoing 2,700 changes to 900 forms took 5 ms, and 300,000 changes to 100,000 forms took 0.4 s. An undo that saved 100,000 originals took 0.7 s. A limit that the history doesn't fit in reads all of its records, which took 19 s for 16 million changes. Every command loads the whole catalog of files, which costs about 0.1 s at that larger size.
 
 ## What's proved, and what's tested
-The proofs are about a volume in memory, in calls that succeed. The main claims are on `Volume.apply`, `Volume.write`, `Volume.undo` and `Volume.save_copies` (src/volume.stet) and `plan` (src/rescue.stet), which the commands call. Their terms are defined in src/stamps.stet, src/undo_bytes.stet, src/undo_rules.stet, src/undo_names_rules.stet and src/original.stet.
+The proofs are about a volume in memory, in calls that succeed. The main claims are on `Volume.apply`, `Volume.write`, `Volume.undo`, `Volume.save_copies` and `Volume.set_limit` (src/volume.stet) and `plan` (src/rescue.stet), which the commands call. Their terms are defined in src/stamps.stet, src/undo_bytes.stet, src/undo_rules.stet, src/undo_names_rules.stet and src/original.stet.
 
 ### Proved
 Other sessions' work (rules 1, 2 and 8 in NOTES.md)
@@ -130,8 +133,8 @@ Reversed or listed (rule 3)
 Expiry, reading and space (rules 4 to 6, 9 and 10)
 - Every change adds one to its own session's count, and nothing to another's. The verdict is "incomplete" exactly if undo didn't find every change from the first to that count, and "undone" exactly if it did and there are no conflicts.
 - Undo reads one record from the log for each change that it returns, and all of them are that session's.
-- After each change, the log's records and the held blocks fit in the limit, and so do all the blocks that the history keeps from reuse. Keeping a change holds exactly the blocks of its displaced bytes, and expiring a record lets go of exactly that record's.
-- A change that isn't kept leaves the log, the held blocks and every other session as they were.
+- After each change, the log's records and the held blocks fit in the limit, and so do all the blocks that the history keeps from reuse. Keeping a change holds exactly the blocks of its displaced bytes, and expiring the oldest record lets go of exactly that record's.
+- A new change that isn't kept leaves the log, the held blocks and every other session as they were.
 - Once a volume is open, no damage makes a change fail. If a change drops damaged history, every earlier change of every session is counted as expired.
 
 Originals (rule 11, and part of rule 12)
@@ -139,10 +142,16 @@ Originals (rule 11, and part of rule 12)
 - Given a file's changes, each byte of its copy is what the first of them to touch it found, or else the file's byte now, or else lost. Finding those after the first is only tested.
 - Saving the copies makes a file with each one's length and bytes, and changes the name and bytes of nothing that was there.
 
-Saving (part of rules 7 and 13)
+Setting the limit (rules 6 and 14)
+- Afterward the history has the new limit, and fits in it. Every file and name is as it was, and so is what's left of each undo.
+- No session is added, no session's count changes, and nothing that had expired comes back.
+- If the history already took no more than the new limit, nothing but the limit changes.
+
+Saving (part of rules 7, 13 and 15)
 - Opening a volume to change it marks every block that a file or the history uses, and the allocator never returns a marked block.
 - The image is locked before it's read. A commit syncs it before it writes a header, and again after each header.
 - The undo command commits once, or else fails. That commit has the undo and all the copies that were planned, and no other change but new folders and copies of the session that `-s` names. A dry run never commits.
+- The limit command commits once, after it has set the limit, or else fails. It makes no change and no undo.
 
 ### Only tested
 - That the catalog, the records and the files' bytes read back from the image as they were written. So no proof joins one command to the next.
@@ -154,10 +163,11 @@ Saving (part of rules 7 and 13)
 - That a folder that can't be made is refused, and that a copy stays readable once its history has expired.
 - That fair changes are accepted, and that the oldest changes expire first.
 - That a change is kept exactly if it would fit in the history alone, and that the warnings are printed when they're due.
+- Which changes expire for a lower limit, that they're counted as expired, and that the rest keep their records and blocks.
 - That the files read back the same after damaged history has been dropped and its blocks reused.
 - That a command happens completely or not at all, under kills, power cuts, failing disks and other commands.
 
-Most of these are compared with a model that keeps every version of every byte and name (src/model.tests, src/copies_model.tests). It runs in memory, and against the real commands and their printed reports on a saved volume (src/audit.tests), with and without expiry. Another test overwrites every free block of an image, and counts those that only the history keeps.
+Most of these are compared with a model that keeps every version of every byte and name (src/model.tests, src/copies_model.tests). It runs in memory, and against the real commands and their printed reports on a saved volume (src/audit.tests), with and without expiry, and as the limit changes. Another test overwrites every free block of an image, and counts those that only the history keeps.
 
 ### Checked at run time
 - The checksum of every block that's read, and that each record in a chain has the stamp that was expected.
