@@ -102,7 +102,7 @@ If the records that are due to expire are damaged, the change goes ahead with a 
 - A very large removal is best made under a session name of its own, since that session's earlier changes expire with it.
 - A new file that another session has moved is only safe from undo while its creation is in the history. After that, the writes that are left are reversed as in any older file. For the same reason, a file whose creation has expired may get a copy.
 - A write that was recorded before undofs had `--originals` only tells the file's length if it ran past the end, from inside the file or from offset 0. If a first change doesn't tell, the copy is never called exact. It ends at the last byte that can be found for it, short of any that the change found to be past the end.
-- Once this version has written to a file, an older undofs takes that record for damage.
+- An undofs from before `--originals` takes this version's records for damage, including those that `limit` has written again.
 
 ## How it works
 - Every byte range and directory entry carries the stamp of the change that last touched it (src/content.stet, src/tree.stet). If the stamp is still the session's, nobody has touched it since, so undo needs nobody else's history.
