@@ -115,18 +115,21 @@ Undoing 2,700 changes to 900 forms took 5 ms, and 300,000 changes to 100,000 for
 ## What's proved, and what's tested
 The proofs are about a volume in memory, in calls that succeed. The main claims are on `Volume.apply`, `Volume.write`, `Volume.undo`, `Volume.save_copies` and `Volume.set_limit` (src/volume.stet) and `plan` (src/rescue.stet), which the commands call. Their terms are defined in src/stamps.stet, src/undo_bytes.stet, src/undo_rules.stet, src/undo_names_rules.stet and src/original.stet.
 
+A *stamp* is the label on a byte or a name that says which session's change last touched it. What's said of undo covers only the changes that haven't expired.
+
 ### Proved
 Other sessions' work (rules 1, 2 and 8 in NOTES.md)
 - A write, truncation, creation or move gives a new stamp of the named session to every byte and name that it touches, even if a byte's value stays the same. Apart from what an action removes, it changes no others.
 - The action's records hold the bytes, entries and files that it displaced, with their stamps. A write's record has the size that the file had.
-- Undo leaves alone each byte whose stamp is another session's: it stays in its file, at its offset, and refers to the same stored data. If such a byte lies between two of the session's writes, undo goes back no further than it.
+- Undo leaves alone each byte whose stamp is another session's: it stays in its file, at its offset, and refers to the same stored data. If the session wrote a byte both before and after another session did, undo goes back only as far as the other session's value.
 - Undo leaves alone each directory entry whose stamp is another session's, and no name is ever given to two files.
 - If the session created a file and another has moved it, undo leaves all of its bytes alone and lists every write to it, provided that the creation hasn't expired.
 
 Reversed or listed (rule 3)
 - Each byte of each write is among the conflicts, or is back to what it was before that write or an earlier one of the session's. So is each creation, move and removal. A file that nothing would be left in may be gone instead.
 - Each byte that nobody has touched since is restored, unless it was appended and other bytes follow it, its file is still removed, or it's in a new file that another session has moved.
-- Each name that nobody has touched since is restored, unless something is still in the way when undo ends: the old name is in use, or its folder is gone or is inside the thing to be moved. A file or folder that the session created may also stay if it holds anything, and such a file may keep its present name. Its creation may be listed if it's still removed.
+- Each name that nobody has touched since is restored, unless something is still in the way when undo ends: the old name is in use, or its folder is gone or is inside the thing to be moved.
+- A file or folder that the session created may stay if it holds anything, and such a file may keep its present name. If the session also removed it and undo doesn't bring it back, its creation may be listed.
 - A restored file or folder is in its old folder, under its old name, if that folder was there when undo began and isn't one that the session created. Otherwise where it goes is only tested, even if undo brings the folder back.
 - A second undo takes up exactly what the first one listed, and the session's newer changes.
 
@@ -135,28 +138,31 @@ Expiry, reading and space (rules 4 to 6, 9 and 10)
 - Undo reads one record from the log for each change that it returns, and all of them are that session's.
 - After each change, the log's records and the held blocks fit in the limit, and so do all the blocks that the history keeps from reuse. Keeping a change holds exactly the blocks of its displaced bytes, and expiring the oldest record lets go of exactly that record's.
 - A new change that isn't kept leaves the log, the held blocks and every other session as they were.
-- Once a volume is open, no damage makes a change fail. If a change drops damaged history, every earlier change of every session is counted as expired.
+- Once a volume is open, damage never makes a new change fail, though it can stop an undo. If a change drops damaged history, every earlier change of every session is counted as expired.
 
 Originals (rule 11, and part of rule 12)
-- If a copy is exact, none of the session's changes had expired, and it has the length and the stored bytes of a file just before the session's oldest write to it or removal of it. That isn't proved for a write that an older undofs recorded.
-- Given a file's changes, each byte of its copy is what the first of them to touch it found, or else the file's byte now, or else lost. Finding those after the first is only tested.
+- If a copy is exact, none of the session's changes had expired. It has the length and the stored bytes that a file had just before the session's oldest write to it or removal of it. That isn't proved for a write that an older undofs recorded.
+- Each byte of a copy is what it was before the session first touched it, or else the file's byte now, or else lost. This assumes that the right changes and the right present file were looked up, which is only tested, apart from the first change of an exact copy.
 - Saving the copies makes a file with each one's length and bytes, and changes the name and bytes of nothing that was there.
 
 Setting the limit (rules 6 and 14)
-- Afterward the history has the new limit, and fits in it. Every file and name is as it was, and so is what's left of each undo.
+- Afterward the history has the new limit, and fits in it. Every file and name is as it was.
+- The list of each undo's unresolved conflicts is kept. But a lower limit can expire their changes, and then undo can't retry them.
 - No session is added, no session's count changes, and nothing that had expired comes back.
 - If the history already took no more than the new limit, nothing but the limit changes.
 
 Saving (part of rules 7, 13 and 15)
-- Opening a volume to change it marks every block that a file or the history uses, and the allocator never returns a marked block.
-- The image is locked before it's read. A commit syncs it before it writes a header, and again after each header.
+- Opening a volume to change it marks every block that a file or the history uses, and the allocator never returns a marked block. It's only tested that data is written to just the blocks that it returns.
+- The image is locked before it's read. A commit syncs it before it writes a header, and again after each header. It's only tested that all the data is written before the first of those syncs.
 - The undo command commits once, or else fails. That commit has the undo and all the copies that were planned, and no other change but new folders and copies of the session that `-s` names. A dry run never commits.
 - The limit command commits once, after it has set the limit, or else fails. It makes no change and no undo.
 
 ### Only tested
 - That the catalog, the records and the files' bytes read back from the image as they were written. So no proof joins one command to the next.
+- Reading the command line and scripts, including a SIZE.
+- That a write puts the right bytes in the file, and that a new or moved file gets the path that was asked for. The proofs cover their stamps and what they displaced.
 - Finding a path's file, listing all that's in a folder, and telling whether one folder is inside another. The claims use the program's own code for these.
-- That the printed report shows the conflicts that undo found, that their reasons are true, and that nothing is listed that was reversed.
+- That the printed report and the exit code show what undo found, including which copies are exact, that the conflicts' reasons are true, and that nothing is listed that was reversed.
 - That undo doesn't put anything in a change's way by reversing an older one first, and that it doesn't slow down when many changes wait for each other.
 - That appended bytes do stay if others follow them.
 - Which files get a copy, its path and order, the count of lost bytes, and that nothing new is made outside the folder.
