@@ -230,6 +230,21 @@ test "removing a file that's too large to keep costs nobody else their history" 
   })
 }
 
+test "an incomplete undo leaves the only copy alone" with scenarios {
+  with_forms("10K", () => {
+    video = "x".repeat(13_000)
+    ok("write video -s setup", video)
+    expect run_command("v truncate video 0 -s job")
+      == CommandResult { stderr: expiry_warning("job", 1, 1) }
+    ok("write video -s job", video)
+    before = read_file_bytes("v")
+    result = run_command("v undo job")
+    expect ok("cat video").size == video.size and read_file_bytes("v") == before
+    expect result.exit_code == 4 and result.stdout == run_command("v undo job --dry-run").stdout
+    expect result.stderr.contains("--partial")
+  })
+}
+
 test "a script that pushes out its own first changes warns once" with scenarios {
   with_forms("10K", () => {
     steps = "write forms/trip {"x".repeat(4096)}\n".repeat(6)
