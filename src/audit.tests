@@ -1,6 +1,6 @@
 // Runs the real commands on a saved volume whose history expires, and audits what they print
 // against the model. It sees only what a user would.
-import server/scenarios { CommandResult, run_command }
+import server/scenarios { CommandResult, read_file_bytes, run_command }
 import ./conflict { Conflict, Reason }
 import ./content { SessionId }
 import ./copies_model
@@ -133,8 +133,14 @@ fn number_before(line: Str, suffix: Str) -> Int? {
 pub fn Audit.undo(edit self, session: SessionId, author: SessionId? = none) {
   folder = "old{@model.items.size}"
   options = if author is some(id) { " --originals {folder} -s {sessions[id]}" } else { "" }
-  dry_run = run_command("v undo {sessions[session]} -n{options}")
-  result = run_command("v undo {sessions[session]} -v{options}")
+  command = "v undo {sessions[session]}{options}"
+  lost = @model.expired(session)
+  if lost > 0 { expect_held_back(command) }
+
+  // Where --partial should make no difference, it's given half of the time.
+  needless = if @turn % 2 == 0 { " --partial" } else { "" }
+  dry_run = run_command("{command} -n{needless}")
+  result = run_command("{command} -v{if lost > 0 { " --partial" } else { needless }}")
   lines = parse_report(result.stdout)
   changes = @model.log.filter(change => change.session == session).reversed()
 
@@ -154,7 +160,6 @@ pub fn Audit.undo(edit self, session: SessionId, author: SessionId? = none) {
   in_conflict = Set.of(conflicts.map(conflict => conflict.number)).size
   expect reversed + in_conflict == changes.size
 
-  lost = @model.expired(session)
   (verdict, exit_code) = if lost > 0 {
     ("INCOMPLETE", u8(4))
   } else if in_conflict > 0 {
@@ -179,6 +184,17 @@ pub fn Audit.undo(edit self, session: SessionId, author: SessionId? = none) {
   brief = result.stdout.lines().filter(line => not line.starts_with("reversed")).join("\n")
   expect dry_run
     == CommandResult { exit_code, stdout: "{brief}\nThis was a dry run, so nothing has changed.\n" }
+}
+
+pub const partial_hint =
+  "undofs: some of the session's changes have expired; --partial goes ahead, and may lose data\n"
+
+// The undo has to print what a dry run does, and leave every byte of the image as it was.
+fn expect_held_back(command: Str) {
+  image = read_file_bytes("v")
+  stdout = run_command("{command} -v -n").stdout
+  expect run_command("{command} -v") == CommandResult { exit_code: 4, stdout, stderr: partial_hint }
+  expect read_file_bytes("v") == image
 }
 
 // Describes the volume as the model describes itself, from `ls` and `cat`.

@@ -50,6 +50,7 @@ data Write {
 
 data Undo {
   dry_run: Bool,           // say what would happen, and change nothing
+  partial: Bool,           // go ahead even if some changes have expired, which may lose data
   verbose: Bool,           // also list the changes that are reversed
   originals: VolumePath?,  // save what can't be put back in this new folder
   author: SessionName?,    // who is saving it
@@ -143,6 +144,12 @@ fn undo(image: Path, session: Str, options: Undo) -> u8 {
 
 fn undo_and_describe(image: Path, session: Str, options: Undo) -> (Text, Verdict) {
   claim if options.dry_run { Volume.commit never called }
+
+  // Without --partial, nothing is saved unless every change of the session was there to be undone.
+  claim before Volume.commit(_) {
+    options.partial
+      or (last Volume.undo returned outcome and outcome.changes.size == outcome.session.count)
+  }
 
   // An undo that's reported has been committed, and only its copies are in that commit with it.
   claim if succeeds and not options.dry_run { Volume.commit returned _ }
