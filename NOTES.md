@@ -19,6 +19,7 @@
 13. An undo and its copies happen together, or not at all.
 14. Setting the limit never alters a file or a name.
 15. If setting the limit fails or is interrupted, the volume has either the old limit or the new one, and still opens.
+16. Without `--partial`, an undo that reports INCOMPLETE changes nothing.
 
 ## Other rules
 Bytes
@@ -50,7 +51,7 @@ History
 - An undo that meets a damaged record fails, and changes nothing.
 - The limit counts the records, and the whole of each 4,096-byte block that holds a displaced byte. It leaves out the list of sessions and of their unresolved conflicts, which never expire.
 - An undo can't be undone. It records no history, so it pushes out none. Only its copies do.
-- If a session has partly expired, the changes that are still in the history are reversed.
+- If a session has partly expired, `--partial` reverses the changes that are still in the history. Without it the undo is a dry run, even if none are left, and `--originals` saves no copies. Only an undo that was given neither `--partial` nor `--dry-run` mentions the option.
 - A session that has been undone keeps its history until that expires, and is then reported as incomplete like any other.
 
 Setting the limit

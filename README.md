@@ -83,11 +83,14 @@ Each begins with `undofs IMAGE`, and `write`, `truncate`, `mkdir`, `mv`, `rm` an
 | `run` | Makes all the changes in a script on standard input, or none |
 | `ls`, `cat PATH`, `sessions` | Show the files, one file, and the sessions |
 | `undo SESSION [--dry-run] [--verbose]` | Reverses a session. **This can't be undone,** so try `--dry-run` first |
+| `undo SESSION --partial` | Goes ahead even if some of the session's changes have expired. **This may lose data** |
 | `undo SESSION --originals FOLDER -s NAME` | Also saves the originals that it can't put back. NAME can't be SESSION |
 
 A script's lines are quoted as in a shell. They're `write PATH TEXT`, `append PATH TEXT`, `patch PATH OFFSET TEXT`, and `truncate`, `mkdir`, `mv` and `rm` as above. Put a TEXT in single quotes, where `\n` is a line break and `\\` a backslash. Anywhere else the shell's rules take off one level of backslashes first, so `"C:\\new"` has a line break in it.
 
 The exit code is 0 for success, 1 for a failure and 2 for a wrong command line. Undo exits with 3 if there are conflicts, and with 4 if part of the session's history has expired.
+
+If any of a session's changes have expired, `undo` is a dry run unless it's given `--partial`. That reverses the changes that are left, and **can lose the only copy of a file:** it takes away what the session wrote, though what the session had destroyed before that can't come back. If a job saved a large video by truncating it and writing it again, and the truncation has expired, `--partial` leaves 0 bytes for good. If it removed the video and wrote a new one, no file is left. Neither is a conflict, so `--originals` saves no copy. Look at `undo --verbose` first, and copy out what you need.
 
 When the history is full, the oldest changes expire. A change that wouldn't fit even alone still happens, but it expires at once, along with its own session's earlier changes and nobody else's. A command warns on standard error if any of its own changes have expired by the time that it ends, and still exits with 0.
 
@@ -151,10 +154,10 @@ Setting the limit (rules 6 and 14)
 - No session is added, no session's count changes, and nothing that had expired comes back.
 - If the history already took no more than the new limit, nothing but the limit changes.
 
-Saving (part of rules 7, 13 and 15)
+Saving (rule 16, and part of rules 7, 13 and 15)
 - Opening a volume to change it marks every block that a file or the history uses, and the allocator never returns a marked block. It's only tested that data is written to just the blocks that it returns.
 - The image is locked before it's read. A commit syncs it before it writes a header, and again after each header. It's only tested that all the data is written before the first of those syncs.
-- The undo command commits once, or else fails. That commit has the undo and all the copies that were planned, and no other change but new folders and copies of the session that `-s` names. A dry run never commits.
+- The undo command never commits with `--dry-run`, or without `--partial` if any of the session's changes have expired. Otherwise it commits once, or else fails. That commit has the undo and all the copies that were planned, and no other change but new folders and copies of the session that `-s` names.
 - The limit command commits once, after it has set the limit, or else fails. It makes no change and no undo.
 
 ### Only tested

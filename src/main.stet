@@ -27,7 +27,8 @@ type Command =
   | rm(path: VolumePath, Author)  // remove a file, or a folder and all that's in it
   | run(Author)                   // make all the changes in a script on standard input, or none
   | sessions                      // list the sessions, and how much of each has expired
-  | undo(session: Text, Undo)     // reverse a session's changes, and list the conflicts
+  // reverse a session's changes, and list the conflicts; needs --partial if any have expired
+  | undo(session: Text, Undo)
   // set the most space that the history may take, and expire what no longer fits
   | limit(size: SizeText)
 
@@ -74,6 +75,11 @@ fn size_of(text: SizeText) -> Size { parse_size(text) else panic("it was checked
 
 fn Write.position(self) -> Position {
   if @at is some(offset) { :offset(offset) } else if @append { :end_of_file } else { :whole_file }
+}
+
+// What has expired can't be put back, so reversing the rest may destroy the only copy that's left.
+fn Undo.is_dry_run(self, verdict: Verdict) -> Bool {
+  @dry_run or (verdict is :incomplete and not @partial)
 }
 
 fn update<E>(image: Path, session: Str, work: fn(edit Volume) fails E) {
@@ -138,7 +144,11 @@ fn set_limit(image: Path, limit: Size) {
 fn undo(image: Path, session: Str, options: Undo) -> u8 {
   (text, verdict) = undo_and_describe(image, session, options)
   print(text)
-  if options.dry_run { print("This was a dry run, so nothing has changed.\n") }
+  if options.is_dry_run(verdict) {
+    print("This was a dry run, so nothing has changed.\n")
+    if not options.dry_run { io.print_error("undofs: {report.needs_partial}") }
+  }
+
   verdict.exit_code
 }
 
@@ -152,7 +162,10 @@ fn undo_and_describe(image: Path, session: Str, options: Undo) -> (Text, Verdict
   }
 
   // An undo that's reported has been committed, and only its copies are in that commit with it.
-  claim if succeeds and not options.dry_run { Volume.commit returned _ }
+  claim if succeeds and not options.dry_run and (options.partial or result.1 is not :incomplete) {
+    Volume.commit returned _
+  }
+
   claim before Volume.commit(_) { last Volume.undo(_, name) returned _ and name == session }
   claim Volume.undo.calls.size <= 1 and Volume.commit.calls.size <= 1
   claim before Volume.apply(_, name, action) {
@@ -181,7 +194,7 @@ fn undo_and_describe(image: Path, session: Str, options: Undo) -> (Text, Verdict
 
   text =
     report.undo(outcome, volume.tree(), volume.history(), options.verbose) + report.copies(plan)
-  if options.dry_run { return (text, outcome.verdict()) }
+  if options.is_dry_run(outcome.verdict()) { return (text, outcome.verdict()) }
 
   if options.author is some(author) {
     work_and_commit(volume, author, (edit undone) => undone.save_copies(author, plan))

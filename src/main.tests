@@ -4,7 +4,7 @@ import server/scenarios {
   CommandResult, check_all_or_nothing, check_concurrent, read_file_bytes, run_command,
   start_command, write_file,
 }
-import ./audit { Audit, expiry_warning }
+import ./audit { Audit, expiry_warning, partial_hint }
 import ./model { any_deed }
 
 // Runs a command on the volume v, expects it to succeed, and returns what it printed.
@@ -183,7 +183,7 @@ test "a session is incomplete once any of its history has expired" with scenario
     run_faulty_job()
     for _ in 0..2 { ok("write notes -s ann", "Notes") }
     expect ok("sessions").contains("job: 3 changes, 1 expired (incomplete)\nann: 3 changes\n")
-    expect run_command("v undo job") == CommandResult {
+    expect run_command("v undo job --partial") == CommandResult {
       exit_code: 4,
       stdout: "job: INCOMPLETE: 2 reversed, 0 in conflict, 1 expired\n",
     }
@@ -191,7 +191,7 @@ test "a session is incomplete once any of its history has expired" with scenario
     // The restored file has to outlive the record that it came from.
     for _ in 0..8 { ok("write notes -s ann", "Notes") }
     expect ok("cat forms/lunch") == "Lunch" and ok("cat forms/trip") == "Dear NAME, hello"
-    expect run_command("v undo job") == CommandResult {
+    expect run_command("v undo job --partial") == CommandResult {
       exit_code: 4,
       stdout: "job: INCOMPLETE: 0 reversed, 0 in conflict, 3 expired\n",
     }
@@ -219,12 +219,14 @@ test "removing a file that's too large to keep costs nobody else their history" 
     expect removal == CommandResult { stderr: expiry_warning("sec", 1, 2) }
     expect run_command("v undo sec") == CommandResult {
       exit_code: 4,
-      stdout: "sec: INCOMPLETE: 0 reversed, 0 in conflict, 2 expired\n",
+      stdout: "sec: INCOMPLETE: 0 reversed, 0 in conflict, 2 expired\n"
+        + "This was a dry run, so nothing has changed.\n",
+      stderr: partial_hint,
     }
 
     // The session's later changes are kept as usual.
     ok("mv form done -s sec")
-    expect run_command("v undo sec").stdout
+    expect run_command("v undo sec --partial").stdout
       == "sec: INCOMPLETE: 1 reversed, 0 in conflict, 2 expired\n"
     expect ok("ls") == "8\tform\n8\tkeep\n"
   })
@@ -241,7 +243,10 @@ test "an incomplete undo leaves the only copy alone" with scenarios {
     result = run_command("v undo job")
     expect ok("cat video").size == video.size and read_file_bytes("v") == before
     expect result.exit_code == 4 and result.stdout == run_command("v undo job --dry-run").stdout
-    expect result.stderr.contains("--partial")
+    expect result.stderr == partial_hint
+
+    // This is what the option can lose.
+    expect run_command("v undo job --partial").exit_code == 4 and ok("cat video") == ""
   })
 }
 
@@ -291,7 +296,7 @@ test "a limit that the history doesn't fit in expires the oldest changes, for go
     run_faulty_job()
     expect ok("limit 5K") == "" and history_used() <= 5 * 1024
     ok("limit 1M")
-    expect run_command("v undo job") == CommandResult {
+    expect run_command("v undo job --partial") == CommandResult {
       exit_code: 4,
       stdout: "job: INCOMPLETE: 2 reversed, 0 in conflict, 1 expired\n",
     }
@@ -325,7 +330,7 @@ test "a change that's too large for a new limit costs nobody else their history"
     expect ok("sessions").starts_with(
       "setup: 7 changes\njob: 3 changes\ncleaner: 52 changes, 2 expired (incomplete)\n"
     )
-    expect run_command("v undo cleaner").stdout
+    expect run_command("v undo cleaner --partial").stdout
       == "cleaner: INCOMPLETE: 50 reversed, 0 in conflict, 2 expired\n"
     expect ok("undo job") == "job: undone: 3 reversed, 0 in conflict, 0 expired\n"
     expect ok("cat forms/trip") == "Trip: 5 May" and ok("cat forms/lunch") == "Lunch"
@@ -681,7 +686,7 @@ test "a script's own earlier changes are dropped with the damaged history" with 
   with_damaged_history(() => {
     expect run_command("v run -s sec", input: "mkdir a\nrm form\nmkdir b\n")
       == CommandResult { stderr: damage_warning + expiry_warning("sec", 1, 1) }
-    expect run_command("v undo sec").stdout
+    expect run_command("v undo sec --partial").stdout
       == "sec: INCOMPLETE: 2 reversed, 0 in conflict, 1 expired\n"
   })
 }

@@ -40,6 +40,9 @@ pub fn sessions(history: History) -> Text {
 pub const dropped_history =
   "the history is damaged, so every session's earlier changes have expired"
 
+pub const needs_partial =
+  "some of the session's changes have expired; --partial goes ahead, and may lose data"
+
 // What a command has to say about lost history. Its session had made `earlier` changes before it.
 pub fn warnings(session: Session, earlier: u32, has_dropped_history: Bool) -> List<Text> {
   var lines = List<Text>()

@@ -9,9 +9,10 @@ volume() { "$PROGRAM" school.img "$@"; }
 # Prints a line for each letter, with the letter's number in place of each &.
 for_letters() { seq "$letters" | sed "s|.*|$1|"; }
 
+# The first argument is the session, and any options.
 expect_undo() {
   code=0
-  timeout 30 "$PROGRAM" school.img undo "$1" > report || code=$?
+  timeout 30 "$PROGRAM" school.img undo $1 > report || code=$?
   test "$code $(tail -n 1 report)" = "$2"
 }
 
@@ -39,6 +40,6 @@ done
 
 volume rm film -s cleaner 2> err
 expect_warning 'history is damaged'
-expect_undo job "4 job: INCOMPLETE: 0 reversed, 0 in conflict, $((2 * letters)) expired"
-expect_undo cleaner '4 cleaner: INCOMPLETE: 1 reversed, 0 in conflict, 1 expired'
+expect_undo 'job --partial' "4 job: INCOMPLETE: 0 reversed, 0 in conflict, $((2 * letters)) expired"
+expect_undo 'cleaner --partial' '4 cleaner: INCOMPLETE: 1 reversed, 0 in conflict, 1 expired'
 test "$(volume cat film | wc -c)" = 60000000
