@@ -291,6 +291,20 @@ test "a limit that the history fits in changes nothing else, even between two un
   })
 }
 
+test "a mistyped limit is refused, so the form can still be restored" with scenarios {
+  with_forms(() => {
+    ok("write forms/trip -s job", "Dear NAME")
+    (before, used) = (read_file_bytes("v"), history_used())
+    result = run_command("v limit {each(64, used - 1)}")
+    is_unchanged = read_file_bytes("v") == before
+    ok("limit 64M")
+    _ = run_command("v undo job")
+    expect ok("cat forms/trip") == "Trip: 5 May" and is_unchanged
+    expect (result.exit_code, result.stdout) == (1, "")
+    expect result.stderr.contains(" {used} bytes") and result.stderr.contains("--expire")
+  })
+}
+
 test "a limit that the history doesn't fit in expires the oldest changes, for good" with scenarios {
   with_forms(() => {
     run_faulty_job()
