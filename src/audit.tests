@@ -70,7 +70,17 @@ fn Audit.change(edit self, session: SessionId, deed: Deed) {
 
 pub fn Audit.set_limit(edit self, limit: Size) {
   used = number_before(output("sessions"), " of {@limit} bytes.") else panic("it's listed")
-  expect output("limit {limit}") == ""
+  if used > limit {
+    image = read_file_bytes("v")
+    stderr = "undofs: the history takes {used} bytes, which is more than {limit}; "
+      + "--expire goes ahead, and the changes that don't fit can never be undone\n"
+    expect run_command("v limit {limit}") == CommandResult { exit_code: 1, stderr }
+    expect read_file_bytes("v") == image
+  }
+
+  // Where --expire should make no difference, it's given half of the time.
+  expect output("limit {limit}{if used > limit or @turn % 2 == 0 { " --expire" } else { "" }}")
+    == ""
   @limit = limit
   for change in @model.log.filter(change => @is_too_large(change)) {
     @model.expire_through(change.session, Int(change.number))

@@ -103,6 +103,11 @@ spec fn History.only_expires(self, before: History) -> Bool {
   }
 }
 
+// Whether it has the same sessions, records and blocks as `before`, whatever its limit.
+pub spec fn History.has_all_of(self, before: History) -> Bool {
+  identical(self, History { ..before, limit: @limit })
+}
+
 // Whether it has this limit and fits in it, and is otherwise as it was if it already did.
 pub spec fn History.has_taken_limit(self, before: History, limit: Size) -> Bool {
   @limit == limit

@@ -30,7 +30,7 @@ type Command =
   // reverse a session's changes, and list the conflicts; needs --partial if any have expired
   | undo(session: Text, Undo)
   // set the most space that the history may take, and expire what no longer fits
-  | limit(size: SizeText)
+  | limit(size: SizeText, Limit)
 
 type SessionName = Text where not it.is_empty(), "can't be empty"
 type SizeText = Text where parse_size(it) is not none, "has to be a size, such as 4096 or 64M"
@@ -56,6 +56,10 @@ data Undo {
   originals: VolumePath?,  // save what can't be put back in this new folder
   author: SessionName?,    // who is saving it
 } where (originals is none) == (author is none), "--originals and -s have to be used together"
+
+data Limit {
+  expire: Bool,  // go ahead even if the history takes more than SIZE, and lose what doesn't fit
+}
 
 Options is cli.Cli { image as "IMAGE", command as "COMMAND" }
 Format is cli.Cli { history as "--history SIZE" }
@@ -121,13 +125,18 @@ fn run(image: Path, command: Command) -> u8 {
     :run(author) => run_script(image, author.session, io.read_stdin())
     :sessions => print_view(image, volume => report.sessions(volume.history()))
     :undo(session, options) => return undo(image, session, options)
-    :limit(size) => set_limit(image, size_of(size))
+    :limit(size, options) => set_limit(image, size_of(size), options.expire)
   }
 
   0
 }
 
-fn set_limit(image: Path, limit: Size) {
+fn set_limit(image: Path, limit: Size, may_expire: Bool) {
+  // Without --expire, the history that's saved has all that it had.
+  claim before Volume.commit(saved) {
+    may_expire or any Volume.open() returned opened { saved.history().has_all_of(opened.history()) }
+  }
+
   // It commits once, with the new limit and no change or undo.
   claim if succeeds { Volume.commit returned _ }
   claim Volume.commit.calls.size <= 1
