@@ -1,7 +1,7 @@
 # Notes
 
 ## Open questions
-- Should `limit` refuse a SIZE that's less than the history takes, or ask first? The ticket says that any SIZE is accepted, silently, and that undo gives the same result afterward, but rule 6 can't hold along with both. For now, changes expire at once until the history fits, and can't be undone after that. So a mistyped `limit 64` drops nearly all of it.
+None.
 
 ## Rules that must always hold
 1. Undo never alters a byte that another session wrote later, even if they wrote the same value.
@@ -20,6 +20,7 @@
 14. Setting the limit never alters a file or a name.
 15. If setting the limit fails or is interrupted, the volume has either the old limit or the new one, and still opens.
 16. Without `--partial`, an undo that reports INCOMPLETE changes nothing.
+17. Without `--expire`, setting the limit never expires a change.
 
 ## Other rules
 Bytes
@@ -56,7 +57,7 @@ History
 
 Setting the limit
 - If the history fits in the new limit, nothing expires, and every undo gives the result that it would have.
-- Otherwise each change that's too large for the new limit expires, along with its session's earlier changes, and every expired record gives up its space. Then the oldest changes expire until the rest fit. Nothing is printed.
+- Otherwise the limit is refused, even if all that takes the space has expired already. With `--expire`, each change that's too large for the new limit expires, along with its session's earlier changes, and every expired record gives up its space. Then the oldest changes expire until the rest fit. Nothing is printed.
 - If the oldest records have to go and are damaged, the limit is still set, and all the history expires with the warning that the "history is damaged". If damage is anywhere else, changes that are too large just wait their turn as the oldest.
 - What has expired stays expired, whatever the limit becomes.
 

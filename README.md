@@ -77,7 +77,8 @@ Each begins with `undofs IMAGE`, and `write`, `truncate`, `mkdir`, `mv`, `rm` an
 | Command | What it does |
 |-|-|
 | `format [--history SIZE]` | Creates a volume, with 64M of history by default |
-| `limit SIZE` | Changes the history's limit. If the history takes more than SIZE, **changes expire at once,** so look at `sessions` first |
+| `limit SIZE` | Changes the history's limit, unless the history takes more than SIZE |
+| `limit SIZE --expire` | Changes it even then. **What doesn't fit expires at once,** and can never be undone |
 | `write PATH [--at OFFSET \| --append]` | Writes standard input to a file |
 | `truncate PATH SIZE`, `mkdir PATH`, `mv FROM TO`, `rm PATH` | The usual. `rm` removes a folder's contents too |
 | `run` | Makes all the changes in a script on standard input, or none |
@@ -96,7 +97,7 @@ When the history is full, the oldest changes expire. A change that wouldn't fit 
 
 If the records that are due to expire are damaged, the change goes ahead with a warning, and every session's earlier changes expire.
 
-`limit` takes a SIZE as `format --history` does, and prints nothing. If the history fits in it, nothing else changes. Otherwise the changes that are too large for it expire, along with their own sessions' earlier ones, and then the oldest do, until the rest fit. Damaged records that are due to expire are treated as above. A larger limit never brings anything back.
+`limit` takes a SIZE as `format --history` does, and prints nothing. If the history fits in it, nothing else changes. Otherwise it changes nothing, says how many bytes the history takes, and exits with 1. With `--expire` it goes ahead: the changes that are too large for SIZE expire, along with their own sessions' earlier ones, and then the oldest do, until the rest fit. Damaged records that are due to expire are treated as above. A larger limit never brings anything back.
 
 ## Limits
 - A lower limit frees blocks for reuse, but the image file never shrinks. If a change that's too large has to be taken out, the other records are written again, which can grow the file by their size.
@@ -148,9 +149,10 @@ Originals (rule 11, and part of rule 12)
 - Each byte of a copy is what it was before the session first touched it, or else the file's byte now, or else lost. This assumes that the right changes and the right present file were looked up, which is only tested, apart from the first change of an exact copy.
 - Saving the copies makes a file with each one's length and bytes, and changes the name and bytes of nothing that was there.
 
-Setting the limit (rules 6 and 14)
+Setting the limit (rules 6, 14 and 17)
+- Without `--expire`, the history that the limit command saves has every record and block that it had, and nothing more has expired.
 - Afterward the history has the new limit, and fits in it. Every file and name is as it was.
-- The list of each undo's unresolved conflicts is kept. But a lower limit can expire their changes, and then undo can't retry them.
+- The list of each undo's unresolved conflicts is kept. But `--expire` can expire their changes, and then undo can't retry them.
 - No session is added, no session's count changes, and nothing that had expired comes back.
 - If the history already took no more than the new limit, nothing but the limit changes.
 
@@ -172,6 +174,7 @@ Saving (rule 16, and part of rules 7, 13 and 15)
 - That a folder that can't be made is refused, and that a copy stays readable once its history has expired.
 - That fair changes are accepted, and that the oldest changes expire first.
 - That a change is kept exactly if it would fit in the history alone, and that the warnings are printed when they're due.
+- That a limit is only refused if the history takes more, and what the message says.
 - Which changes expire for a lower limit, that they're counted as expired, and that the rest keep their records and blocks.
 - That the files read back the same after damaged history has been dropped and its blocks reused.
 - That a command happens completely or not at all, under kills, power cuts, failing disks and other commands.

@@ -29,7 +29,7 @@ type Command =
   | sessions                      // list the sessions, and how much of each has expired
   // reverse a session's changes, and list the conflicts; needs --partial if any have expired
   | undo(session: Text, Undo)
-  // set the most space that the history may take, and expire what no longer fits
+  // set the most space that the history may take; needs --expire if it takes more than that now
   | limit(size: SizeText, Limit)
 
 type SessionName = Text where not it.is_empty(), "can't be empty"
@@ -131,6 +131,8 @@ fn run(image: Path, command: Command) -> u8 {
   0
 }
 
+data LimitTooLow { used: Size, limit: Size }
+
 fn set_limit(image: Path, limit: Size, may_expire: Bool) {
   // Without --expire, the history that's saved has all that it had.
   claim before Volume.commit(saved) {
@@ -144,6 +146,8 @@ fn set_limit(image: Path, limit: Size, may_expire: Bool) {
   claim Volume.apply never called and Volume.undo never called
 
   var volume = Volume.open(image, :read_write)
+  used = volume.history().space_used()
+  if used > limit and not may_expire { fail LimitTooLow { used, limit } }
   volume.set_limit(limit)
   has_dropped_history = volume.has_dropped_history
   volume.commit()
@@ -258,6 +262,7 @@ fn main() -> u8 {
       Refusal(refused) => report.refusal(refused)
       UnknownSession(unknown) => "there's no session named {report.quoted(unknown.name)}"
       BadLine(line) => "line {line.number}: {line.message}"
+      LimitTooLow(low) => report.needs_expire(low.used, low.limit)
       Damage(damage) => "{options.image.text()}: {report.damage(damage)}"
     }
 

@@ -308,14 +308,14 @@ test "a mistyped limit is refused, so the form can still be restored" with scena
 test "a limit that the history doesn't fit in expires the oldest changes, for good" with scenarios {
   with_forms(() => {
     run_faulty_job()
-    expect ok("limit 5K") == "" and history_used() <= 5 * 1024
+    expect ok("limit 5K --expire") == "" and history_used() <= 5 * 1024
     ok("limit 1M")
     expect run_command("v undo job --partial") == CommandResult {
       exit_code: 4,
       stdout: "job: INCOMPLETE: 2 reversed, 0 in conflict, 1 expired\n",
     }
 
-    ok("limit 0")
+    ok("limit 0 --expire")
     expect ok("sessions") == """
       setup: 5 changes, 5 expired (incomplete)
       job: 3 changes, 3 expired (incomplete)
@@ -340,7 +340,7 @@ fn with_removed_video(scene: fn()) {
 
 test "a change that's too large for a new limit costs nobody else their history" with scenarios {
   with_removed_video(() => {
-    expect ok("limit 16K") == ""
+    expect ok("limit 16K --expire") == ""
     expect ok("sessions").starts_with(
       "setup: 7 changes\njob: 3 changes\ncleaner: 52 changes, 2 expired (incomplete)\n"
     )
@@ -580,7 +580,8 @@ table Concurrent | arguments: Str {
   patch          | "v write sent -s ann --at 2"
   create         | "v write forms/trip -s bo"
   read           | "v cat sent"
-  limit          | "v limit 5K"
+  limit          | "v limit 5K --expire"
+  low_limit      | "v limit 5K"
 }
 
 test "two commands at once act as if one ran after the other" (
@@ -624,12 +625,12 @@ test "so does an undo along with its copies" with scenarios {
 test "so does setting the limit" with scenarios {
   with_forms(() => {
     run_faulty_job()
-    check_all_or_nothing("v limit {each("2M", "5K")}", reads: state)
+    check_all_or_nothing("v limit {each("2M", "5K --expire")}", reads: state)
   })
 }
 
 test "so does a limit for which the log is rewritten" with scenarios {
-  with_removed_video(() => check_all_or_nothing("v limit 16K", reads: state))
+  with_removed_video(() => check_all_or_nothing("v limit 16K --expire", reads: state))
 }
 
 test "so does formatting" with scenarios {
@@ -717,7 +718,7 @@ test "a new limit only drops damaged history if that has to make room" with scen
   with_damaged_history(() => {
     ok("limit {history_used()}")
     expect not ok("sessions").contains("expired")
-    expect run_command("v limit 16K") == CommandResult { stderr: damage_warning }
+    expect run_command("v limit 16K --expire") == CommandResult { stderr: damage_warning }
     expect ok("sessions").count("(incomplete)") == 3
     expect ok("sessions").ends_with("The history takes 0 of 16384 bytes.\n")
     ok("write form -s sec", "Replaced")

@@ -43,6 +43,11 @@ pub const dropped_history =
 pub const needs_partial =
   "some of the session's changes have expired; --partial goes ahead, and may lose data"
 
+pub fn needs_expire(used: Size, limit: Size) -> Text {
+  "the history takes {used} bytes, which is more than {limit}; "
+    + "--expire goes ahead, and the changes that don't fit can never be undone"
+}
+
 // What a command has to say about lost history. Its session had made `earlier` changes before it.
 pub fn warnings(session: Session, earlier: u32, has_dropped_history: Bool) -> List<Text> {
   var lines = List<Text>()
