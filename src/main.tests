@@ -178,6 +178,30 @@ test "a new file that someone has filed away keeps its bytes, until that move is
   })
 }
 
+test "so does one that someone has corrected or truncated, until that's undone" with scenarios {
+  with_forms(() => {
+    ok("write letter -s job", "Dear Ann, see you on 5 May")
+    (edit_command, text) =
+      each(("write letter --at 5", "Dear Enn, see you on 5 May"), ("truncate letter 8", "Dear Ann"))
+    ok("{edit_command} -s sec", "E")
+    stdout = """
+      conflict #2 write letter, bytes 0-25: another session has written to it
+      conflict #1 create letter: another session has written to it
+      job: undone with conflicts: 0 reversed, 2 in conflict, 0 expired
+
+      """
+    for _ in 0..2 {
+      result = run_command("v undo job")
+      expect ok("cat letter") == text
+      expect result == CommandResult { exit_code: 3, stdout }
+    }
+
+    ok("undo sec")
+    expect ok("undo job") == "job: undone: 2 reversed, 0 in conflict, 0 expired\n"
+    expect ok("ls") == "-\tforms/\n5\tforms/lunch\n11\tforms/trip\n"
+  })
+}
+
 test "a session is incomplete once any of its history has expired" with scenarios {
   with_forms("10K", () => {
     run_faulty_job()
