@@ -18,7 +18,8 @@ pub data Item {
 
 // A change, with the path that its item had just before, or was created at. `displaced` has the
 // session and number of each write whose bytes it overwrote or removed. `was` is the whole file
-// just before, and `touched` is the offsets that it wrote, cut off or removed.
+// just before, and `touched` is the offsets that it wrote, cut off or removed. `covers_others` says
+// whether another session had been the last to touch any of those.
 pub data Logged {
   session: SessionId,
   number: u32,
@@ -28,6 +29,7 @@ pub data Logged {
   displaced: List<(SessionId, u32)>,
   was: Text,
   touched: List<Int>,
+  covers_others: Bool,
 }
 
 pub data Model {
@@ -113,9 +115,11 @@ fn Model.record(
   was = @items.get(item)?.text() else ""
   touched =
     List.filled_by(if verb == "remove" { was.size } else { covered.size }, index => at + index)
-  @counts[session] += 1
-  @log.push(Logged { session, number: @counts[session], verb, item, path, displaced, was, touched })
-  @counts[session]
+  covers_others = covered.any(stack => stack.last() is some(last) and last.session != session)
+  number = @counts[session] + 1
+  @counts[session] = number
+  @log.push(Logged { session, number, verb, item, path, displaced, was, touched, covers_others })
+  number
 }
 
 pub fn Model.expired(self, session: SessionId) -> Int {
@@ -277,15 +281,37 @@ pub fn Model.audit_undo(
   paths: Map<Int, Text>,
 ) {
   before = copy self
+  staying = @writes_that_stay(session)
   @drop_reversed(session, conflicts)
   for id, item in before.items {
-    if item.is_filed_away(session) { expect @items[id].bytes == item.bytes }
+    expect @items[id].versions_from(session, staying) == item.versions_from(session, staying)
   }
 
   for id in 1..@items.size { @expect_not_overtaken(before, session, id) }
   @accept_stand_ins(before, paths)
-  for id in 1..@items.size { @expect_nothing_reversible(session, id) }
-  for conflict in conflicts { @expect_true_reason(session, conflict, conflicts) }
+  for id in 1..@items.size { @expect_nothing_reversible(session, id, staying) }
+  for conflict in conflicts { @expect_true_reason(session, conflict, conflicts, staying) }
+}
+
+// The numbers of the session's writes to the files that it created and another has moved or edited.
+// In one that nobody else has moved, they end where the session first wrote over another's work.
+fn Model.writes_that_stay(self, session: SessionId) -> List<u32> {
+  var numbers = List<u32>()
+  for id, item in @items {
+    if not item.is_filed_away(session) and not item.is_edited(session) { continue }
+    for change in @log {
+      if change.session != session or change.item != id or change.verb != "write" { continue }
+      if change.covers_others and not item.is_filed_away(session) { break }
+      numbers.push(change.number)
+    }
+  }
+
+  numbers
+}
+
+// For each byte, the versions that these writes of the session's made.
+fn Item.versions_from(self, session: SessionId, numbers: [u32]) -> List<List<Version<u8>>> {
+  @bytes.map(stack => stack.filter(each => each.session == session and numbers.has(each.number)))
 }
 
 fn Model.drop_reversed(edit self, session: SessionId, conflicts: [Conflict]) {
@@ -341,6 +367,13 @@ fn Item.is_filed_away(self, session: SessionId) -> Bool {
     and @names.any(version => version.session != session and version.value is not none)
 }
 
+// Whether the session created it, and another's write or truncation has yet to be undone.
+fn Item.is_edited(self, session: SessionId) -> Bool {
+  @names.first() is some(creation)
+    and creation.is_owed_by(session)
+    and @bytes.any(stack => stack.any(version => version.session != session))
+}
+
 // Another folder may only stand in for one that's still gone when the undo ends.
 fn Model.accept_stand_ins(edit self, before: Model, paths: Map<Int, Text>) {
   strays = paths.keys().filter(
@@ -359,8 +392,14 @@ fn Model.amend_name(edit self, id: Int, take value: Spot?) {
 }
 
 // A conflict blames a session that really came later, and says that a file is gone only if it is.
-// A write to a file that has been filed away has the same reason as the file's creation.
-fn Model.expect_true_reason(self, session: SessionId, conflict: Conflict, all: [Conflict]) {
+// A write that has to stay has the same reason as its file's creation.
+fn Model.expect_true_reason(
+  self,
+  session: SessionId,
+  conflict: Conflict,
+  all: [Conflict],
+  staying: [u32],
+) {
   for id, item in @items {
     if later_sessions(item.names, session, conflict.number) is some(later) {
       expect conflict.range is none and @is_true(conflict.reason, id, later)
@@ -369,7 +408,7 @@ fn Model.expect_true_reason(self, session: SessionId, conflict: Conflict, all: [
     range = conflict.range else continue
     for offset in range.start..min(range.end, item.bytes.size) {
       later = later_sessions(item.bytes[offset], session, conflict.number) else continue
-      if item.is_filed_away(session) {
+      if staying.has(conflict.number) {
         expect all.has(Conflict { number: item.names[0].number, reason: conflict.reason })
       } else {
         expect @is_true(conflict.reason, id, later)
@@ -395,6 +434,11 @@ fn Model.is_true(self, reason: Reason, id: Int, later: [SessionId]) -> Bool {
 
 fn is_owed<T>(stack: [Version<T>], session: SessionId) -> Bool {
   stack.last() is some(version) and version.is_owed_by(session)
+}
+
+// Whether it's a version of a byte that undo should take off if it can.
+fn is_due(version: Version<u8>?, session: SessionId, staying: [u32]) -> Bool {
+  version is some(byte) and byte.is_owed_by(session) and not staying.has(byte.number)
 }
 
 // Whether the session's latest change to an item is a move or a removal that's still to be
@@ -430,13 +474,15 @@ fn Model.destination(self, session: SessionId, id: Int, earlier: Spot) -> Spot? 
 }
 
 // Whatever the session still has on top of a stack needs a reason to be there.
-fn Model.expect_nothing_reversible(self, session: SessionId, id: Int) {
+fn Model.expect_nothing_reversible(self, session: SessionId, id: Int, staying: [u32]) {
   item = @items[id]
   for offset, stack in item.bytes {
-    if top(item.names) is none or item.is_filed_away(session) { break }
-    if not is_owed(stack, session) { continue }
-    expect top(stack.filter(version => not version.is_owed_by(session))) is none
-    expect item.bytes[offset..].any(later => top(later) is not none and not is_owed(later, session))
+    if top(item.names) is none { break }
+    if not is_due(stack.last(), session, staying) { continue }
+    expect top(stack.filter(version => not is_due(version, session, staying))) is none
+    expect item.bytes[offset..].any(
+      later => top(later) is not none and not is_due(later.last(), session, staying)
+    )
   }
 
   if not is_owed(item.names, session) { return }
@@ -549,6 +595,25 @@ pub fn any_deed(edit rng: random.Rng) -> Deed {
 test "the audit also passes on long runs" (seed: u32) {
   var rng = random.new(seed), trial = Trial()
   for _ in 0..150 { trial.act(rng.below(3), any_deed(edit rng)) }
+}
+
+// Writes to the file `e/a`, which doesn't exist at first, or truncates it.
+fn any_edit(edit rng: random.Rng) -> Deed {
+  match rng.below(5) {
+    0 => :replace(:in_e, rng.below(8))
+    1 | 2 => :truncate(:in_e, rng.below(8))
+    else => :patch(:in_e, rng.below(8), rng.below(4))
+  }
+}
+
+test "and when everyone works on one file" (seed: u32) {
+  var rng = random.new(seed)
+  for _ in 0..30 {
+    var trial = Trial()
+    for _ in 0..20 {
+      trial.act(rng.below(3), if rng.below(4) == 0 { :undo } else { any_edit(edit rng) })
+    }
+  }
 }
 
 // Does something to a name that the model allows. Other sessions mostly take free names.

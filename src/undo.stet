@@ -27,6 +27,7 @@ pub fn undo(
   claim tree.keeps_others_work(old tree, session)
   claim is_complete(tree, old tree, session, (old progress).pending(history), result)
   claim keeps_filed_away(tree, old tree, session, (old progress).pending(history))
+  claim keeps_edited(tree, old tree, session, (old progress).pending(history), history)
   claim progress.remembers(history, result)
 
   conflicts = reverse_all(edit tree, session, progress.pending(history))

@@ -58,6 +58,29 @@ pub spec fn keeps_filed_away(
   }
 }
 
+// The same for each that another has edited, unless the session has written over another's work in
+// it. `history` also has the changes that earlier undos have reversed.
+pub spec fn keeps_edited(
+  tree: Tree,
+  before: Tree,
+  session: SessionId,
+  changes: [Change],
+  history: [Change],
+) -> Bool {
+  every id, file in before.contents {
+    if creates(changes, id) and file.has_others_bytes(session) {
+      tree.contents.get(id) == file
+        or any change in history { change.node == id and writes_over_others(change, session) }
+    }
+  }
+}
+
+spec fn writes_over_others(change: Change, session: SessionId) -> Bool {
+  change.effect is :wrote(displaced) and any extent in displaced {
+    extent.cell.stamp is some(stamp) and stamp.session != session
+  }
+}
+
 // Whether the session created a node, and another has moved it. Then it has that one's name for it,
 // unless the session has moved or removed it since.
 spec fn is_filed_away(tree: Tree, session: SessionId, changes: [Change], id: NodeId) -> Bool {
