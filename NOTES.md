@@ -6,7 +6,7 @@ None.
 ## Rules that must always hold
 1. Undo never alters a byte that another session wrote later, even if they wrote the same value.
 2. Undo never takes over a name that is now in use, and never moves or removes what another session named later.
-3. Every change is either reversed or listed as a conflict, and what nobody has touched since is restored, unless rule 8 keeps it.
+3. Every change is either reversed or listed as a conflict, and what nobody has touched since is restored, unless the session created the file and someone else has moved or edited it.
 4. A session whose history has partly expired is reported as incomplete.
 5. Undo reads only its own session's history.
 6. The history stays within its limit.
@@ -21,15 +21,19 @@ None.
 15. If setting the limit fails or is interrupted, the volume has either the old limit or the new one, and still opens.
 16. Without `--partial`, an undo that reports INCOMPLETE changes nothing.
 17. Without `--expire`, setting the limit never expires a change.
+18. Undo leaves alone the bytes of a file that the session created and someone else has edited, unless the session has written over another's work in it, or its creation has expired.
 
 ## Other rules
 Bytes
-- In a file that two sessions wrote, undo restores every byte that nobody else wrote, and lists the rest. The result can be a mix.
+- In an older file that two sessions wrote, undo restores every byte that nobody else wrote, and lists the rest. The result can be a mix.
 - Replacing or truncating a file counts as touching everything after its new end, up to the largest size that it has had. So undo never attaches an old tail to a file that someone has since rewritten.
 - The bytes that a write skips over read as zeros, and don't count as written.
 - Bytes that the session appended stay, as a conflict, if another session's bytes follow them. Those after the other session's last byte are removed.
 - If one session truncates a file and another then appends, undoing the first puts the old tail after the appended bytes, and both stay in conflict. To get out of it, have a third session truncate the file at the end of the append, and undo the second session, the first and the third. Undoing the later session first restores everything.
 - If the session created a file and another has moved it, all of the session's writes to it stay, even those after the move. Each is a conflict with the same reason as the creation, until the move is undone. Moving a folder above it doesn't count.
+- The same goes if another has written to it or truncated it, until that's undone. But if nobody else has moved it, the session's first write over bytes that another had touched is reversed as in an older file, and so are its later ones, even those after an undo. Appending where another had cut bytes off is such a write, and removing the file isn't.
+- A write that stays for one of those reasons counts as another session's, if its bytes follow some that the session appended later.
+- A write or a truncation that touches no byte isn't recorded, so it isn't an edit.
 - A write to a file that has been removed is a conflict until the file is back.
 
 Names

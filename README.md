@@ -45,6 +45,8 @@ merge: undone with conflicts: 2 reversed, 1 in conflict, 0 expired
 Lunch order
 ```
 
+If the session created a file, and someone else has since moved it, written to it or truncated it, the session's writes to it stay, and are listed. But if the session then wrote over their edit, that write and its later ones are reversed, unless someone else has moved the file.
+
 ## Saving the originals
 The trip form is still a mix of the original and the secretary's edit. `--originals` does the same undo, and then saves a copy of each such file in a new folder, as the work of another session:
 
@@ -104,14 +106,14 @@ If the records that are due to expire are damaged, the change goes ahead with a 
 - A file that two sessions wrote can end up as a mix of both, which its application may not open. `undo --dry-run` names those files first.
 - A large `cat` holds off writers until its output has been read. So a pipeline that changes the volume while it's still reading from `cat` waits forever.
 - A very large removal is best made under a session name of its own, since that session's earlier changes expire with it.
-- A new file that another session has moved is only safe from undo while its creation is in the history. After that, the writes that are left are reversed as in any older file. For the same reason, a file whose creation has expired may get a copy.
+- A new file that another session has moved or edited is only safe from undo while its creation is in the history. After that, the writes that are left are reversed as in any older file. For the same reason, a file whose creation has expired may get a copy.
 - A write that was recorded before undofs had `--originals` only tells the file's length if it ran past the end, from inside the file or from offset 0. If a first change doesn't tell, the copy is never called exact. It ends at the last byte that can be found for it, short of any that the change found to be past the end.
 - An undofs from before `--originals` takes this version's records for damage, including those that `limit` has written again.
 
 ## How it works
 - Every byte range and directory entry carries the stamp of the change that last touched it (src/content.stet, src/tree.stet). If the stamp is still the session's, nobody has touched it since, so undo needs nobody else's history.
 - Writes go to new blocks (src/image.stet). The history keeps the displaced ones in use, in records that each link to their session's previous one (src/history.stet).
-- Undo follows that chain and puts back extents and entries, without copying any file's data (src/undo.stet). A change that's blocked is tried again as soon as its name or folder is available (src/waiting.stet).
+- Undo follows that chain and puts back extents and entries, without copying any file's data (src/undo.stet). It skips the new files that others have moved or edited (src/undo_adopted.stet). A change that's blocked is tried again as soon as its name or folder is available (src/waiting.stet).
 - A copy of an original is an extent map that's pieced together from the same chain (src/rescue.stet, src/original.stet). It shares blocks with the history and the file, so no data is copied.
 
 Undoing 2,700 changes to 900 forms took 5 ms, and 300,000 changes to 100,000 forms took 0.4 s. An undo that saved 100,000 originals took 0.7 s. A limit that the history doesn't fit in reads all of its records, which took 19 s for 16 million changes. Every command loads the whole catalog of files, which costs about 0.1 s at that larger size.
@@ -122,16 +124,17 @@ The proofs are about a volume in memory, in calls that succeed. The main claims 
 A *stamp* is the label on a byte or a name that says which session's change last touched it. What's said of undo covers only the changes that haven't expired.
 
 ### Proved
-Other sessions' work (rules 1, 2 and 8 in NOTES.md)
+Other sessions' work (rules 1, 2, 8 and 18 in NOTES.md)
 - A write, truncation, creation or move gives a new stamp of the named session to every byte and name that it touches, even if a byte's value stays the same. Apart from what an action removes, it changes no others.
 - The action's records hold the bytes, entries and files that it displaced, with their stamps. A write's record has the size that the file had.
 - Undo leaves alone each byte whose stamp is another session's: it stays in its file, at its offset, and refers to the same stored data. If the session wrote a byte both before and after another session did, undo goes back only as far as the other session's value.
 - Undo leaves alone each directory entry whose stamp is another session's, and no name is ever given to two files.
 - If the session created a file and another has moved it, undo leaves all of its bytes alone and lists every write to it, provided that the creation hasn't expired.
+- So it does if another has written to the file or truncated it, unless the session has written over or cut off another's bytes in it. Then the writes before that one are still listed, and only the rest are reversed.
 
 Reversed or listed (rule 3)
 - Each byte of each write is among the conflicts, or is back to what it was before that write or an earlier one of the session's. So is each creation, move and removal. A file that nothing would be left in may be gone instead.
-- Each byte that nobody has touched since is restored, unless it was appended and other bytes follow it, its file is still removed, or it's in a new file that another session has moved.
+- Each byte that nobody has touched since is restored, unless it was appended and other bytes follow it, its file is still removed, or its write is one of those that stay in a new file.
 - Each name that nobody has touched since is restored, unless something is still in the way when undo ends: the old name is in use, or its folder is gone or is inside the thing to be moved.
 - A file or folder that the session created may stay if it holds anything, and such a file may keep its present name. If the session also removed it and undo doesn't bring it back, its creation may be listed.
 - A restored file or folder is in its old folder, under its old name, if that folder was there when undo began and isn't one that the session created. Otherwise where it goes is only tested, even if undo brings the folder back.
@@ -183,6 +186,6 @@ Most of these are compared with a model that keeps every version of every byte a
 
 ### Checked at run time
 - The checksum of every block that's read, and that each record in a chain has the stamp that was expected.
-- That a file that undo is to bring back isn't in the tree already, that the creation of a file that another session has moved is listed, and that the ranges left by an earlier undo are in order. Otherwise it panics before anything is saved.
+- That a file that undo is to bring back isn't in the tree already, that the creation of a file that another session has moved or edited is listed, and that the ranges left by an earlier undo are in order. Otherwise it panics before anything is saved.
 
 An image that's been forged with valid checksums may make the program panic.

@@ -31,6 +31,11 @@ pub fn Source.or_zeros(self) -> Source {
 // What's known about a byte. It has no stamp if no change has touched it.
 pub data Cell { stamp: Stamp?, source: Source }
 
+// Whether a session other than this one was the last to touch the byte.
+pub fn Cell.is_others(self, session: SessionId) -> Bool {
+  @stamp is some(stamp) and stamp.session != session
+}
+
 pub const untouched = Cell { stamp: none, source: :absent }
 
 pub data Extent { range: Range, cell: Cell }
@@ -138,6 +143,14 @@ pub spec fn Content.has_others_bytes(self, session: SessionId) -> Bool {
   any offset: Size {
     @cell_at(offset).stamp is some(stamp) and stamp.session != session
   }
+}
+
+// Whether a session other than this one was the last to touch any byte, or to cut it off.
+pub fn Content.is_shared(self, session: SessionId) -> Bool {
+  claim result == @has_others_bytes(session)
+
+  prove every index, end in @ends { @cell_at(end - 1) == @cells[index] }
+  @cells.any(cell => cell.is_others(session))
 }
 
 pub fn Content.size(self) -> Size {

@@ -141,13 +141,14 @@ test "a dry run, the undo and a repeat all list the same conflicts" with scenari
 
 test "the other kinds of conflict are explained" with scenarios {
   with_forms(() => {
-    ok("run -s job", "# A comment\nwrite letter Dear\nwrite forms/lunch X")
-    ok("run -s ann", "append letter !\nrm forms/lunch")
+    ok("run -s job", "# A comment\nwrite letter Dear\nwrite forms/lunch X\nappend forms/trip ?")
+    ok("run -s ann", "append letter !\nrm forms/lunch\nappend forms/trip !")
     expect run_command("v undo job").stdout == """
+      conflict #4 write forms/trip, bytes 11-11: another session's bytes follow these
       conflict #3 write forms/lunch, bytes 0-4: it has been removed
-      conflict #2 write letter, bytes 0-3: another session's bytes follow these
+      conflict #2 write letter, bytes 0-3: another session has written to it
       conflict #1 create letter: another session has written to it
-      job: undone with conflicts: 0 reversed, 3 in conflict, 0 expired
+      job: undone with conflicts: 0 reversed, 4 in conflict, 0 expired
 
       """
   })
@@ -437,7 +438,7 @@ test "undo saves the originals that it can't put back, even after an earlier und
       conflict #6 write forms/fees, bytes 5-6: changed later by sec
       conflict #5 move tmp (now forms/lunch): another session has written to it
       conflict #4 remove forms/lunch: the name is in use
-      conflict #3 write tmp (now forms/lunch), bytes 0-8: another session's bytes follow these
+      conflict #3 write tmp (now forms/lunch), bytes 0-8: another session has written to it
       conflict #2 create tmp (now forms/lunch): another session has written to it
       conflict #1 write forms/trip, bytes 0-12: changed later by sec
       job: undone with conflicts: 1 reversed, 6 in conflict, 0 expired

@@ -1,6 +1,6 @@
 // Reverses a session's changes, and remembers what's left, so that undo can be run again once a
 // conflict has been cleared.
-part undo_rules
+part undo_adopted, undo_rules
 
 import ./change { Change, are_newest_first }
 import ./conflict { Conflict, Reason, keep_listing, lists, lists_byte }
@@ -25,40 +25,47 @@ pub fn undo(
   proved require are_newest_first(history)
 
   claim tree.keeps_others_work(old tree, session)
-  claim is_complete(tree, old tree, session, (old progress).pending(history), result)
+  claim is_complete(tree, old tree, session, (old progress).pending(history), history, result)
   claim keeps_filed_away(tree, old tree, session, (old progress).pending(history))
   claim keeps_edited(tree, old tree, session, (old progress).pending(history), history)
   claim progress.remembers(history, result)
 
-  conflicts = reverse_all(edit tree, session, progress.pending(history))
+  conflicts = reverse_all(edit tree, session, progress.pending(history), history)
   if history.first() is some(newest) { progress.tried = newest.stamp.number }
   progress.unresolved = ranges_by_change(conflicts)
   conflicts
 }
 
-fn reverse_all(edit tree: Tree, session: SessionId, changes: [Change]) -> List<Conflict> {
+fn reverse_all(
+  edit tree: Tree,
+  session: SessionId,
+  changes: [Change],
+  history: [Change],
+) -> List<Conflict> {
   proved require undo_names.are_by(changes, session) and are_newest_first(changes)
 
   claim tree.keeps_others_work(old tree, session)
-  claim is_complete(tree, old tree, session, changes, result)
+  claim is_complete(tree, old tree, session, changes, history, result)
   claim keeps_filed_away(tree, old tree, session, changes)
+  claim keeps_edited(tree, old tree, session, changes, history)
 
   var removed = undo_names.removed_by(changes)
   spec were_removed = removed
 
   // Bytes go first, since a new file can only be removed once it's empty again.
   writes = writes_by_file(changes)
-  filed_away = find_filed_away(tree, session, changes)
-  by_file = rewind_files(edit tree, edit removed, session, writes, filed_away)
+  adopted = find_adopted(tree, removed, session, changes, history)
+  by_file = rewind_files(edit tree, edit removed, session, writes, adopted)
   spec middle = tree
   spec still_removed = removed
   prove every id: NodeId {
     now = content_of(middle, still_removed, id)
     was = content_of(old tree, were_removed, id)
-    if filed_away.has(id) {
+    due = count_due(adopted, id, writes_to(changes, id))
+    if due == 0 {
       now == was
     } else {
-      has_rewound(now, was, session, writes_to(changes, id), by_file.get(id) else [])
+      has_rewound(now, was, session, writes_to(changes, id)[..due], by_file.get(id) else [])
     }
   }
 
@@ -69,25 +76,37 @@ fn reverse_all(edit tree: Tree, session: SessionId, changes: [Change]) -> List<C
   }
 
   prove keeps_filed_away(tree, old tree, session, changes)
+  prove every id, file in (old tree).contents {
+    if creates(changes, id) and file.has_others_bytes(session) {
+      count_due(adopted, id, writes_to(changes, id)) == 0
+        or has_written_over_others(history, session, id, writes_to(changes, id)[0].number)
+    }
+  }
+
+  prove keeps_edited(tree, old tree, session, changes, history)
   spec for_names = conflicts
   for id, to_file in writes {
     invariant for_names.is_prefix_of(conflicts)
     invariant every done, its_writes in writes {
       _rest.has(done)
-        or if filed_away.has(done) or removed.has(done) {
-          are_all_listed(its_writes, conflicts)
-        } else {
-          keep_listing(conflicts, by_file.get(done) else [])
-        }
+        or (are_all_listed(its_writes[count_due(adopted, done, its_writes)..], conflicts)
+          and if removed.has(done) {
+            are_all_listed(its_writes[..count_due(adopted, done, its_writes)], conflicts)
+          } else {
+            keep_listing(conflicts, by_file.get(done) else [])
+          })
     }
 
-    if filed_away.get(id) is some(creation) {
-      reason = reasons.get(creation) else panic("another session's move keeps a creation listed")
-      conflicts.append(list_all(to_file, reason))
-    } else if removed.has(id) {
+    due = count_due(adopted, id, to_file)
+    if due < to_file.size {
+      reason = reasons.get(adopted[id].creation) else panic("an adopted file's creation is listed")
+      conflicts.append(list_all(to_file[due..], reason))
+    }
+
+    if removed.has(id) {
       // What was restored in a file that couldn't be brought back doesn't count.
-      conflicts.append(list_all(to_file, :gone))
-    } else {
+      conflicts.append(list_all(to_file[..due], :gone))
+    } else if due > 0 {
       conflicts.append(by_file[id])
     }
   }
@@ -102,11 +121,14 @@ fn reverse_all(edit tree: Tree, session: SessionId, changes: [Change]) -> List<C
   prove undo_names.are_reversed_or_listed(tree, old tree, changes, conflicts)
   prove undo_names.are_rewound(tree, old tree, changes)
   prove every id: NodeId {
-    if filed_away.has(id) or removed.has(id) {
-      are_all_listed(writes_to(changes, id), conflicts)
-    } else {
-      keep_listing(conflicts, by_file.get(id) else [])
-    }
+    its_writes = writes_to(changes, id)
+    due = count_due(adopted, id, its_writes)
+    are_all_listed(its_writes[due..], conflicts)
+      and if removed.has(id) {
+        are_all_listed(its_writes[..due], conflicts)
+      } else {
+        keep_listing(conflicts, by_file.get(id) else [])
+      }
   }
 
   conflicts
@@ -160,51 +182,27 @@ fn writes_by_file(changes: [Change]) -> Map<NodeId, List<Write>> {
   writes
 }
 
-// The nodes that the session created and another has moved, each with the number of its creation.
-type FiledAway = Map<NodeId, u32>
-
-fn find_filed_away(tree: Tree, session: SessionId, changes: [Change]) -> FiledAway {
-  claim every id: NodeId { result.has(id) == is_filed_away(tree, session, changes, id) }
-
-  var created: FiledAway = Map(), named_by_others = Set<NodeId>()
-  for index, change in changes {
-    invariant every id: NodeId { created.has(id) == creates(changes[..index], id) }
-    invariant every id: NodeId {
-      named_by_others.has(id) == displaces_others_name(changes[..index], session, id)
-    }
-
-    match change.effect {
-      :created => created[change.node] = change.stamp.number
-      :moved(entry) | :removed(Node { entry, .. }) => if entry.stamp.session != session {
-        named_by_others.add(change.node)
-      }
-      :wrote(_) => {}
-    }
-  }
-
-  created.retain(
-    (id, _) => named_by_others.has(id)
-      or (tree.entries.get(id) is some(entry) and entry.stamp.session != session)
-  )
-  created
-}
-
-// Returns each file's conflicts. It skips those that have been filed away, since whoever moved one
-// wants what's in it.
+// Reverses the writes that are due, and returns each file's conflicts.
 fn rewind_files(
   edit tree: Tree,
   edit removed: Removed,
   session: SessionId,
   writes: Map<NodeId, List<Write>>,
-  filed_away: FiledAway,
+  adopted: Adopted,
 ) -> Map<NodeId, List<Conflict>> {
   claim tree.keeps_others_work(old tree, session)
     and keeps_names(tree, removed, old tree, old removed)
   claim every id: NodeId {
     now = content_of(tree, removed, id)
     was = content_of(old tree, old removed, id)
-    if writes.get(id) is some(to_file) and not filed_away.has(id) {
-      has_rewound(now, was, session, to_file, result.get(id) else [])
+    if writes.get(id) is some(to_file) and count_due(adopted, id, to_file) > 0 {
+      has_rewound(
+        now,
+        was,
+        session,
+        to_file[..count_due(adopted, id, to_file)],
+        result.get(id) else [],
+      )
     } else {
       now == was and not result.has(id)
     }
@@ -217,15 +215,25 @@ fn rewind_files(
     invariant every other: NodeId {
       now = content_of(tree, removed, other)
       was = content_of(old tree, old removed, other)
-      if writes.get(other) is some(done) and not _rest.has(other) and not filed_away.has(other) {
-        has_rewound(now, was, session, done, by_file.get(other) else [])
+      if writes.get(other) is some(done)
+          and not _rest.has(other)
+          and count_due(adopted, other, done) > 0 {
+        has_rewound(
+          now,
+          was,
+          session,
+          done[..count_due(adopted, other, done)],
+          by_file.get(other) else [],
+        )
       } else {
         now == was and not by_file.has(other)
       }
     }
 
-    if filed_away.has(id) { continue }
-    by_file[id] = rewind_file(edit tree, edit removed, id, session, to_file)
+    due = count_due(adopted, id, to_file)
+    if due > 0 {
+      by_file[id] = rewind_file(edit tree, edit removed, id, session, to_file[..due])
+    }
   }
 
   by_file

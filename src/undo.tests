@@ -76,6 +76,47 @@ test "a file that's been filed away keeps its bytes, though the session then mov
   expect office.state() == "keep=Dear Ann notes=mine"
 }
 
+test "what the session wrote over someone's edit to its new file is reversed, unless they moved it" {
+  var office = Office()
+  office.write(job, "a", "job1")
+  office.write(secretary, "a", "hers")
+  office.write(job, "a", "garbage longer")
+  if each(false, true) {
+    office.act(helper, :move("a", "b"))
+    expect office.undo(job).map(each => Int(each.number)) == [3, 2, 1]
+    expect office.state() == "b=garbage longer" and office.undo(helper).is_empty()
+  }
+
+  expect office.undo(job).map(each => Int(each.number)) == [2, 1]
+  expect office.state() == "a=hers"
+  for session in [secretary, job] { expect office.undo(session).is_empty() }
+  expect office.state() == ""
+}
+
+test "so are its later writes, even by a second undo, and its earlier ones stay" {
+  var office = Office()
+  office.write(job, "a", "ab")
+  office.write(secretary, "a", "1", :offset(0))
+  office.write(job, "a", "cd", :end_of_file)
+  office.write(job, "a", "X", :offset(0))
+  office.write(job, "a", "YY", :offset(2))
+  office.write(helper, "a", "2", :offset(3))
+  expect office.undo(job).map(each => each.reason)
+    == [:overwritten(helper), :holds_other_work, :holds_other_work, :holds_other_work]
+  expect office.state() == "a=1bc2" and office.undo(helper).is_empty()
+  expect office.undo(job).map(each => Int(each.number)) == [3, 2, 1]
+  expect office.state() == "a=1bcd"
+}
+
+test "an edited new file that the session removed comes back whole" {
+  var office = Office()
+  office.write(job, "a", "Dear Ann")
+  office.write(secretary, "a", "E", :offset(5))
+  office.act(job, :remove("a"))
+  expect office.undo(job).map(each => each.reason) == [:holds_other_work, :holds_other_work]
+  expect office.state() == "a=Dear Enn"
+}
+
 test "writes are still reversed in an older file that's been moved, and in a folder that has" {
   var office = Office([("form", "one"), ("d/", "")])
   for path in ["form", "d/letter"] { office.write(job, path, "XXXX") }

@@ -2,17 +2,19 @@
 part of undo
 
 // Whether each change is reversed or listed, and what nobody has touched since is restored.
+// `changes` are what earlier undos have left of `history`.
 pub spec fn is_complete(
   tree: Tree,
   before: Tree,
   session: SessionId,
   changes: [Change],
+  history: [Change],
   conflicts: [Conflict],
 ) -> Bool {
   undo_names.are_reversed_or_listed(tree, before, changes, conflicts)
     and undo_names.are_rewound(tree, before, changes)
     and every id: NodeId {
-      is_file_complete(tree, before, session, changes, conflicts, id)
+      is_file_complete(tree, before, session, changes, history, conflicts, id)
     }
 }
 
@@ -21,18 +23,19 @@ spec fn is_file_complete(
   before: Tree,
   session: SessionId,
   changes: [Change],
+  history: [Change],
   conflicts: [Conflict],
   id: NodeId,
 ) -> Bool {
   writes = writes_to(changes, id)
   was = before.contents.get(id) else undo_names.removed_node(changes, id)?.content
   start = was else return not tree.contents.has(id) and are_all_listed(writes, conflicts)
-  is_kept = is_filed_away(before, session, changes, id)
-  if is_kept and not are_all_listed(writes, conflicts) { return false }
+  due = writes[..due_count(before, session, changes, history, id)]
+  if not are_all_listed(writes[due.size..], conflicts) { return false }
   if tree.contents.get(id) is some(file) {
-    if is_kept { return file == start }
-    return undo_bytes.is_rewound(file, start, session, writes)
-      and undo_bytes.are_reversed_or_listed(file, writes, conflicts)
+    if due.is_empty() { return file == start }
+    return undo_bytes.is_rewound(file, start, session, due)
+      and undo_bytes.are_reversed_or_listed(file, due, conflicts)
   }
 
   // A file may only be missing if the report says so, or if nothing would be left in it.
@@ -41,7 +44,42 @@ spec fn is_file_complete(
   }
 
   (is_removal_listed and are_all_listed(writes, conflicts))
-    or if is_kept { start.is_blank() } else { leaves_nothing(start, session, writes) }
+    or if due.is_empty() { start.is_blank() } else { leaves_nothing(start, session, due) }
+}
+
+// How many of the session's writes to a file, from the newest, have to be reversed. The rest stay.
+spec fn due_count(
+  tree: Tree,
+  session: SessionId,
+  changes: [Change],
+  history: [Change],
+  id: NodeId,
+) -> Int {
+  writes = writes_to(changes, id)
+  if is_filed_away(tree, session, changes, id) { return 0 }
+  if not is_edited(tree, session, changes, id) { return writes.size }
+  writes.find_where(write => not has_written_over_others(history, session, id, write.number))
+    else writes.size
+}
+
+// Whether the session created a file, and another's bytes are in it or under the session's.
+spec fn is_edited(tree: Tree, session: SessionId, changes: [Change], id: NodeId) -> Bool {
+  content = tree.contents.get(id) else undo_names.removed_node(changes, id)?.content
+  creates(changes, id)
+    and ((content is some(file) and file.has_others_bytes(session))
+      or any change in changes { change.node == id and writes_over_others(change, session) })
+}
+
+// Whether one of the changes up to this one wrote over or cut off another's bytes in the file.
+spec fn has_written_over_others(
+  changes: [Change],
+  session: SessionId,
+  id: NodeId,
+  number: u32,
+) -> Bool {
+  any change in changes {
+    change.node == id and change.stamp.number <= number and writes_over_others(change, session)
+  }
 }
 
 // Whether each file that the session created and another has moved has all the bytes that it had.
@@ -103,6 +141,8 @@ spec fn displaces_others_name(changes: [Change], session: SessionId, id: NodeId)
 }
 
 spec fn writes_to(changes: [Change], id: NodeId) -> [Write] {
+  claim result.size <= changes.size
+
   oldest = changes.last() else return []
   newer = writes_to(changes[..changes.size - 1], id)
   if oldest.node == id and oldest.effect is :wrote(displaced) {

@@ -169,7 +169,14 @@ pub fn Volume.undo(edit self, name: Str) -> Outcome {
   // Each change that earlier undos have left is reversed or listed, and what's listed is left.
   claim if succeeds and @catalog.history.find_session(name) is some(id) {
     pending = (old @catalog.undos.get(id) else Progress {}).pending(result.changes)
-    undo.is_complete(@catalog.tree, old @catalog.tree, id, pending, result.conflicts)
+    undo.is_complete(
+      @catalog.tree,
+      old @catalog.tree,
+      id,
+      pending,
+      result.changes,
+      result.conflicts,
+    )
       and @catalog.undos.get(id) is some(progress)
       and progress.remembers(result.changes, result.conflicts)
   }
