@@ -203,6 +203,19 @@ test "so does one that someone has corrected or truncated, until that's undone" 
   })
 }
 
+test "a file keeps the size that someone gave it, though it ends in a gap that the job filled"
+    with scenarios {
+  with_forms(() => {
+    ok("run -s setup", "write f ab\npatch f 10 END")
+    ok("write f -s job --at 4", "JJ")
+    ok("truncate f 6 -s sec")
+    expect ok("undo job") == "job: undone: 1 reversed, 0 in conflict, 0 expired\n"
+    expect ok("cat f") == "ab\0\0\0\0" and ok("ls").starts_with("6\tf\n")
+    ok("write f -s ann --append", "!")
+    expect ok("cat f") == "ab\0\0\0\0!"
+  })
+}
+
 test "a session is incomplete once any of its history has expired" with scenarios {
   with_forms("10K", () => {
     run_faulty_job()
