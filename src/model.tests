@@ -14,6 +14,10 @@ pub data Item {
   is_folder: Bool,
   names: List<Version<Spot>> = [],
   bytes: List<List<Version<u8>>> = [],
+  // The offsets that undo has turned back into gaps, and that haven't changed since.
+  gaps: Set<Int> = Set(),
+  // A size that a truncation set, and that an undo has kept.
+  kept_size: Int = 0,
 }
 
 // A change, with the path that its item had just before, or was created at. `displaced` has the
@@ -30,6 +34,7 @@ pub data Logged {
   was: Text,
   touched: List<Int>,
   covers_others: Bool,
+  gaps: List<Int>,  // Those of them that were inside the file, with no value.
 }
 
 pub data Model {
@@ -46,7 +51,7 @@ fn Version.is_owed_by(self, session: SessionId) -> Bool { @session == session an
 fn top<T: Copy + Owned>(stack: [Version<T>]) -> T? { (try stack.last()).value }
 
 fn Item.size(self) -> Int {
-  (@bytes.find_last_where(stack => top(stack) is not none) else -1) + 1
+  max((@bytes.find_last_where(stack => top(stack) is not none) else -1) + 1, @kept_size)
 }
 
 // A file's bytes, with a dot for each zero.
@@ -116,9 +121,22 @@ fn Model.record(
   touched =
     List.filled_by(if verb == "remove" { was.size } else { covered.size }, index => at + index)
   covers_others = covered.any(stack => stack.last() is some(last) and last.session != session)
+  gaps = touched.filter(offset => offset < was.size and top(covered[offset - at]) is none)
   number = @counts[session] + 1
   @counts[session] = number
-  @log.push(Logged { session, number, verb, item, path, displaced, was, touched, covers_others })
+  @log.push(Logged {
+    session,
+    number,
+    verb,
+    item,
+    path,
+    displaced,
+    was,
+    touched,
+    covers_others,
+    gaps,
+  })
+
   number
 }
 
@@ -180,7 +198,9 @@ pub fn Model.put(edit self, session: SessionId, id: Int, at: Int, text: Str, cut
   @items[id].bytes.grow_to(end, [])
   path = @path(id) else panic("it exists")
   number = @record(session, "write", id, path, copy @items[id].bytes[at..end], at)
+  if cuts { @items[id].kept_size = 0 }
   for offset in at..end {
+    _ = @items[id].gaps.swap_remove(offset)
     @items[id].bytes[offset].push(Version { session, number, value: text.get(offset - at) })
   }
 }
@@ -284,6 +304,7 @@ pub fn Model.audit_undo(
   staying = @writes_that_stay(session)
   @drop_reversed(session, conflicts)
   for id, item in before.items {
+    @keep_size(item, session, id)
     expect @items[id].versions_from(session, staying) == item.versions_from(session, staying)
   }
 
@@ -335,6 +356,41 @@ fn Model.drop_reversed(edit self, session: SessionId, conflicts: [Conflict]) {
 
   // Nothing is listed twice, or listed after it has been reversed.
   expect listed == conflicts.sum(conflict => conflict.range?.size() else 1)
+}
+
+// A file keeps the size that a truncation gave it, if it was that long without the undone writes.
+fn Model.keep_size(edit self, before: Item, session: SessionId, id: Int) {
+  edit item = @items[id]
+  var size = before.size(), uncovered = copy item.gaps
+  uncovered.retain(at => item.bytes[at] == before.bytes[at])
+  for change in @log.filter(each => each.session == session and each.item == id).reversed() {
+    undone = change.touched.filter(
+      at => before.has_version(at, change) and not item.has_version(at, change)
+    )
+    if undone.any(at => at + 1 >= size) { size = change.was.size }
+    for at in undone {
+      _ = item.gaps.swap_remove(at)
+      if change.gaps.has(at) {
+        item.gaps.add(at)
+        uncovered.add(at)
+      }
+    }
+  }
+
+  item.kept_size = 0
+  last = uncovered.keys().filter(at => item.size() <= at < size and item.is_cut_at(at + 1)).max()
+    else return
+  item.gaps.add(last)
+  item.kept_size = last + 1
+}
+
+fn Item.has_version(self, offset: Int, change: Logged) -> Bool {
+  @bytes[offset].any(each => each.session == change.session and each.number == change.number)
+}
+
+// Whether a change that's still in force cut off this byte, and not the one before it.
+fn Item.is_cut_at(self, offset: Int) -> Bool {
+  @bytes.get(offset)?.last() is some(cut) and cut.value is none and @bytes[offset - 1].last() != cut
 }
 
 // Undo works backward, so reversing an older change never takes the folder or the name that a file

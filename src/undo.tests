@@ -1,5 +1,6 @@
+import random
 import ./change { Action }
-import ./office { Office, helper, job, secretary }
+import ./office { Office, helper, job, secretary, setup }
 
 test "undo finishes the work once a name has been freed" {
   var office = Office([("a", "form")])
@@ -229,4 +230,96 @@ test "so does a swap through the name of a file that has gone back ahead of it" 
   office.act(secretary, :move("b", "aside"))
   expect office.undo(job).is_empty()
   expect office.state() == "aside=one d/ d/x=two e/ e/a/"
+}
+
+test "a gap keeps a file's size even if the session had cut that byte off before the gap was made" {
+  var office = Office([("a", "abcdefg")])
+  office.act(secretary, :truncate("a", 6))
+  office.act(job, :truncate("a", 1))
+  office.write(secretary, "a", "!", :offset(9))
+  office.write(job, "a", "J", :offset(6))
+  office.act(secretary, :truncate("a", 7))
+  expect office.undo(job).is_empty() and office.state() == "a=abcdef."
+}
+
+test "a gap stops counting once the truncation is undone, and appended bytes never count" {
+  var office = Office([("a", "ab")])
+  office.write(helper, "a", "END", :offset(10))
+  office.write(job, "a", "JJ", :offset(4))
+  office.act(secretary, :truncate("a", 6))
+  for (session, state) in [(job, "a=ab...."), (secretary, "a=ab........END"), (helper, "a=ab")] {
+    expect office.undo(session).is_empty() and office.state() == state
+  }
+
+  for _ in 0..2 { office.write(job, "a", "JJJJJJ", :offset(2)) }
+  office.act(secretary, :truncate("a", 6))
+  expect office.undo(job).size == 2 and office.state() == "a=ab"
+}
+
+// Sets the size of the file `a`, or patches or replaces it. The file is often left with gaps.
+data Edit { kind: Kind, start: Size, end: Size }
+type Kind = truncate | patch | replace
+
+fn any_edit(edit rng: random.Rng) -> Edit {
+  start = rng.below(8)
+  Edit {
+    kind: [Kind.truncate, :patch, :patch, :replace][rng.below(4)],
+    start,
+    end: start + 1 + rng.below(2),
+  }
+}
+
+fn Office.make(edit self, session: SessionId, step: Edit) {
+  match step.kind {
+    :truncate => @act(session, :truncate("a", step.end))
+    :patch => @write(session, "a", "x".repeat(step.end - step.start), :offset(step.start))
+    :replace => @write(session, "a", "y".repeat(step.end))
+  }
+}
+
+fn Office.size(self) -> Size { @tree.contents[1].size() }
+
+test "undoing writes inside a file leaves the size that it has without them" (seed: u32) {
+  var rng = random.new(seed)
+  for _ in 0..200 {
+    var office = Office([("a", "ab")])
+    office.write(setup, "a", "END", :offset(10))
+    var without_job = copy office
+    for _ in 0..rng.below(8) {
+      step = any_edit(edit rng)
+      if rng.below(2) == 0 {
+        office.make(secretary, step)
+        without_job.make(secretary, step)
+      } else if step.end <= without_job.size() {
+        office.make(job, step)
+      }
+    }
+
+    // It makes no difference whether later work is undone before the job, or after it.
+    if rng.below(2) == 0 { office.write(helper, "a", "!", :end_of_file) }
+    for session in [[job, helper, job], [helper, job, job]][rng.below(2)] {
+      _ = office.undo(session)
+    }
+
+    expect office.size() == without_job.size()
+  }
+}
+
+test "undoing the latest work gives a file back exactly, whatever was undone before" (seed: u32) {
+  var rng = random.new(seed)
+  for _ in 0..40 {
+    var office = Office([("a", "ab")])
+    for _ in 0..12 {
+      session = [setup, job, secretary][rng.below(3)]
+      if session != setup and rng.below(3) == 0 {
+        _ = office.undo(session)
+      } else {
+        office.make(session, any_edit(edit rng))
+      }
+
+      before = office.state()
+      for _ in 0..rng.below(4) { office.make(helper, any_edit(edit rng)) }
+      expect office.undo(helper).is_empty() and office.state() == before
+    }
+  }
 }
