@@ -1,7 +1,7 @@
 # Notes
 
 ## Open questions
-None.
+- Should a file also keep the size of another session's truncation if the bytes before the cut were appended by the session that's undone? Setup writes `ab`, the job appends six bytes, and the secretary truncates to 6. The same commands without the job give `ab` and four zeros, but rule 3 takes appended bytes off again. For now undo leaves `ab`, as it always has. The size is only kept over a gap that was inside the file.
 
 ## Rules that must always hold
 1. Undo never alters a byte that another session wrote later, even if they wrote the same value.
@@ -28,6 +28,7 @@ Bytes
 - In an older file that two sessions wrote, undo restores every byte that nobody else wrote, and lists the rest. The result can be a mix.
 - Replacing or truncating a file counts as touching everything after its new end, up to the largest size that it has had. So undo never attaches an old tail to a file that someone has since rewritten.
 - The bytes that a write skips over read as zeros, and don't count as written.
+- If the session wrote in a gap, and another then truncated the file within or at the end of those bytes, undo leaves zeros up to that size. They stop counting once the truncation is undone.
 - Bytes that the session appended stay, as a conflict, if another session's bytes follow them. Those after the other session's last byte are removed.
 - If one session truncates a file and another then appends, undoing the first puts the old tail after the appended bytes, and both stay in conflict. To get out of it, have a third session truncate the file at the end of the append, and undo the second session, the first and the third. Undoing the later session first restores everything.
 - If the session created a file and another has moved it, all of the session's writes to it stay, even those after the move. Each is a conflict with the same reason as the creation, until the move is undone. Moving a folder above it doesn't count.

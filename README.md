@@ -108,7 +108,7 @@ If the records that are due to expire are damaged, the change goes ahead with a 
 - A very large removal is best made under a session name of its own, since that session's earlier changes expire with it.
 - A new file that another session has moved or edited is only safe from undo while its creation is in the history. After that, the writes that are left are reversed as in any older file. For the same reason, a file whose creation has expired may get a copy.
 - A write that was recorded before undofs had `--originals` only tells the file's length if it ran past the end, from inside the file or from offset 0. If a first change doesn't tell, the copy is never called exact. It ends at the last byte that can be found for it, short of any that the change found to be past the end.
-- An undofs from before `--originals` takes this version's records for damage, including those that `limit` has written again.
+- An undofs from before `--originals` takes this version's records for damage, including those that `limit` has written again. One from before `--partial` can't read a file whose size undo has kept by ending it with a gap, and takes the volume for damaged.
 
 ## How it works
 - Every byte range and directory entry carries the stamp of the change that last touched it (src/content.stet, src/tree.stet). If the stamp is still the session's, nobody has touched it since, so undo needs nobody else's history.
@@ -172,7 +172,7 @@ Saving (rule 16, and part of rules 7, 13 and 15)
 - Finding a path's file, listing all that's in a folder, and telling whether one folder is inside another. The claims use the program's own code for these.
 - That the printed report and the exit code show what undo found, including which copies are exact, that the conflicts' reasons are true, and that nothing is listed that was reversed.
 - That undo doesn't put anything in a change's way by reversing an older one first, and that it doesn't slow down when many changes wait for each other.
-- That appended bytes do stay if others follow them.
+- That appended bytes do stay if others follow them, and that a file keeps the size that another session's truncation gave it if undo leaves a gap at its end.
 - Which files get a copy, its path and order, the count of lost bytes, and that nothing new is made outside the folder.
 - That a folder that can't be made is refused, and that a copy stays readable once its history has expired.
 - That fair changes are accepted, and that the oldest changes expire first.

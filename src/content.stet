@@ -15,13 +15,17 @@ pub type Source =
   | absent
   // Like absent, but inside the file when it was last displaced, so it's right to restore it there.
   | hole
+  // A hole that undo has left at the end of the file, and that still counts toward its size.
+  | kept_hole
   // Added by growing the file.
   | zeros
   // At `offset + shift` in the image, which stays true if the extent is split.
   | stored(shift: Int)
 
-// A file ends after the last byte that's present.
 pub fn Source.is_present(self) -> Bool { self is :zeros | :stored(_) }
+
+// A file ends after the last byte that counts.
+fn Source.counts(self) -> Bool { @is_present() or self is :kept_hole }
 
 // What a copy has in a byte's place. It reads the same, and is always present.
 pub fn Source.or_zeros(self) -> Source {
@@ -34,6 +38,12 @@ pub data Cell { stamp: Stamp?, source: Source }
 // Whether a session other than this one was the last to touch the byte.
 pub fn Cell.is_others(self, session: SessionId) -> Bool {
   @stamp is some(stamp) and stamp.session != session
+}
+
+// Whether they have the same stamp, and the same data or none.
+pub spec fn Cell.is_like(self, other: Cell) -> Bool {
+  self == other
+    or (@stamp == other.stamp and not @source.is_present() and not other.source.is_present())
 }
 
 pub const untouched = Cell { stamp: none, source: :absent }
@@ -83,13 +93,7 @@ pub spec fn Content.has_extent(self, extent: Extent) -> Bool {
 // It may only call a byte absent if it's past the end, since undo treats that one as appended.
 pub spec fn Content.is_saved_in(self, extent: Extent) -> Bool {
   are_alike = every offset: Size {
-    if extent.range.has(offset) {
-      cell = @cell_at(offset)
-      cell == extent.cell
-        or (cell.stamp == extent.cell.stamp
-          and not cell.source.is_present()
-          and not extent.cell.source.is_present())
-    }
+    if extent.range.has(offset) { @cell_at(offset).is_like(extent.cell) }
   }
 
   are_alike and (extent.cell.source is not :absent or extent.range.start >= @size())
@@ -121,7 +125,7 @@ pub spec fn tile(extents: [Extent], start: Int, end: Int) -> Bool {
 pub spec fn Content.keeps_others_bytes(self, before: Content, session: SessionId) -> Bool {
   every offset: Size {
     if before.cell_at(offset).stamp is some(stamp) and stamp.session != session {
-      @cell_at(offset) == before.cell_at(offset)
+      @cell_at(offset).is_like(before.cell_at(offset))
     }
   }
 }
@@ -154,13 +158,21 @@ pub fn Content.is_shared(self, session: SessionId) -> Bool {
 }
 
 pub fn Content.size(self) -> Size {
+  claim every offset: Size { offset < result or not @cell_at(offset).source.counts() }
+  claim result == 0 or @cell_at(result - 1).source.counts()
+
+  @end_of_last(@cells.size, cell => cell.source.counts())
+}
+
+// The size that the file would have without a kept hole.
+pub fn Content.end_of_data(self) -> Size {
   claim every offset: Size { offset < result or not @cell_at(offset).source.is_present() }
   claim result == 0 or @cell_at(result - 1).source.is_present()
 
   @end_of_last(@cells.size, cell => cell.source.is_present())
 }
 
-// The size that the file would have without the bytes from `limit` on.
+// The end of the last byte before `limit` that's present.
 pub fn Content.end_of_data_before(self, limit: Size) -> Size {
   claim every offset in result..limit { not @cell_at(offset).source.is_present() }
   claim result <= limit and (result == 0 or @cell_at(result - 1).source.is_present())
@@ -243,6 +255,28 @@ pub fn Content.paint_from(edit self, other: Content, range: Range) {
     }
 
     @paint(extent)
+  }
+}
+
+// A truncation doesn't touch the bytes that it keeps, so undo can leave a hole just before its cut.
+// This has the file end at the last such cut up to `limit`, unless its data goes further. The bytes
+// in `holes` count too, since undo uncovered holes there before it went further back.
+pub fn Content.keep_last_hole(edit self, limit: Size, holes: [Range]) {
+  claim every offset: Size { @cell_at(offset).is_like((old self).cell_at(offset)) }
+
+  for edit cell in @cells {
+    if cell.source is :kept_hole { cell.source = :hole }
+  }
+
+  for index in reverse 0..@cells.size {
+    (cell, end) = (@cells[index], @ends[index])
+    if cell.source.is_present() { return }
+    is_before_cut = @cells.get(index + 1)?.stamp is some(cut) and cell.stamp != cut
+    if not is_before_cut or end > limit { continue }
+    if cell.source is :hole or holes.any(hole => hole.start < end <= hole.end) {
+      @cells[index].source = :kept_hole
+      return
+    }
   }
 }
 

@@ -142,7 +142,7 @@ fn displaced_by(change: Change) -> Content {
 
   var found = Content.new()
   for extent in change.displaced_extents() {
-    source = if extent.cell.source is :hole { :zeros } else { extent.cell.source }
+    source = if extent.cell.source is :hole | :kept_hole { :zeros } else { extent.cell.source }
     found.paint(Extent { ..extent, cell: Cell { stamp: change.stamp, source } })
   }
 

@@ -10,7 +10,7 @@ fn Office.original(self, has_expired: Bool = false) -> Text {
       text.push_char(match extent.cell.source {
         :stored(shift) => Char(@disk[offset + shift])
         :zeros => '.'
-        :absent | :hole => '?'
+        :absent | :hole | :kept_hole => '?'
       })
     }
   }

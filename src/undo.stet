@@ -176,7 +176,8 @@ fn writes_by_file(changes: [Change]) -> Map<NodeId, List<Write>> {
   var writes = Map<NodeId, List<Write>>()
   for change in changes {
     :wrote(displaced) = change.effect else continue
-    writes.get_or_insert(change.node, []).push(Write { number: change.stamp.number, displaced })
+    writes.get_or_insert(change.node, [])
+      .push(Write { number: change.stamp.number, displaced, old_size: change.old_size })
   }
 
   writes

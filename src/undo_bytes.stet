@@ -4,7 +4,7 @@ import ./conflict { Conflict, lists_byte }
 import ./content { Cell, Content, Extent, SessionId, Stamp, covers, holds, tile }
 import ./range as ranges { Range }
 
-pub data Write { number: u32, displaced: List<Extent> }
+pub data Write { number: u32, displaced: List<Extent>, old_size: Size? }
 
 // What a byte goes back to: each write, newest first, is taken off it while that write is on top.
 pub spec fn rewound(cell: Cell, offset: Int, session: SessionId, writes: [Write]) -> Cell {
@@ -29,8 +29,10 @@ pub spec fn is_rewound(
   every offset: Size {
     was = before.cell_at(offset)
     due = rewound(was, offset, session, writes)
-    file.cell_at(offset) == due
-      or (file.cell_at(offset) == was and due.source is :absent and offset + 1 < file.size())
+    file.cell_at(offset).is_like(due)
+      or (file.cell_at(offset).is_like(was)
+        and due.source is :absent
+        and offset + 1 < file.end_of_data())
   }
 }
 
@@ -47,7 +49,10 @@ pub spec fn are_reversed_or_listed(file: Content, writes: [Write], conflicts: [C
 
 // Whether one of the writes from `first` on displaced this cell.
 spec fn was_displaced(cell: Cell, offset: Int, writes: [Write], first: Int) -> Bool {
-  any index, write in writes { index >= first and holds(write.displaced, offset, cell) }
+  any index, write in writes {
+    index >= first
+      and any extent in write.displaced { extent.range.has(offset) and cell.is_like(extent.cell) }
+  }
 }
 
 // Parts of writes, each with its write's number.
@@ -66,6 +71,7 @@ pub fn rewind(edit file: Content, session: SessionId, writes: [Write]) -> List<C
 
   before = copy file
   var conflicts = List<Conflict>(), restored: Parts = []
+  var size = file.size(), holes = List<Range>()
   for index, write in writes {
     invariant file.keeps_others_bytes(before, session)
     invariant every offset: Size {
@@ -87,23 +93,32 @@ pub fn rewind(edit file: Content, session: SessionId, writes: [Write]) -> List<C
       write.displaced,
       edit conflicts,
       edit restored,
+      edit holes,
     )
+
+    // If the write reached the end of the file, it decided the size, which goes back too.
+    if restored.last() is some((number, part)) and number == write.number and part.end >= size {
+      size = write.old_size else size
+    }
   }
 
   // This has to wait until now, since an older write may fill the gap that a newer one left.
   kept = refill_gaps(edit file, before)
   list_kept(edit conflicts, restored, kept)
+  file.keep_last_hole(size, holes)
   file.compact()
   conflicts
 }
 
-// Reverses one write. Each of its bytes ends up in `conflicts` or in `restored`.
+// Reverses one write. Each of its bytes ends up in `conflicts` or in `restored`. `holes` gets
+// those that it had found to be holes.
 fn take_off(
   edit file: Content,
   stamp: Stamp,
   displaced: [Extent],
   edit conflicts: List<Conflict>,
   edit restored: Parts,
+  edit holes: List<Range>,
 ) {
   claim every offset: Size {
     file.cell_at(offset) == uncovered((old file).cell_at(offset), offset, stamp, displaced)
@@ -125,7 +140,11 @@ fn take_off(
   claim conflict.keep_listing(conflicts, old conflicts) and (old restored).is_prefix_of(restored)
 
   for extent in displaced {
-    sort_out(restore(edit file, stamp, extent), stamp, edit conflicts, edit restored)
+    found = restore(edit file, stamp, extent)
+    sort_out(found, stamp, edit conflicts, edit restored)
+    if extent.cell.source is :hole {
+      holes.extend(found.filter(each => each.cell.stamp == stamp).map(each => each.range))
+    }
   }
 }
 
@@ -208,7 +227,7 @@ fn refill_gaps(edit file: Content, before: Content) -> List<Range> {
   claim is_refilled(file, old file, before, result) and ranges.ascend(result)
 
   var kept = List<Range>()
-  gaps = file.extents(0, file.size()).filter(extent => extent.cell.source is :absent)
+  gaps = file.extents(0, file.end_of_data()).filter(extent => extent.cell.source is :absent)
   for index, gap in gaps {
     invariant is_refilled(file, old file, before, kept) and ranges.ascend(kept)
     invariant every later in gaps[index..] { ranges.end_by(kept, later.range.start) }
@@ -233,7 +252,7 @@ spec fn is_refilled(file: Content, with_gaps: Content, before: Content, kept: [R
     if ranges.include(kept, offset) {
       file.cell_at(offset) == before.cell_at(offset)
         and with_gaps.cell_at(offset).source is :absent
-        and offset < with_gaps.size()
+        and offset < with_gaps.end_of_data()
     } else {
       file.cell_at(offset) == with_gaps.cell_at(offset)
     }

@@ -5,7 +5,7 @@ import ./office { Office, job, secretary }
 fn rewind_job(edit office: Office) -> List<Conflict> {
   writes = office.recorders[job].changes.reversed().filter_map(change => {
     :wrote(displaced) = change.effect else return none
-    some(Write { number: change.stamp.number, displaced })
+    some(Write { number: change.stamp.number, displaced, old_size: change.old_size })
   })
 
   rewind(edit office.tree.contents[1], job, writes)

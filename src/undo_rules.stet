@@ -146,7 +146,7 @@ spec fn writes_to(changes: [Change], id: NodeId) -> [Write] {
   oldest = changes.last() else return []
   newer = writes_to(changes[..changes.size - 1], id)
   if oldest.node == id and oldest.effect is :wrote(displaced) {
-    newer + [Write { number: oldest.stamp.number, displaced }]
+    newer + [Write { number: oldest.stamp.number, displaced, old_size: oldest.old_size }]
   } else {
     newer
   }
