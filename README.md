@@ -116,7 +116,7 @@ If the records that are due to expire are damaged, the change goes ahead with a 
 - Undo follows that chain and puts back extents and entries, without copying any file's data (src/undo.stet). It skips the new files that others have moved or edited (src/undo_adopted.stet). A change that's blocked is tried again as soon as its name or folder is available (src/waiting.stet).
 - A copy of an original is an extent map that's pieced together from the same chain (src/rescue.stet, src/original.stet). It shares blocks with the history and the file, so no data is copied.
 
-Undoing 2,700 changes to 900 forms took 5 ms, and 300,000 changes to 100,000 forms took 0.4 s. An undo that saved 100,000 originals took 0.7 s. A limit that the history doesn't fit in reads all of its records, which took 19 s for 16 million changes. Every command loads the whole catalog of files, which costs about 0.1 s at that larger size.
+Undoing 2,700 changes to 900 forms took 5 ms, and 300,000 changes to 100,000 forms took 0.4 s. Undoing 100,000 rewrites of one file took 0.1 s and 84 MB. An undo that saved 100,000 originals took 0.7 s. A limit that the history doesn't fit in reads all of its records, which took 19 s for 16 million changes. Every command loads the whole catalog of files, which costs about 0.1 s at that larger size.
 
 ## What's proved, and what's tested
 The proofs are about a volume in memory, in calls that succeed. The main claims are on `Volume.apply`, `Volume.write`, `Volume.undo`, `Volume.save_copies` and `Volume.set_limit` (src/volume.stet) and `plan` (src/rescue.stet), which the commands call. Their terms are defined in src/stamps.stet, src/undo_bytes.stet, src/undo_rules.stet, src/undo_names_rules.stet and src/original.stet.
@@ -171,7 +171,7 @@ Saving (rule 16, and part of rules 7, 13 and 15)
 - That a write puts the right bytes in the file, and that a new or moved file gets the path that was asked for. The proofs cover their stamps and what they displaced.
 - Finding a path's file, listing all that's in a folder, and telling whether one folder is inside another. The claims use the program's own code for these.
 - That the printed report and the exit code show what undo found, including which copies are exact, that the conflicts' reasons are true, and that nothing is listed that was reversed.
-- That undo doesn't put anything in a change's way by reversing an older one first, and that it doesn't slow down when many changes wait for each other.
+- That undo doesn't put anything in a change's way by reversing an older one first, and that it doesn't slow down when many changes wait for each other, or overlap in one file.
 - That appended bytes do stay if others follow them, and that a file keeps the size that another session's truncation gave it if undo leaves a gap at its end.
 - Which files get a copy, its path and order, the count of lost bytes, and that nothing new is made outside the folder.
 - That a folder that can't be made is refused, and that a copy stays readable once its history has expired.

@@ -189,6 +189,8 @@ pub fn Content.reach(self) -> Size {
   @end_of_last(@cells.size, cell => cell.stamp is not none)
 }
 
+pub fn Content.extent_count(self) -> Size { @cells.size }
+
 fn Content.end_of_last(self, among: Size, is_wanted: fn(Cell) -> Bool) -> Size {
   if @cells.first_items(among).find_last_where(is_wanted) is some(index) { @ends[index] } else { 0 }
 }

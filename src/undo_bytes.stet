@@ -62,6 +62,9 @@ spec fn has_part(parts: [(u32, Range)], number: u32, offset: Int) -> Bool {
   any part in parts { part.0 == number and part.1.has(offset) }
 }
 
+// Crossing a seam takes about as long as compacting this many extents.
+const seam_cost = 16
+
 // `writes` are newest first. Restoring a byte restores its stamp, which exposes it to the write
 // before, whether that's in this list or belongs to a session that's undone later.
 pub fn rewind(edit file: Content, session: SessionId, writes: [Write]) -> List<Conflict> {
@@ -71,7 +74,7 @@ pub fn rewind(edit file: Content, session: SessionId, writes: [Write]) -> List<C
 
   before = copy file
   var conflicts = List<Conflict>(), restored: Parts = []
-  var size = file.size(), holes = List<Range>()
+  var size = file.size(), holes = List<Range>(), seams = 0
   for index, write in writes {
     invariant file.keeps_others_bytes(before, session)
     invariant every offset: Size {
@@ -87,6 +90,7 @@ pub fn rewind(edit file: Content, session: SessionId, writes: [Write]) -> List<C
       }
     }
 
+    earlier = restored.size
     take_off(
       edit file,
       Stamp { session, number: write.number },
@@ -99,6 +103,14 @@ pub fn rewind(edit file: Content, session: SessionId, writes: [Write]) -> List<C
     // If the write reached the end of the file, it decided the size, which goes back too.
     if restored.last() is some((number, part)) and number == write.number and part.end >= size {
       size = write.old_size else size
+    }
+
+    // Each write leaves seams in the map, which every older one would have to cross. Joining them
+    // takes a pass over the whole map, so it waits until they've cost about as much as that.
+    seams += max(restored.size - earlier - write.displaced.size, 0)
+    if seams * seam_cost > file.extent_count() {
+      file.compact()
+      seams = 0
     }
   }
 
