@@ -288,6 +288,45 @@ test "an incomplete undo leaves the only copy alone" with scenarios {
   })
 }
 
+test "the guards, an edited new file and a kept size all hold on one small history" with scenarios {
+  scenarios.run(main, autostart: false, () => {
+    ok("format --history 2000")
+    ok("run -s setup", "write f ab\npatch f 10 END\nwrite video Original\n")
+    ok("run -s job", "patch f 4 JJ\nwrite letter 'Dear Ann, see you'\nappend letter ' on 5 May'\n")
+    steps = "truncate f 6\npatch letter 5 E\ntruncate video 0\nwrite video 'Edited film'\n"
+    expect run_command("v run -s sec", input: steps)
+      == CommandResult { stderr: expiry_warning("sec", 3, 3) }
+
+    low = run_command("v limit 64")
+    expect (low.exit_code, low.stdout) == (1, "") and low.stderr.contains("--expire")
+    expect run_command("v undo sec") == CommandResult {
+      exit_code: 4,
+      stdout: "sec: INCOMPLETE: 1 reversed, 0 in conflict, 3 expired\n"
+        + "This was a dry run, so nothing has changed.\n",
+      stderr: partial_hint,
+    }
+
+    stdout = """
+      conflict #4 write letter, bytes 17-25: another session has written to it
+      conflict #3 write letter, bytes 0-16: another session has written to it
+      conflict #2 create letter: another session has written to it
+      reversed #1 write f
+      job: undone with conflicts: 1 reversed, 3 in conflict, 0 expired
+
+      """
+    expect run_command("v undo job -v") == CommandResult { exit_code: 3, stdout }
+    expect ok("ls") == "6\tf\n26\tletter\n11\tvideo\n"
+  })
+}
+
+test "the help gives the options that can lose data" with scenarios {
+  scenarios.run(main, autostart: false, () => {
+    for (command, option) in [("undo", "--partial"), ("limit", "--expire")] {
+      expect ok("--help").contains(option) and ok("{command} --help").contains(option)
+    }
+  })
+}
+
 test "a script that pushes out its own first changes warns once" with scenarios {
   with_forms("10K", () => {
     steps = "write forms/trip {"x".repeat(4096)}\n".repeat(6)
