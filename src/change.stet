@@ -391,7 +391,6 @@ fn Recorder.overwrite(
   }
 
   for index, (range, source) in pieces {
-    invariant index == 0 or pieces[0].0.start < pieces[index - 1].0.end
     invariant every done in 0..index { pieces[done].0.end <= pieces[index - 1].0.end }
     invariant are_painted(file, pieces[..index])
 

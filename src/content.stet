@@ -153,7 +153,6 @@ pub spec fn Content.has_others_bytes(self, session: SessionId) -> Bool {
 pub fn Content.is_shared(self, session: SessionId) -> Bool {
   claim result == @has_others_bytes(session)
 
-  prove every index, end in @ends { @cell_at(end - 1) == @cells[index] }
   @cells.any(cell => cell.is_others(session))
 }
 

@@ -76,7 +76,6 @@ pub fn rewind(edit file: Content, session: SessionId, writes: [Write]) -> List<C
   var conflicts = List<Conflict>(), restored: Parts = []
   var size = file.size(), holes = List<Range>(), seams = 0
   for index, write in writes {
-    invariant file.keeps_others_bytes(before, session)
     invariant every offset: Size {
       file.cell_at(offset) == rewound(before.cell_at(offset), offset, session, writes[..index])
     }
@@ -241,6 +240,7 @@ fn refill_gaps(edit file: Content, before: Content) -> List<Range> {
   var kept = List<Range>()
   gaps = file.extents(0, file.end_of_data()).filter(extent => extent.cell.source is :absent)
   for index, gap in gaps {
+    // The bytes that have been put back so far are just those in `kept`.
     invariant is_refilled(file, old file, before, kept) and ranges.ascend(kept)
     invariant every later in gaps[index..] { ranges.end_by(kept, later.range.start) }
 
