@@ -130,7 +130,7 @@ Other sessions' work (rules 1, 2, 8 and 18 in NOTES.md)
 - Undo leaves alone each byte whose stamp is another session's: it stays in its file, at its offset, and refers to the same stored data. If the session wrote a byte both before and after another session did, undo goes back only as far as the other session's value.
 - Undo leaves alone each directory entry whose stamp is another session's, and no name is ever given to two files.
 - If the session created a file and another has moved it, undo leaves all of its bytes alone and lists every write to it, provided that the creation hasn't expired.
-- So it does if another has written to the file or truncated it, unless the session has written over or cut off another's bytes in it. Then the writes before that one are still listed, and only the rest are reversed.
+- So it does if another's write or truncation has left a stamp in such a new file. But if nobody else has moved it, and the session has written over or cut off another's bytes in it, that write and its later ones are reversed as in an older file. The earlier ones are still listed, and aren't reversed.
 
 Reversed or listed (rule 3)
 - Each byte of each write is among the conflicts, or is back to what it was before that write or an earlier one of the session's. So is each creation, move and removal. A file that nothing would be left in may be gone instead.
@@ -170,7 +170,7 @@ Saving (rule 16, and part of rules 7, 13 and 15)
 - Reading the command line and scripts, including a SIZE.
 - That a write puts the right bytes in the file, and that a new or moved file gets the path that was asked for. The proofs cover their stamps and what they displaced.
 - Finding a path's file, listing all that's in a folder, and telling whether one folder is inside another. The claims use the program's own code for these.
-- That the printed report and the exit code show what undo found, including which copies are exact, that the conflicts' reasons are true, and that nothing is listed that was reversed.
+- That the printed report, the note about `--partial` and the exit code show what undo found, including which copies are exact, that the conflicts' reasons are true, and that nothing is listed that was reversed.
 - That undo doesn't put anything in a change's way by reversing an older one first, and that it doesn't slow down when many changes wait for each other, or overlap in one file.
 - That appended bytes do stay if others follow them, and that a file keeps the size that another session's truncation gave it if undo leaves a gap at its end.
 - Which files get a copy, its path and order, the count of lost bytes, and that nothing new is made outside the folder.
