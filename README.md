@@ -105,10 +105,11 @@ If the records that are due to expire are damaged, the change goes ahead with a 
 - A lower limit frees blocks for reuse, but the image file never shrinks. If a change that's too large has to be taken out, the other records are written again, which can grow the file by their size.
 - A file that two sessions wrote can end up as a mix of both, which its application may not open. `undo --dry-run` names those files first.
 - A large `cat` holds off writers until its output has been read. So a pipeline that changes the volume while it's still reading from `cat` waits forever.
+- Moving a folder doesn't protect the new files in it, and a change that touches no byte isn't recorded.
 - A very large removal is best made under a session name of its own, since that session's earlier changes expire with it.
 - A new file that another session has moved or edited is only safe from undo while its creation is in the history. After that, the writes that are left are reversed as in any older file. For the same reason, a file whose creation has expired may get a copy.
 - A write that was recorded before undofs had `--originals` only tells the file's length if it ran past the end, from inside the file or from offset 0. If a first change doesn't tell, the copy is never called exact. It ends at the last byte that can be found for it, short of any that the change found to be past the end.
-- An undofs from before `--originals` takes this version's records for damage, including those that `limit` has written again. One from before `--partial` can't read a file whose size undo has kept by ending it with a gap, and takes the volume for damaged.
+- An undofs from before `--originals` takes this version's records for damage, including those that `limit` has written again. One from before `--partial` can't read a file whose size undo has kept by ending it with a hole, and takes the volume for damaged.
 
 ## How it works
 - Every byte range and directory entry carries the stamp of the change that last touched it (src/content.stet, src/tree.stet). If the stamp is still the session's, nobody has touched it since, so undo needs nobody else's history.
@@ -124,7 +125,7 @@ The proofs are about a volume in memory, in calls that succeed. The main claims 
 A *stamp* is the label on a byte or a name that says which session's change last touched it. What's said of undo covers only the changes that haven't expired.
 
 ### Proved
-Other sessions' work (rules 1, 2, 8 and 18 in NOTES.md)
+Other sessions' work (rules 1, 2 and 4 in NOTES.md)
 - A write, truncation, creation or move gives a new stamp of the named session to every byte and name that it touches, even if a byte's value stays the same. Apart from what an action removes, it changes no others.
 - The action's records hold the bytes, entries and files that it displaced, with their stamps. A write's record has the size that the file had.
 - Undo leaves alone each byte whose stamp is another session's: it stays in its file, at its offset, and refers to the same stored data. If the session wrote a byte both before and after another session did, undo goes back only as far as the other session's value.
@@ -140,7 +141,7 @@ Reversed or listed (rule 3)
 - A restored file or folder is in its old folder, under its old name, if that folder was there when undo began and isn't one that the session created. Otherwise where it goes is only tested, even if undo brings the folder back.
 - A second undo takes up exactly what the first one listed, and the session's newer changes.
 
-Expiry, reading and space (rules 4 to 6, 9 and 10)
+Expiry, reading and space (rules 6 to 8, and part of rules 5 and 9)
 - Every change adds one to its own session's count, and nothing to another's. The verdict is "incomplete" exactly if undo didn't find every change from the first to that count, and "undone" exactly if it did and there are no conflicts.
 - Undo reads one record from the log for each change that it returns, and all of them are that session's.
 - After each change, the log's records and the held blocks fit in the limit, and so do all the blocks that the history keeps from reuse. Keeping a change holds exactly the blocks of its displaced bytes, and expiring the oldest record lets go of exactly that record's.
@@ -152,14 +153,14 @@ Originals (rule 11, and part of rule 12)
 - Each byte of a copy is what it was before the session first touched it, or else the file's byte now, or else lost. This assumes that the right changes and the right present file were looked up, which is only tested, apart from the first change of an exact copy.
 - Saving the copies makes a file with each one's length and bytes, and changes the name and bytes of nothing that was there.
 
-Setting the limit (rules 6, 14 and 17)
+Setting the limit (rules 7, 9 and 10)
 - Without `--expire`, the history that the limit command saves has every record and block that it had, and nothing more has expired.
 - Afterward the history has the new limit, and fits in it. Every file and name is as it was.
 - The list of each undo's unresolved conflicts is kept. But `--expire` can expire their changes, and then undo can't retry them.
 - No session is added, no session's count changes, and nothing that had expired comes back.
 - If the history already took no more than the new limit, nothing but the limit changes.
 
-Saving (rule 16, and part of rules 7, 13 and 15)
+Saving (part of rules 5 and 13)
 - Opening a volume to change it marks every block that a file or the history uses, and the allocator never returns a marked block. It's only tested that data is written to just the blocks that it returns.
 - The image is locked before it's read. A commit syncs it before it writes a header, and again after each header. It's only tested that all the data is written before the first of those syncs.
 - The undo command never commits with `--dry-run`, or without `--partial` if any of the session's changes have expired. Otherwise it commits once, or else fails. That commit has the undo and all the copies that were planned, and no other change but new folders and copies of the session that `-s` names.
@@ -172,7 +173,7 @@ Saving (rule 16, and part of rules 7, 13 and 15)
 - Finding a path's file, listing all that's in a folder, and telling whether one folder is inside another. The claims use the program's own code for these.
 - That the printed report, the note about `--partial` and the exit code show what undo found, including which copies are exact, that the conflicts' reasons are true, and that nothing is listed that was reversed.
 - That undo doesn't put anything in a change's way by reversing an older one first, and that it doesn't slow down when many changes wait for each other, or overlap in one file.
-- That appended bytes do stay if others follow them, and that a file keeps the size that another session's truncation gave it if undo leaves a gap at its end.
+- That appended bytes do stay if others follow them, and that a file keeps the size that another session's truncation gave it if undo leaves a hole at its end.
 - Which files get a copy, its path and order, the count of lost bytes, and that nothing new is made outside the folder.
 - That a folder that can't be made is refused, and that a copy stays readable once its history has expired.
 - That fair changes are accepted, and that the oldest changes expire first.
