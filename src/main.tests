@@ -319,6 +319,31 @@ test "the guards, an edited new file and a kept size all hold on one small histo
   })
 }
 
+test "--expire and --partial go ahead, and a write over someone's edit to a new file is reversed"
+    with scenarios {
+  scenarios.run(main, autostart: false, () => {
+    expect ok("format") == ""
+    expect ok("run -s setup", "write form Original\nwrite log ab\n") == ""
+    expect ok("run -s job", "write form 'Dear NAME'\nappend log JJJJJJ\nwrite note job1\n") == ""
+    expect ok("run -s sec", "truncate log 6\nwrite note hers\n") == ""
+    expect ok("write note -s job", "garbage longer") == ""
+    expect ok("limit 10000 --expire") == ""
+    stdout = """
+      reversed #5 write note
+      conflict #4 write note, bytes 0-3: another session has written to it
+      conflict #3 create note: another session has written to it
+      conflict #2 write log, bytes 6-7: changed later by sec
+      job: INCOMPLETE: 1 reversed, 3 in conflict, 1 expired
+
+      """
+    expect run_command("v undo job --partial -v") == CommandResult { exit_code: 4, stdout }
+    expect ok("ls") == "9\tform\n2\tlog\n4\tnote\n"
+
+    // The appended bytes have come off, though the log was truncated within them.
+    expect ok("cat log") == "ab" and ok("cat note") == "hers"
+  })
+}
+
 test "the help gives the options that can lose data" with scenarios {
   scenarios.run(main, autostart: false, () => {
     for (command, option) in [("undo", "--partial"), ("limit", "--expire")] {
