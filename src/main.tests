@@ -154,7 +154,7 @@ test "the other kinds of conflict are explained" with scenarios {
   })
 }
 
-test "a new file that someone has filed away keeps its bytes, until that move is undone"
+test "a new file that someone adopts by moving it keeps its bytes, until that move is undone"
     with scenarios {
   with_forms(() => {
     ok("write letter -s job", "Dear Ann")

@@ -314,15 +314,15 @@ pub fn Model.audit_undo(
   for conflict in conflicts { @expect_true_reason(session, conflict, conflicts, staying) }
 }
 
-// The numbers of the session's writes to the files that it created and another has moved or edited.
+// The numbers of the session's writes to the files that it created and another has adopted.
 // In one that nobody else has moved, they end where the session first wrote over another's work.
 fn Model.writes_that_stay(self, session: SessionId) -> List<u32> {
   var numbers = List<u32>()
   for id, item in @items {
-    if not item.is_filed_away(session) and not item.is_edited(session) { continue }
+    if not item.is_adopted_by_move(session) and not item.is_adopted_by_edit(session) { continue }
     for change in @log {
       if change.session != session or change.item != id or change.verb != "write" { continue }
-      if change.covers_others and not item.is_filed_away(session) { break }
+      if change.covers_others and not item.is_adopted_by_move(session) { break }
       numbers.push(change.number)
     }
   }
@@ -417,14 +417,14 @@ fn Item.is_kept_from(self, session: SessionId) -> Bool {
 }
 
 // Whether the session created it, and another has moved it since.
-fn Item.is_filed_away(self, session: SessionId) -> Bool {
+fn Item.is_adopted_by_move(self, session: SessionId) -> Bool {
   @names.first() is some(creation)
     and creation.is_owed_by(session)
     and @names.any(version => version.session != session and version.value is not none)
 }
 
 // Whether the session created it, and another's write or truncation has yet to be undone.
-fn Item.is_edited(self, session: SessionId) -> Bool {
+fn Item.is_adopted_by_edit(self, session: SessionId) -> Bool {
   @names.first() is some(creation)
     and creation.is_owed_by(session)
     and @bytes.any(stack => stack.any(version => version.session != session))

@@ -14,76 +14,78 @@ import ./undo_names { Removed, content_of }
 // those in `unresolved`. For a write, that has the ranges that are left, in ascending order.
 pub data Progress { tried: u32 = 0, unresolved: Map<u32, List<Range>> = Map() }
 
-// `history` is the session's changes, newest first. The conflicts are in the same order.
+// `chain` is the session's changes that haven't expired, newest first. The conflicts are in the
+// same order.
 pub fn undo(
   edit tree: Tree,
   session: SessionId,
-  history: [Change],
+  chain: [Change],
   edit progress: Progress,
 ) -> List<Conflict> {
-  require history.all(change => change.stamp.session == session)
-  proved require are_newest_first(history)
+  require chain.all(change => change.stamp.session == session)
+  proved require are_newest_first(chain)
 
   claim tree.keeps_others_work(old tree, session)
-  claim is_complete(tree, old tree, session, (old progress).pending(history), history, result)
-  claim keeps_filed_away(tree, old tree, session, (old progress).pending(history))
-  claim keeps_edited(tree, old tree, session, (old progress).pending(history), history)
-  claim progress.remembers(history, result)
+  claim is_complete(tree, old tree, session, (old progress).pending(chain), chain, result)
+  claim keeps_adopted_by_move(tree, old tree, session, (old progress).pending(chain))
+  claim keeps_adopted_by_edit(tree, old tree, session, (old progress).pending(chain), chain)
+  claim progress.remembers(chain, result)
 
-  conflicts = reverse_all(edit tree, session, progress.pending(history), history)
-  if history.first() is some(newest) { progress.tried = newest.stamp.number }
+  conflicts = reverse_all(edit tree, session, progress.pending(chain), chain)
+  if chain.first() is some(newest) { progress.tried = newest.stamp.number }
   progress.unresolved = ranges_by_change(conflicts)
   conflicts
 }
 
+// `pending` is what earlier undos have left of `chain`.
 fn reverse_all(
   edit tree: Tree,
   session: SessionId,
-  changes: [Change],
-  history: [Change],
+  pending: [Change],
+  chain: [Change],
 ) -> List<Conflict> {
-  proved require undo_names.are_by(changes, session) and are_newest_first(changes)
+  proved require undo_names.are_by(pending, session) and are_newest_first(pending)
 
   claim tree.keeps_others_work(old tree, session)
-  claim is_complete(tree, old tree, session, changes, history, result)
-  claim keeps_filed_away(tree, old tree, session, changes)
-  claim keeps_edited(tree, old tree, session, changes, history)
+  claim is_complete(tree, old tree, session, pending, chain, result)
+  claim keeps_adopted_by_move(tree, old tree, session, pending)
+  claim keeps_adopted_by_edit(tree, old tree, session, pending, chain)
 
-  var removed = undo_names.removed_by(changes)
+  var removed = undo_names.removed_by(pending)
   spec were_removed = removed
 
   // Bytes go first, since a new file can only be removed once it's empty again.
-  writes = writes_by_file(changes)
-  adopted = find_adopted(tree, removed, session, changes, history)
+  writes = writes_by_file(pending)
+  adopted = find_adopted(tree, removed, session, pending, chain)
   by_file = rewind_files(edit tree, edit removed, session, writes, adopted)
   spec middle = tree
   spec still_removed = removed
   prove every id: NodeId {
     now = content_of(middle, still_removed, id)
     was = content_of(old tree, were_removed, id)
-    due = count_due(adopted, id, writes_to(changes, id))
+    due = count_due(adopted, id, writes_to(pending, id))
     if due == 0 {
       now == was
     } else {
-      has_rewound(now, was, session, writes_to(changes, id)[..due], by_file.get(id) else [])
+      has_rewound(now, was, session, writes_to(pending, id)[..due], by_file.get(id) else [])
     }
   }
 
-  var conflicts = undo_names.rewind(edit tree, edit removed, changes)
+  var conflicts = undo_names.rewind(edit tree, edit removed, pending)
   reasons = Map.of(conflicts, each => (each.number, each.reason))
   prove every id: NodeId {
     if (old tree).contents.has(id) { middle.contents.has(id) and not removed.has(id) }
   }
 
-  prove keeps_filed_away(tree, old tree, session, changes)
+  prove keeps_adopted_by_move(tree, old tree, session, pending)
   prove every id, file in (old tree).contents {
-    if creates(changes, id) and file.has_others_bytes(session) {
-      count_due(adopted, id, writes_to(changes, id)) == 0
-        or has_written_over_others(history, session, id, writes_to(changes, id)[0].number)
+    if creates(pending, id) and file.has_others_bytes(session) {
+      count_due(adopted, id, writes_to(pending, id)) == 0
+        or has_written_over_others(chain, session, id, writes_to(pending, id)[0].number)
     }
   }
 
-  prove keeps_edited(tree, old tree, session, changes, history)
+  prove keeps_adopted_by_edit(tree, old tree, session, pending, chain)
   spec for_names = conflicts
   for id, to_file in writes {
     invariant for_names.is_prefix_of(conflicts)
@@ -118,10 +120,10 @@ fn reverse_all(
     if lists(for_names, number) { lists(conflicts, number) }
   }
 
-  prove undo_names.are_reversed_or_listed(tree, old tree, changes, conflicts)
-  prove undo_names.are_rewound(tree, old tree, changes)
+  prove undo_names.are_reversed_or_listed(tree, old tree, pending, conflicts)
+  prove undo_names.are_rewound(tree, old tree, pending)
   prove every id: NodeId {
-    its_writes = writes_to(changes, id)
+    its_writes = writes_to(pending, id)
     due = count_due(adopted, id, its_writes)
     are_all_listed(its_writes[due..], conflicts)
       and if removed.has(id) {
@@ -134,18 +136,18 @@ fn reverse_all(
   conflicts
 }
 
-// Returns what earlier undos have left of the history.
-pub fn Progress.pending(self, history: [Change]) -> List<Change> {
-  claim if are_newest_first(history) { are_newest_first(result) }
+// Returns what earlier undos have left of the chain.
+pub fn Progress.pending(self, chain: [Change]) -> List<Change> {
+  claim if are_newest_first(chain) { are_newest_first(result) }
   claim every part in result {
-    any change in history { @leaves(change, part) }
+    any change in chain { @leaves(change, part) }
   }
 
-  claim every change in history {
+  claim every change in chain {
     @leaves(change, none) or any part in result { @leaves(change, part) }
   }
 
-  history.filter_map(change => @remainder(change))
+  chain.filter_map(change => @remainder(change))
 }
 
 // Returns the part of a change that hasn't been reversed yet.

@@ -64,7 +64,7 @@ test "someone's edit to a new file comes back under the file's first name, if th
   expect office.state() == "a=form tmp=XX!"
 }
 
-test "a file that's been filed away keeps its bytes, though the session then moves or removes it" {
+test "a file that's adopted by a move keeps its bytes, though the session moves or removes it" {
   var office = Office()
   office.write(job, "letter", "Dear Ann")
   office.act(secretary, :move("letter", "keep"))
@@ -109,7 +109,7 @@ test "so are its later writes, even by a second undo, and its earlier ones stay"
   expect office.state() == "a=1bcd"
 }
 
-test "an edited new file that the session removed comes back whole" {
+test "a file that's adopted by an edit comes back whole, if the session removed it" {
   var office = Office()
   office.write(job, "a", "Dear Ann")
   office.write(secretary, "a", "E", :offset(5))

@@ -19,24 +19,24 @@ fn count_due(adopted: Adopted, id: NodeId, writes: [Write]) -> Size {
   writes.find_where(write => write.number < first) else writes.size
 }
 
-// `changes` are what earlier undos have left of `history`.
+// `pending` is what earlier undos have left of `chain`.
 fn find_adopted(
   tree: Tree,
   removed: Removed,
   session: SessionId,
-  changes: [Change],
-  history: [Change],
+  pending: [Change],
+  chain: [Change],
 ) -> Adopted {
-  proved require every id: NodeId { removed.get(id) == undo_names.removed_node(changes, id) }
+  proved require every id: NodeId { removed.get(id) == undo_names.removed_node(pending, id) }
   claim every id: NodeId {
-    count_due(result, id, writes_to(changes, id)) == due_count(tree, session, changes, history, id)
+    count_due(result, id, writes_to(pending, id)) == due_count(tree, session, pending, chain, id)
   }
 
   var created = Map<NodeId, u32>(), named_by_others = Set<NodeId>()
-  for index, change in changes {
-    invariant every id: NodeId { created.has(id) == creates(changes[..index], id) }
+  for index, change in pending {
+    invariant every id: NodeId { created.has(id) == creates(pending[..index], id) }
     invariant every id: NodeId {
-      named_by_others.has(id) == displaces_others_name(changes[..index], session, id)
+      named_by_others.has(id) == displaces_others_name(pending[..index], session, id)
     }
 
     match change.effect {
@@ -49,16 +49,16 @@ fn find_adopted(
   }
 
   // An earlier undo may have reversed the first overwrite, and left some of a later write.
-  overwrites = first_overwrites(history, session)
-  buried = first_overwrites(changes, session)
+  overwrites = first_overwrites(chain, session)
+  buried = first_overwrites(pending, session)
   var adopted: Adopted = Map()
   for id, creation in created {
     invariant every done: NodeId {
       if _rest.has(done) {
         not adopted.has(done)
-      } else if is_filed_away(tree, session, changes, done) {
+      } else if is_adopted_by_move(tree, session, pending, done) {
         adopted.get(done) is some(adoption) and adoption.overwrite is none
-      } else if is_edited(tree, session, changes, done) {
+      } else if is_adopted_by_edit(tree, session, pending, done) {
         adopted.get(done) is some(adoption) and adoption.overwrite == overwrites.get(done)
       } else {
         not adopted.has(done)

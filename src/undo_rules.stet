@@ -2,19 +2,19 @@
 part of undo
 
 // Whether each change is reversed or listed, and what nobody has touched since is restored.
-// `changes` are what earlier undos have left of `history`.
+// `pending` is what earlier undos have left of `chain`.
 pub spec fn is_complete(
   tree: Tree,
   before: Tree,
   session: SessionId,
-  changes: [Change],
-  history: [Change],
+  pending: [Change],
+  chain: [Change],
   conflicts: [Conflict],
 ) -> Bool {
-  undo_names.are_reversed_or_listed(tree, before, changes, conflicts)
-    and undo_names.are_rewound(tree, before, changes)
+  undo_names.are_reversed_or_listed(tree, before, pending, conflicts)
+    and undo_names.are_rewound(tree, before, pending)
     and every id: NodeId {
-      is_file_complete(tree, before, session, changes, history, conflicts, id)
+      is_file_complete(tree, before, session, pending, chain, conflicts, id)
     }
 }
 
@@ -22,15 +22,15 @@ spec fn is_file_complete(
   tree: Tree,
   before: Tree,
   session: SessionId,
-  changes: [Change],
-  history: [Change],
+  pending: [Change],
+  chain: [Change],
   conflicts: [Conflict],
   id: NodeId,
 ) -> Bool {
-  writes = writes_to(changes, id)
-  was = before.contents.get(id) else undo_names.removed_node(changes, id)?.content
+  writes = writes_to(pending, id)
+  was = before.contents.get(id) else undo_names.removed_node(pending, id)?.content
   start = was else return not tree.contents.has(id) and are_all_listed(writes, conflicts)
-  due = writes[..due_count(before, session, changes, history, id)]
+  due = writes[..due_count(before, session, pending, chain, id)]
   if not are_all_listed(writes[due.size..], conflicts) { return false }
   if tree.contents.get(id) is some(file) {
     if due.is_empty() { return file == start }
@@ -39,7 +39,7 @@ spec fn is_file_complete(
   }
 
   // A file may only be missing if the report says so, or if nothing would be left in it.
-  is_removal_listed = any change in changes {
+  is_removal_listed = any change in pending {
     change.node == id and change.effect is :removed(_) and lists(conflicts, change.stamp.number)
   }
 
@@ -51,23 +51,23 @@ spec fn is_file_complete(
 spec fn due_count(
   tree: Tree,
   session: SessionId,
-  changes: [Change],
-  history: [Change],
+  pending: [Change],
+  chain: [Change],
   id: NodeId,
 ) -> Int {
-  writes = writes_to(changes, id)
-  if is_filed_away(tree, session, changes, id) { return 0 }
-  if not is_edited(tree, session, changes, id) { return writes.size }
-  writes.find_where(write => not has_written_over_others(history, session, id, write.number))
+  writes = writes_to(pending, id)
+  if is_adopted_by_move(tree, session, pending, id) { return 0 }
+  if not is_adopted_by_edit(tree, session, pending, id) { return writes.size }
+  writes.find_where(write => not has_written_over_others(chain, session, id, write.number))
     else writes.size
 }
 
 // Whether the session created a file, and another's bytes are in it or under the session's.
-spec fn is_edited(tree: Tree, session: SessionId, changes: [Change], id: NodeId) -> Bool {
-  content = tree.contents.get(id) else undo_names.removed_node(changes, id)?.content
-  creates(changes, id)
+spec fn is_adopted_by_edit(tree: Tree, session: SessionId, pending: [Change], id: NodeId) -> Bool {
+  content = tree.contents.get(id) else undo_names.removed_node(pending, id)?.content
+  creates(pending, id)
     and ((content is some(file) and file.has_others_bytes(session))
-      or any change in changes { change.node == id and writes_over_others(change, session) })
+      or any change in pending { change.node == id and writes_over_others(change, session) })
 }
 
 // Whether one of the changes up to this one wrote over or cut off another's bytes in the file.
@@ -82,33 +82,33 @@ spec fn has_written_over_others(
   }
 }
 
-// Whether each file that the session created and another has moved has all the bytes that it had.
-pub spec fn keeps_filed_away(
+// Whether each file that another session has adopted by moving it has all the bytes that it had.
+pub spec fn keeps_adopted_by_move(
   tree: Tree,
   before: Tree,
   session: SessionId,
-  changes: [Change],
+  pending: [Change],
 ) -> Bool {
   every id, file in before.contents {
-    if is_filed_away(before, session, changes, id) {
+    if is_adopted_by_move(before, session, pending, id) {
       tree.contents.get(id) == file or (file.is_blank() and not tree.contents.has(id))
     }
   }
 }
 
-// The same for each that another has edited, unless the session has written over another's work in
-// it. `history` also has the changes that earlier undos have reversed.
-pub spec fn keeps_edited(
+// The same for each that's adopted by an edit, unless the session has written over another's work
+// in it. `chain` also has the changes that earlier undos have reversed.
+pub spec fn keeps_adopted_by_edit(
   tree: Tree,
   before: Tree,
   session: SessionId,
-  changes: [Change],
-  history: [Change],
+  pending: [Change],
+  chain: [Change],
 ) -> Bool {
   every id, file in before.contents {
-    if creates(changes, id) and file.has_others_bytes(session) {
+    if creates(pending, id) and file.has_others_bytes(session) {
       tree.contents.get(id) == file
-        or any change in history { change.node == id and writes_over_others(change, session) }
+        or any change in chain { change.node == id and writes_over_others(change, session) }
     }
   }
 }
@@ -121,9 +121,9 @@ spec fn writes_over_others(change: Change, session: SessionId) -> Bool {
 
 // Whether the session created a node, and another has moved it. Then it has that one's name for it,
 // unless the session has moved or removed it since.
-spec fn is_filed_away(tree: Tree, session: SessionId, changes: [Change], id: NodeId) -> Bool {
-  creates(changes, id)
-    and (tree.is_named_by_other(id, session) or displaces_others_name(changes, session, id))
+spec fn is_adopted_by_move(tree: Tree, session: SessionId, pending: [Change], id: NodeId) -> Bool {
+  creates(pending, id)
+    and (tree.is_named_by_other(id, session) or displaces_others_name(pending, session, id))
 }
 
 spec fn creates(changes: [Change], id: NodeId) -> Bool {
@@ -186,8 +186,8 @@ spec fn are_clipped(parts: [Extent], whole: [Extent], left: [Range]) -> Bool {
 }
 
 // Whether what's left for the next undo is just what has been listed.
-pub spec fn Progress.remembers(self, history: [Change], conflicts: [Conflict]) -> Bool {
-  (history.is_empty() or @tried == history[0].stamp.number) and are_grouped(@unresolved, conflicts)
+pub spec fn Progress.remembers(self, chain: [Change], conflicts: [Conflict]) -> Bool {
+  (chain.is_empty() or @tried == chain[0].stamp.number) and are_grouped(@unresolved, conflicts)
 }
 
 spec fn are_grouped(by_change: Map<u32, List<Range>>, conflicts: [Conflict]) -> Bool {

@@ -181,11 +181,11 @@ pub fn Volume.undo(edit self, name: Str) -> Outcome {
       and progress.remembers(result.changes, result.conflicts)
   }
 
-  // A file that the session created and another has moved or edited loses none of its bytes.
+  // A file that the session created and another has adopted loses none of its bytes.
   claim if succeeds and @catalog.history.find_session(name) is some(id) {
     pending = (old @catalog.undos.get(id) else Progress {}).pending(result.changes)
-    undo.keeps_filed_away(@catalog.tree, old @catalog.tree, id, pending)
-      and undo.keeps_edited(@catalog.tree, old @catalog.tree, id, pending, result.changes)
+    undo.keeps_adopted_by_move(@catalog.tree, old @catalog.tree, id, pending)
+      and undo.keeps_adopted_by_edit(@catalog.tree, old @catalog.tree, id, pending, result.changes)
   }
 
   // What's left of other sessions' undos stays as it is.
