@@ -8,15 +8,22 @@ data Adoption {
   // The number of the session's first write over another's work in it, if nobody else has moved it.
   // That write and the later ones are reversed, or the other's work would stay buried.
   overwrite: u32? = none,
+  // The writes that `hold_back` has taken.
+  staying: List<Write> = [],
 }
 
-type Adopted = Map<NodeId, Adoption>
-
-// Returns how many of a file's writes, from the newest, are to be reversed.
-fn count_due(adopted: Adopted, id: NodeId, writes: [Write]) -> Size {
-  adoption = adopted.get(id) else return writes.size
-  first = adoption.overwrite else return 0
+// The position of the newest of the file's writes that stays. The older ones stay too.
+fn Adoption.first_to_stay(self, writes: [Write]) -> Size {
+  first = @overwrite else return 0
   writes.find_where(write => write.number < first) else writes.size
+}
+
+// Takes the writes that stay, and leaves those that are due.
+fn Adoption.hold_back(edit self, edit writes: List<Write>) {
+  first = @first_to_stay(writes)
+
+  // They usually all stay, and then the list needn't be copied.
+  @staying = if first == 0 { writes.take() } else { writes.split_off(first) }
 }
 
 // `pending` is what earlier undos have left of `chain`.
@@ -26,10 +33,13 @@ fn find_adopted(
   session: SessionId,
   pending: [Change],
   chain: [Change],
-) -> Adopted {
+) -> Map<NodeId, Adoption> {
   proved require every id: NodeId { removed.get(id) == undo_names.removed_node(pending, id) }
+  claim every _, adoption in result { adoption.staying.is_empty() }
   claim every id: NodeId {
-    count_due(result, id, writes_to(pending, id)) == due_count(tree, session, pending, chain, id)
+    writes = writes_to(pending, id)
+    due_count(tree, session, pending, chain, id)
+      == if result.get(id) is some(adoption) { adoption.first_to_stay(writes) } else { writes.size }
   }
 
   var created = Map<NodeId, u32>(), named_by_others = Set<NodeId>()
@@ -51,7 +61,7 @@ fn find_adopted(
   // An earlier undo may have reversed the first overwrite, and left some of a later write.
   overwrites = first_overwrites(chain, session)
   buried = first_overwrites(pending, session)
-  var adopted: Adopted = Map()
+  var adopted = Map<NodeId, Adoption>()
   for id, creation in created {
     invariant every done: NodeId {
       if _rest.has(done) {

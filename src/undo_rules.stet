@@ -199,6 +199,23 @@ spec fn are_grouped(by_change: Map<u32, List<Range>>, conflicts: [Conflict]) -> 
 
 // The rest is only for the proof.
 
+proof fn adopted_files_are_kept(
+  tree: Tree,
+  before: Tree,
+  session: SessionId,
+  pending: [Change],
+  chain: [Change],
+) {
+  require every id, file in before.contents {
+    due_count(before, session, pending, chain, id) > 0
+      or tree.contents.get(id) == file
+      or (file.is_blank() and not tree.contents.has(id))
+  }
+
+  claim keeps_adopted_by_move(tree, before, session, pending)
+  claim keeps_adopted_by_edit(tree, before, session, pending, chain)
+}
+
 spec fn has_rewound(
   now: Content?,
   was: Content?,
@@ -210,6 +227,13 @@ spec fn has_rewound(
   now is some(file)
     and undo_bytes.is_rewound(file, start, session, writes)
     and undo_bytes.are_reversed_or_listed(file, writes, conflicts)
+}
+
+// Whether each change and byte that was listed `before` still is.
+spec fn lists_all(conflicts: [Conflict], before: [Conflict]) -> Bool {
+  keep_listing(conflicts, before) and every number: u32 {
+    if lists(before, number) { lists(conflicts, number) }
+  }
 }
 
 spec fn keeps_names(tree: Tree, removed: Removed, before: Tree, were_removed: Removed) -> Bool {
