@@ -203,7 +203,7 @@ test "so does one that someone has corrected or truncated, until that's undone" 
   })
 }
 
-test "a file keeps the size that someone gave it, though it ends in a gap that the job filled"
+test "a file keeps the size that someone gave it, though it ends in a hole that the job filled"
     with scenarios {
   with_forms(() => {
     ok("run -s setup", "write f ab\npatch f 10 END")

@@ -14,8 +14,8 @@ pub data Item {
   is_folder: Bool,
   names: List<Version<Spot>> = [],
   bytes: List<List<Version<u8>>> = [],
-  // The offsets that undo has turned back into gaps, and that haven't changed since.
-  gaps: Set<Int> = Set(),
+  // The offsets that undo has turned back into holes, and that haven't changed since.
+  holes: Set<Int> = Set(),
   // A size that a truncation set, and that an undo has kept.
   kept_size: Int = 0,
 }
@@ -34,7 +34,7 @@ pub data Logged {
   was: Text,
   touched: List<Int>,
   covers_others: Bool,
-  gaps: List<Int>,  // Those of them that were inside the file, with no value.
+  holes: List<Int>,  // Those of them that were inside the file, with no value.
 }
 
 pub data Model {
@@ -121,7 +121,7 @@ fn Model.record(
   touched =
     List.filled_by(if verb == "remove" { was.size } else { covered.size }, index => at + index)
   covers_others = covered.any(stack => stack.last() is some(last) and last.session != session)
-  gaps = touched.filter(offset => offset < was.size and top(covered[offset - at]) is none)
+  holes = touched.filter(offset => offset < was.size and top(covered[offset - at]) is none)
   number = @counts[session] + 1
   @counts[session] = number
   @log.push(Logged {
@@ -134,7 +134,7 @@ fn Model.record(
     was,
     touched,
     covers_others,
-    gaps,
+    holes,
   })
 
   number
@@ -200,7 +200,7 @@ pub fn Model.put(edit self, session: SessionId, id: Int, at: Int, text: Str, cut
   number = @record(session, "write", id, path, copy @items[id].bytes[at..end], at)
   if cuts { @items[id].kept_size = 0 }
   for offset in at..end {
-    _ = @items[id].gaps.swap_remove(offset)
+    _ = @items[id].holes.swap_remove(offset)
     @items[id].bytes[offset].push(Version { session, number, value: text.get(offset - at) })
   }
 }
@@ -361,7 +361,7 @@ fn Model.drop_reversed(edit self, session: SessionId, conflicts: [Conflict]) {
 // A file keeps the size that a truncation gave it, if it was that long without the undone writes.
 fn Model.keep_size(edit self, before: Item, session: SessionId, id: Int) {
   edit item = @items[id]
-  var size = before.size(), uncovered = copy item.gaps
+  var size = before.size(), uncovered = copy item.holes
   uncovered.retain(at => item.bytes[at] == before.bytes[at])
   for change in @log.filter(each => each.session == session and each.item == id).reversed() {
     undone = change.touched.filter(
@@ -369,9 +369,9 @@ fn Model.keep_size(edit self, before: Item, session: SessionId, id: Int) {
     )
     if undone.any(at => at + 1 >= size) { size = change.was.size }
     for at in undone {
-      _ = item.gaps.swap_remove(at)
-      if change.gaps.has(at) {
-        item.gaps.add(at)
+      _ = item.holes.swap_remove(at)
+      if change.holes.has(at) {
+        item.holes.add(at)
         uncovered.add(at)
       }
     }
@@ -380,7 +380,7 @@ fn Model.keep_size(edit self, before: Item, session: SessionId, id: Int) {
   item.kept_size = 0
   last = uncovered.keys().filter(at => item.size() <= at < size and item.is_cut_at(at + 1)).max()
     else return
-  item.gaps.add(last)
+  item.holes.add(last)
   item.kept_size = last + 1
 }
 

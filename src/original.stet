@@ -75,7 +75,7 @@ pub fn piece_together(changes: [Change], now: Content, has_expired: Bool) -> Ori
   }
 
   first = changes[0]
-  content = laid_over(first_displaced(changes), without_gaps(now, first.stamp))
+  content = laid_over(first_displaced(changes), without_holes(now, first.stamp))
   known_size = size_before(first)
 
   // If an older record doesn't tell, the file ends at the last byte that could have been in it.
@@ -137,7 +137,7 @@ fn displaced_by(change: Change) -> Content {
   }
 
   if change.effect is :removed(node) and node.content is some(file) {
-    return without_gaps(file, change.stamp)
+    return without_holes(file, change.stamp)
   }
 
   var found = Content.new()
@@ -149,8 +149,8 @@ fn displaced_by(change: Change) -> Content {
   found
 }
 
-// Stamps each byte of a file, and nothing past its end. Its gaps become zeros, as they aren't lost.
-fn without_gaps(file: Content, stamp: Stamp) -> Content {
+// Stamps each byte of a file, and nothing past its end. Its holes aren't lost, so they're zeros.
+fn without_holes(file: Content, stamp: Stamp) -> Content {
   claim every offset: Size {
     cell = Cell { stamp, source: file.cell_at(offset).source.or_zeros() }
     result.cell_at(offset) == if offset < file.size() { cell } else { untouched }

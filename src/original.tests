@@ -63,7 +63,7 @@ test "a byte that was cut off before the session reached it is lost, whatever is
   expect office.original() == "abc??!"
 }
 
-test "gaps aren't lost, whether they're in the history or in the file" {
+test "holes aren't lost, whether they're in the history or in the file" {
   var office = Office([("a", "ab")])
   office.write(secretary, "a", "c", :offset(5))
   office.write(job, "a", "XX", :offset(1))
@@ -76,7 +76,7 @@ test "gaps aren't lost, whether they're in the history or in the file" {
   expect office.original() == "ab...c"
 }
 
-test "a first change that skips a gap isn't exact, since someone may fill it" {
+test "a first change that skips a hole isn't exact, since someone may fill it" {
   var office = Office([("a", "")])
   office.write(secretary, "a", "ab", :offset(2))
   office.write(job, "a", "XX", :offset(2))

@@ -232,7 +232,7 @@ test "so does a swap through the name of a file that has gone back ahead of it" 
   expect office.state() == "aside=one d/ d/x=two e/ e/a/"
 }
 
-test "a gap keeps a file's size even if the session had cut that byte off before the gap was made" {
+test "a hole keeps a file's size even if the session had cut that byte off before the hole was made" {
   var office = Office([("a", "abcdefg")])
   office.act(secretary, :truncate("a", 6))
   office.act(job, :truncate("a", 1))
@@ -242,7 +242,7 @@ test "a gap keeps a file's size even if the session had cut that byte off before
   expect office.undo(job).is_empty() and office.state() == "a=abcdef."
 }
 
-test "a gap stops counting once the truncation is undone, and appended bytes never count" {
+test "a hole stops counting once the truncation is undone, and appended bytes never count" {
   var office = Office([("a", "ab")])
   office.write(helper, "a", "END", :offset(10))
   office.write(job, "a", "JJ", :offset(4))
@@ -256,7 +256,7 @@ test "a gap stops counting once the truncation is undone, and appended bytes nev
   expect office.undo(job).size == 2 and office.state() == "a=ab"
 }
 
-// Sets the size of the file `a`, or patches or replaces it. The file is often left with gaps.
+// Sets the size of the file `a`, or patches or replaces it. The file is often left with holes.
 data Edit { kind: Kind, start: Size, end: Size }
 type Kind = truncate | patch | replace
 

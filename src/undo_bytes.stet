@@ -113,8 +113,9 @@ pub fn rewind(edit file: Content, session: SessionId, writes: [Write]) -> List<C
     }
   }
 
-  // This has to wait until now, since an older write may fill the gap that a newer one left.
-  kept = refill_gaps(edit file, before)
+  // This has to wait until now, since an older write may restore a byte that a newer one left
+  // absent.
+  kept = keep_followed_appends(edit file, before)
   list_kept(edit conflicts, restored, kept)
   file.keep_last_hole(size, holes)
   file.compact()
@@ -233,21 +234,22 @@ fn restore(edit file: Content, stamp: Stamp, displaced: Extent) -> List<Extent> 
   found
 }
 
-// Puts back appended bytes whose removal has left a gap inside the file, and returns their ranges.
-fn refill_gaps(edit file: Content, before: Content) -> List<Range> {
-  claim is_refilled(file, old file, before, result) and ranges.ascend(result)
+// Puts back the appended bytes that have been taken off though other data follows them, and returns
+// their ranges.
+fn keep_followed_appends(edit file: Content, before: Content) -> List<Range> {
+  claim are_put_back(file, old file, before, result) and ranges.ascend(result)
 
   var kept = List<Range>()
-  gaps = file.extents(0, file.end_of_data()).filter(extent => extent.cell.source is :absent)
-  for index, gap in gaps {
+  missing = file.extents(0, file.end_of_data()).filter(extent => extent.cell.source is :absent)
+  for index, each in missing {
     // The bytes that have been put back so far are just those in `kept`.
-    invariant is_refilled(file, old file, before, kept) and ranges.ascend(kept)
-    invariant every later in gaps[index..] { ranges.end_by(kept, later.range.start) }
+    invariant are_put_back(file, old file, before, kept) and ranges.ascend(kept)
+    invariant every later in missing[index..] { ranges.end_by(kept, later.range.start) }
 
-    extents = before.extents(gap.range.start, gap.range.end)
+    extents = before.extents(each.range.start, each.range.end)
     for at, extent in extents {
-      invariant is_refilled(file, old file, before, kept) and ranges.ascend(kept)
-      invariant ranges.end_by(kept, gap.range.end)
+      invariant are_put_back(file, old file, before, kept) and ranges.ascend(kept)
+      invariant ranges.end_by(kept, each.range.end)
       invariant every later in extents[at..] { ranges.end_by(kept, later.range.start) }
 
       if not extent.cell.source.is_present() { continue }
@@ -259,14 +261,14 @@ fn refill_gaps(edit file: Content, before: Content) -> List<Range> {
   kept
 }
 
-spec fn is_refilled(file: Content, with_gaps: Content, before: Content, kept: [Range]) -> Bool {
+spec fn are_put_back(file: Content, stripped: Content, before: Content, kept: [Range]) -> Bool {
   every offset: Size {
     if ranges.include(kept, offset) {
       file.cell_at(offset) == before.cell_at(offset)
-        and with_gaps.cell_at(offset).source is :absent
-        and offset < with_gaps.end_of_data()
+        and stripped.cell_at(offset).source is :absent
+        and offset < stripped.end_of_data()
     } else {
-      file.cell_at(offset) == with_gaps.cell_at(offset)
+      file.cell_at(offset) == stripped.cell_at(offset)
     }
   }
 }
