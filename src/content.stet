@@ -259,25 +259,12 @@ pub fn Content.paint_from(edit self, other: Content, range: Range) {
   }
 }
 
-// A truncation doesn't touch the bytes that it keeps, so undo can leave a hole just before its cut.
-// This has the file end at the last such cut up to `limit`, unless its data goes further. The bytes
-// in `holes` count too, since undo uncovered holes there before it went further back.
-pub fn Content.keep_last_hole(edit self, limit: Size, holes: [Range]) {
+// Stops any kept hole from counting toward the file's size.
+pub fn Content.end_with_data(edit self) {
   claim every offset: Size { @cell_at(offset).is_like((old self).cell_at(offset)) }
 
   for edit cell in @cells {
     if cell.source is :kept_hole { cell.source = :hole }
-  }
-
-  for index in reverse 0..@cells.size {
-    (cell, end) = (@cells[index], @ends[index])
-    if cell.source.is_present() { return }
-    is_before_cut = @cells.get(index + 1)?.stamp is some(cut) and cell.stamp != cut
-    if not is_before_cut or end > limit { continue }
-    if cell.source is :hole or holes.any(hole => hole.start < end <= hole.end) {
-      @cells[index].source = :kept_hole
-      return
-    }
   }
 }
 

@@ -1,5 +1,7 @@
 // Reverses one session's writes to one file. It only edits the extent map: the displaced bytes are
 // still where they were in the image, so none is read or copied.
+part undo_bytes_size
+
 import ./conflict { Conflict, lists_byte }
 import ./content { Cell, Content, Extent, SessionId, Stamp, covers, holds, tile }
 import ./range as ranges { Range }
@@ -55,15 +57,19 @@ spec fn was_displaced(cell: Cell, offset: Int, writes: [Write], first: Int) -> B
   }
 }
 
-// Parts of writes, each with its write's number.
-type Parts = List<(u32, Range)>
+// Bytes of one write that have gone back to what it displaced, and whether that was a hole.
+data Part { write_index: u32, range: Range, is_hole: Bool }
 
-spec fn has_part(parts: [(u32, Range)], number: u32, offset: Int) -> Bool {
-  any part in parts { part.0 == number and part.1.has(offset) }
+spec fn has_part(parts: [Part], write_index: Int, offset: Int) -> Bool {
+  any part in parts { part.write_index == write_index and part.range.has(offset) }
 }
 
-// Crossing a seam takes about as long as compacting this many extents.
-const seam_cost = 16
+// What came of taking writes off a file. Each of their bytes is in one list or the other.
+data Tally { conflicts: List<Conflict> = [], restored: List<Part> = [] }
+
+spec fn Tally.continues(self, before: Tally) -> Bool {
+  conflict.keep_listing(@conflicts, before.conflicts) and before.restored.is_prefix_of(@restored)
+}
 
 // `writes` are newest first. Restoring a byte restores its stamp, which exposes it to the write
 // before, whether that's in this list or belongs to a session that's undone later.
@@ -73,64 +79,84 @@ pub fn rewind(edit file: Content, session: SessionId, writes: [Write]) -> List<C
   claim are_reversed_or_listed(file, writes, result)
 
   before = copy file
-  var conflicts = List<Conflict>(), restored: Parts = []
-  var size = file.size(), holes = List<Range>(), seams = 0
+  var tally = take_off_all(edit file, session, writes)
+
+  // This has to wait until now, since an older write may restore what a newer one left absent.
+  kept = keep_followed_appends(edit file, before)
+  list_kept(edit tally.conflicts, writes, tally.restored, kept)
+  settle_size(edit file, before.size(), writes, tally.restored)
+  file.compact()
+  tally.conflicts
+}
+
+fn take_off_all(edit file: Content, session: SessionId, writes: [Write]) -> Tally {
+  claim every offset: Size {
+    file.cell_at(offset) == rewound((old file).cell_at(offset), offset, session, writes)
+  }
+
+  claim file.keeps_others_bytes(old file, session)
+  claim result.accounts_for(file, writes, writes.size)
+
+  var tally = Tally {}, seams = Seams {}
   for index, write in writes {
     invariant every offset: Size {
-      file.cell_at(offset) == rewound(before.cell_at(offset), offset, session, writes[..index])
+      file.cell_at(offset) == rewound((old file).cell_at(offset), offset, session, writes[..index])
     }
 
-    invariant every done in 0..index {
-      every offset: Size {
-        not covers(writes[done].displaced, offset)
-          or lists_byte(conflicts, writes[done].number, offset)
-          or (has_part(restored, writes[done].number, offset)
-            and was_displaced(file.cell_at(offset), offset, writes, done))
-      }
-    }
+    invariant tally.accounts_for(file, writes, index)
 
-    earlier = restored.size
+    earlier = tally.restored.size
     take_off(
       edit file,
       Stamp { session, number: write.number },
+      u32(index),
       write.displaced,
-      edit conflicts,
-      edit restored,
-      edit holes,
+      edit tally,
     )
-
-    // If the write reached the end of the file, it decided the size, which goes back too.
-    if restored.last() is some((number, part)) and number == write.number and part.end >= size {
-      size = write.old_size else size
-    }
-
-    // Each write leaves seams in the map, which every older one would have to cross. Joining them
-    // takes a pass over the whole map, so it waits until they've cost about as much as that.
-    seams += max(restored.size - earlier - write.displaced.size, 0)
-    if seams * seam_cost > file.extent_count() {
-      file.compact()
-      seams = 0
-    }
+    seams.add(edit file, max(tally.restored.size - earlier - write.displaced.size, 0))
   }
 
-  // This has to wait until now, since an older write may restore a byte that a newer one left
-  // absent.
-  kept = keep_followed_appends(edit file, before)
-  list_kept(edit conflicts, restored, kept)
-  file.keep_last_hole(size, holes)
-  file.compact()
-  conflicts
+  tally
 }
 
-// Reverses one write. Each of its bytes ends up in `conflicts` or in `restored`. `holes` gets
-// those that it had found to be holes.
+// Whether each byte of the first `count` writes is listed, or has been restored.
+spec fn Tally.accounts_for(self, file: Content, writes: [Write], count: Int) -> Bool {
+  every index, write in writes {
+    every offset: Size {
+      index >= count
+        or not covers(write.displaced, offset)
+        or lists_byte(@conflicts, write.number, offset)
+        or (has_part(@restored, index, offset)
+          and was_displaced(file.cell_at(offset), offset, writes, index))
+    }
+  }
+}
+
+// Taking a write off leaves seams in the file's map, which every older write would have to cross.
+// This counts those that have been left since the map was last compacted.
+data Seams { count: Int = 0 }
+
+// Crossing a seam takes about as long as compacting this many extents.
+const seam_cost = 16
+
+// Compacting takes a pass over the whole map, so it waits until the seams have cost about as much.
+fn Seams.add(edit self, edit file: Content, count: Int) {
+  claim every offset: Size { file.cell_at(offset) == (old file).cell_at(offset) }
+
+  @count += count
+  if @count * seam_cost > file.extent_count() {
+    file.compact()
+    @count = 0
+  }
+}
+
+// Reverses one write, which has this stamp and is at this position in the list.
 fn take_off(
   edit file: Content,
   stamp: Stamp,
+  write_index: u32,
   displaced: [Extent],
-  edit conflicts: List<Conflict>,
-  edit restored: Parts,
-  edit holes: List<Range>,
+  edit tally: Tally,
 ) {
   claim every offset: Size {
     file.cell_at(offset) == uncovered((old file).cell_at(offset), offset, stamp, displaced)
@@ -144,33 +170,30 @@ fn take_off(
 
   claim every offset: Size {
     not covers(displaced, offset)
-      or lists_byte(conflicts, stamp.number, offset)
-      or (has_part(restored, stamp.number, offset)
+      or lists_byte(tally.conflicts, stamp.number, offset)
+      or (has_part(tally.restored, write_index, offset)
         and holds(displaced, offset, file.cell_at(offset)))
   }
 
-  claim conflict.keep_listing(conflicts, old conflicts) and (old restored).is_prefix_of(restored)
+  claim tally.continues(old tally)
 
   for extent in displaced {
     found = restore(edit file, stamp, extent)
-    sort_out(found, stamp, edit conflicts, edit restored)
-    if extent.cell.source is :hole {
-      holes.extend(found.filter(each => each.cell.stamp == stamp).map(each => each.range))
-    }
+    tally.sort_out(found, stamp, write_index, is_hole: extent.cell.source is :hole)
   }
 }
 
 // What `restore` found with the write's stamp has been restored, and the rest is in conflict.
-fn sort_out(found: [Extent], stamp: Stamp, edit conflicts: List<Conflict>, edit restored: Parts) {
-  claim every extent in found { is_sorted_out(extent, stamp, conflicts, restored) }
-  claim conflict.keep_listing(conflicts, old conflicts) and (old restored).is_prefix_of(restored)
+fn Tally.sort_out(edit self, found: [Extent], stamp: Stamp, write_index: u32, is_hole: Bool) {
+  claim every extent in found { @has_sorted_out(extent, stamp, write_index) }
+  claim @continues(old self)
 
   for extent in found {
     latest = extent.cell.stamp else panic("a byte is stamped until its first write is undone")
     if latest == stamp {
-      restored.push((stamp.number, extent.range))
+      @restored.push(Part { write_index, range: extent.range, is_hole })
     } else {
-      conflict.add(edit conflicts, Conflict {
+      conflict.add(edit @conflicts, Conflict {
         number: stamp.number,
         range: extent.range,
         reason: :overwritten(latest.session),
@@ -179,31 +202,33 @@ fn sort_out(found: [Extent], stamp: Stamp, edit conflicts: List<Conflict>, edit 
   }
 }
 
-spec fn is_sorted_out(
-  extent: Extent,
-  stamp: Stamp,
-  conflicts: [Conflict],
-  restored: [(u32, Range)],
-) -> Bool {
+spec fn Tally.has_sorted_out(self, extent: Extent, stamp: Stamp, write_index: u32) -> Bool {
   every offset: Size {
     not extent.range.has(offset)
-      or lists_byte(conflicts, stamp.number, offset)
-      or (extent.cell.stamp == stamp and has_part(restored, stamp.number, offset))
+      or lists_byte(@conflicts, stamp.number, offset)
+      or (extent.cell.stamp == stamp and has_part(@restored, write_index, offset))
   }
 }
 
 // Lists the restored parts that have had to be put back.
-fn list_kept(edit conflicts: List<Conflict>, restored: [(u32, Range)], kept: [Range]) {
+fn list_kept(edit conflicts: List<Conflict>, writes: [Write], restored: [Part], kept: [Range]) {
   proved require ranges.ascend(kept)
   claim conflict.keep_listing(conflicts, old conflicts)
-  claim every number: u32, offset: Size {
-    if has_part(restored, number, offset) and ranges.include(kept, offset) {
-      lists_byte(conflicts, number, offset)
+  claim every index, write in writes {
+    every offset: Size {
+      if has_part(restored, index, offset) and ranges.include(kept, offset) {
+        lists_byte(conflicts, write.number, offset)
+      }
     }
   }
 
-  for (number, range) in restored {
-    conflict.add_each(edit conflicts, number, ranges.clip(kept, range), :other_bytes_follow)
+  for part in restored {
+    conflict.add_each(
+      edit conflicts,
+      writes[part.write_index].number,
+      ranges.clip(kept, part.range),
+      :other_bytes_follow,
+    )
   }
 }
 

@@ -1,0 +1,45 @@
+// Decides where a file ends once writes have been taken off it.
+//
+// That's usually where its data ends. But a truncation doesn't touch the bytes that it keeps, so
+// undo can uncover a hole just before its cut, and then the file keeps the size that it was cut to.
+part of undo_bytes
+
+// `size` is the file's before any of the writes was taken off.
+fn settle_size(edit file: Content, size: Size, writes: [Write], restored: [Part]) {
+  claim every offset: Size { file.cell_at(offset).is_like((old file).cell_at(offset)) }
+
+  file.end_with_data()
+  if last_hole_before_cut(file, size_without(size, writes, restored), restored) is some(hole) {
+    file.paint(Extent { ..hole, cell: Cell { ..hole.cell, source: :kept_hole } })
+  }
+}
+
+// The size that the file would have had without the restored parts. A write that reached the end of
+// the file decided its size, so that goes back too.
+fn size_without(size: Size, writes: [Write], restored: [Part]) -> Size {
+  var earlier = size
+  for part in restored {
+    if part.range.end >= earlier { earlier = writes[part.write_index].old_size else earlier }
+  }
+
+  earlier
+}
+
+// Looks after the file's data, and no further than `limit`. A restored hole counts even if undo
+// then went further back, and found that an older write had cut those bytes off.
+fn last_hole_before_cut(file: Content, limit: Size, restored: [Part]) -> Extent? {
+  claim if result is some(hole) { file.has_extent(hole) and not hole.cell.source.is_present() }
+
+  holes = restored.filter(part => part.is_hole)
+  tail = file.extents(file.end_of_data(), file.reach())
+  for index in reverse 1..tail.size {
+    (last, end) = (tail[index - 1], tail[index - 1].range.end)
+    is_before_cut = tail[index].cell.stamp is some(cut) and last.cell.stamp != cut
+    if not is_before_cut or end > limit { continue }
+    if last.cell.source is :hole or holes.any(hole => hole.range.start < end <= hole.range.end) {
+      return last
+    }
+  }
+
+  none
+}
