@@ -262,6 +262,7 @@ pub fn Content.paint_from(edit self, other: Content, range: Range) {
 // Stops any kept hole from counting toward the file's size.
 pub fn Content.end_with_data(edit self) {
   claim every offset: Size { @cell_at(offset).is_like((old self).cell_at(offset)) }
+  claim every offset: Size { @cell_at(offset).source is not :kept_hole }
 
   for edit cell in @cells {
     if cell.source is :kept_hole { cell.source = :hole }

@@ -29,6 +29,7 @@ pub fn undo(
   claim is_complete(tree, old tree, session, (old progress).pending(chain), chain, result)
   claim keeps_adopted_by_move(tree, old tree, session, (old progress).pending(chain))
   claim keeps_adopted_by_edit(tree, old tree, session, (old progress).pending(chain), chain)
+  claim keeps_zeros_only_to_cuts(tree, old tree, (old progress).pending(chain))
   claim progress.remembers(chain, result)
 
   conflicts = reverse_all(edit tree, session, progress.pending(chain), chain)
@@ -50,6 +51,7 @@ fn reverse_all(
   claim is_complete(tree, old tree, session, pending, chain, result)
   claim keeps_adopted_by_move(tree, old tree, session, pending)
   claim keeps_adopted_by_edit(tree, old tree, session, pending, chain)
+  claim keeps_zeros_only_to_cuts(tree, old tree, pending)
 
   var removed = undo_names.removed_by(pending)
   plan = plan_writes(tree, removed, session, pending, chain)

@@ -77,6 +77,7 @@ pub fn rewind(edit file: Content, session: SessionId, writes: [Write]) -> List<C
   claim file.keeps_others_bytes(old file, session)
   claim is_rewound(file, old file, session, writes)
   claim are_reversed_or_listed(file, writes, result)
+  claim ends_with_data_or_cut(file, old file, writes)
 
   before = copy file
   var tally = take_off_all(edit file, session, writes)

@@ -82,6 +82,15 @@ spec fn has_written_over_others(
   }
 }
 
+// Whether each file is just as it was, or else ends with its data or with zeros up to a cut.
+pub spec fn keeps_zeros_only_to_cuts(tree: Tree, before: Tree, pending: [Change]) -> Bool {
+  every id, file in tree.contents {
+    was = before.contents.get(id) else undo_names.removed_node(pending, id)?.content
+    was is some(start)
+      and (file == start or undo_bytes.ends_with_data_or_cut(file, start, writes_to(pending, id)))
+  }
+}
+
 // Whether each file that another session has adopted by moving it has all the bytes that it had.
 pub spec fn keeps_adopted_by_move(
   tree: Tree,
@@ -227,6 +236,7 @@ spec fn has_rewound(
   now is some(file)
     and undo_bytes.is_rewound(file, start, session, writes)
     and undo_bytes.are_reversed_or_listed(file, writes, conflicts)
+    and undo_bytes.ends_with_data_or_cut(file, start, writes)
 }
 
 // Whether each change and byte that was listed `before` still is.

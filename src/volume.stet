@@ -188,6 +188,12 @@ pub fn Volume.undo(edit self, name: Str) -> Outcome {
       and undo.keeps_adopted_by_edit(@catalog.tree, old @catalog.tree, id, pending, result.changes)
   }
 
+  // It only leaves zeros after a file's data as far as a cut.
+  claim if succeeds and @catalog.history.find_session(name) is some(id) {
+    pending = (old @catalog.undos.get(id) else Progress {}).pending(result.changes)
+    undo.keeps_zeros_only_to_cuts(@catalog.tree, old @catalog.tree, pending)
+  }
+
   // What's left of other sessions' undos stays as it is.
   claim every id: SessionId {
     id == (old @catalog.history).id_of(name)
