@@ -17,6 +17,13 @@ pub data Session {
   newest: Size = 0,  // The position of its latest record, if it has one.
 } where expired <= count
 
+// What expired to make room.
+pub type Expiry =
+  // No more than had to, which may be nothing.
+  | as_needed
+  // Every session's earlier changes, since the records that were due to expire were damaged.
+  | all_for_damage
+
 data Record { previous: Size, change: Change }
 
 Record is Bytes { is_saved = true }
@@ -113,7 +120,7 @@ pub spec fn History.has_taken_limit(self, before: History, limit: Size) -> Bool 
   @limit == limit
     and @fits()
     and @only_expires(before)
-    and (before.space_used() > limit or identical(self, History { ..before, limit }))
+    and (before.space_used() > limit or @has_all_of(before))
 }
 
 pub fn History.find_session(self, name: Str) -> SessionId? {
@@ -142,8 +149,8 @@ pub fn History.resume(edit self, name: Str) -> Stamp {
   Stamp { session, number: @sessions[session].count }
 }
 
-// Returns true if the records that were due to expire were damaged, so that all had to be dropped.
-pub fn History.add(edit self, edit image: Image, take change: Change) -> ignorable Bool {
+// Keeps a change unless it's too large, and expires the oldest ones to make room for it.
+pub fn History.add(edit self, edit image: Image, take change: Change) -> ignorable Expiry {
   proved require change.stamp.number == @count_of(change.stamp.session) + 1
 
   // Each change is counted once, and expiry never lowers a count.
@@ -184,19 +191,19 @@ pub fn History.add(edit self, edit image: Image, take change: Change) -> ignorab
   }
 
   // If it drops the history, every earlier change of every session is counted as expired.
-  claim if succeeds and result { @has_expired_all(old self) }
+  claim if succeeds and result is :all_for_damage { @has_expired_all(old self) }
 
   Stamp { session: id, number } = change.stamp
   record = Record { previous: @sessions[id].newest, change }
   encoded = bytes.encode(record)
-  if space_alone(record.change, encoded.size) > @limit {
+  if is_too_large(record.change, encoded.size, @limit) {
     @sessions[id].count = number
     @sessions[id].expired = number
-    return false
+    return :as_needed
   }
 
   hold(edit @holds, record.change)
-  var is_damaged = false
+  var expiry = Expiry.as_needed
   while not @has_room_for(encoded.size) {
     invariant last hold(_, held) returned _ and held == record.change
     invariant hold.calls.size == 1 + History.start_over.calls.size
@@ -209,22 +216,22 @@ pub fn History.add(edit self, edit image: Image, take change: Change) -> ignorab
 
     @expire_oldest(edit image) catch Damage(_) {
       @start_over(record.change)
-      is_damaged = true
+      expiry = :all_for_damage
     }
   }
 
   @sessions[id].newest = @log.append(edit image, encoded)
   @sessions[id].count = number
-  is_damaged
+  expiry
 }
 
-// Expires changes if they no longer fit. Like `add`, it returns true if damage cost all of them.
-pub fn History.set_limit(edit self, edit image: Image, limit: Size) -> ignorable Bool {
+// Expires changes if they no longer fit.
+pub fn History.set_limit(edit self, edit image: Image, limit: Size) -> ignorable Expiry {
   claim if succeeds { @has_taken_limit(old self, limit) }
-  claim if succeeds and result { @has_expired_all(old self) }
+  claim if succeeds and result is :all_for_damage { @has_expired_all(old self) }
 
   @limit = limit
-  if @space_used() <= limit { return false }
+  if @space_used() <= limit { return :as_needed }
 
   // This reads every record. Damage to one only costs the whole history once it's due to expire.
   @drop_too_large(edit image) catch Damage(_) {}
@@ -233,14 +240,14 @@ pub fn History.set_limit(edit self, edit image: Image, limit: Size) -> ignorable
 
     @expire_oldest(edit image) catch Damage(_) {
       @expire_all()
-      return true
+      return :all_for_damage
     }
   }
 
-  false
+  :as_needed
 }
 
-// Expires each change that wouldn't fit even alone, with its session's earlier ones, so that it
+// Expires each change that's too large, with its session's earlier ones, so that it
 // pushes out nobody else's. The log is then rewritten without the records that have expired.
 fn History.drop_too_large(edit self, edit image: Image) {
   claim @limit == old @limit and @only_expires(old self)
@@ -251,7 +258,7 @@ fn History.drop_too_large(edit self, edit image: Image) {
   @log.each_record(edit image, (edit _image, encoded) => {
     change = decode(encoded).change
     edit session = kept.sessions[change.stamp.session]
-    if space_alone(change, encoded.size) > @limit {
+    if is_too_large(change, encoded.size, @limit) {
       session.expired = max(session.expired, change.stamp.number)
     }
 
@@ -289,15 +296,15 @@ fn History.expire_all(edit self) {
   @holds.clear()
 }
 
-// The space that a history would use if it had only this change.
-fn space_alone(change: Change, record_size: Size) -> Size {
+// Whether a change wouldn't fit even in a history that had nothing else.
+fn is_too_large(change: Change, record_size: Size, limit: Size) -> Bool {
   var held = Set<Size>()
   for extent in change.displaced_extents() {
     blocks = blocks_of(extent.addresses() else continue)
     for block in blocks.start..blocks.end { held.add(block) }
   }
 
-  RecordLog().space_with(record_size) + held.size * block_size
+  RecordLog().space_with(record_size) + held.size * block_size > limit
 }
 
 fn History.has_room_for(self, record_size: Size) -> Bool {

@@ -132,7 +132,7 @@ fn Trial.set_limit(edit self, limit: Size) {
     wanted.retain(each => each.stamp.number > (@too_large.get(each.stamp.session) else 0))
   }
 
-  expect not @history.set_limit(edit @image, limit) and @history.limit == limit
+  expect @history.set_limit(edit @image, limit) == :as_needed and @history.limit == limit
   @fitting = @history.logged(edit @image)
   expect @fitting == wanted.last_items(if has_to_shrink { @fitting.size } else { wanted.size })
   @expect_in_step(@fitting)
@@ -169,7 +169,7 @@ test "a new limit leaves damage alone if it isn't due to expire" {
   _ = history.displace(edit image, "job", 10)
   while history.log.pages.size < 3 { _ = history.displace(edit image, "secretary", 11) }
   Fs.files["v"][history.log.pages[2] * block_size] ^= 1
-  expect not history.set_limit(edit image, history.space_used() - 1)
+  expect history.set_limit(edit image, history.space_used() - 1) == :as_needed
   expect history.sessions.map(session => Int(session.expired)) == [1, 0]
 }
 

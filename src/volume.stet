@@ -125,7 +125,8 @@ pub fn Volume.apply(edit self, session: Str, action: Action) fails Refusal | io.
   for index, change in take recorder.changes {
     invariant @catalog.history.count_of(first.session) == first.number + index
 
-    if @catalog.history.add(edit @image, change) { @has_dropped_history = true }
+    expiry = @catalog.history.add(edit @image, change)
+    if expiry is :all_for_damage { @has_dropped_history = true }
   }
 
   // Every change has gone into the history, even a removal, which leaves no stamp behind.
@@ -153,7 +154,8 @@ pub fn Volume.set_limit(edit self, limit: Size) fails io.Error {
   // No file or name changes, and nor does what's left of any undo.
   claim identical(@catalog, Catalog { ..old @catalog, history: @catalog.history })
 
-  if @catalog.history.set_limit(edit @image, limit) { @has_dropped_history = true }
+  expiry = @catalog.history.set_limit(edit @image, limit)
+  if expiry is :all_for_damage { @has_dropped_history = true }
 }
 
 pub data UnknownSession { name: Text }
