@@ -63,14 +63,14 @@ pub spec fn History.uses(self, block: Size) -> Bool { @log.pages.has(block) or @
 pub fn History.keep_blocks(self, edit image: Image) {
   claim if succeeds {
     every block: Size {
-      image.has_taken(block) == ((old image).has_taken(block) or @uses(block))
+      image.is_in_use(block) == ((old image).is_in_use(block) or @uses(block))
     }
   }
 
   blocks = @log.pages + @holds.keys()
   for index, block in blocks {
     invariant every each: Size {
-      image.has_taken(each) == ((old image).has_taken(each) or blocks[..index].has(each))
+      image.is_in_use(each) == ((old image).is_in_use(each) or blocks[..index].has(each))
     }
 
     image.keep(Range { start: block, end: block + 1 })
@@ -116,7 +116,7 @@ pub spec fn History.has_all_of(self, before: History) -> Bool {
 }
 
 // Whether it has this limit and fits in it, and is otherwise as it was if it already did.
-pub spec fn History.has_taken_limit(self, before: History, limit: Size) -> Bool {
+pub spec fn History.is_limited_to(self, before: History, limit: Size) -> Bool {
   @limit == limit
     and @fits()
     and @only_expires(before)
@@ -227,7 +227,7 @@ pub fn History.add(edit self, edit image: Image, take change: Change) -> ignorab
 
 // Expires changes if they no longer fit.
 pub fn History.set_limit(edit self, edit image: Image, limit: Size) -> ignorable Expiry {
-  claim if succeeds { @has_taken_limit(old self, limit) }
+  claim if succeeds { @is_limited_to(old self, limit) }
   claim if succeeds and result is :all_for_damage { @has_expired_all(old self) }
 
   @limit = limit

@@ -32,12 +32,12 @@ pub type Image {
   last_read: Run = Run {},
 }
 
-pub spec fn Image.has_taken(self, block: Int) -> Bool { @is_taken.get(block) else false }
+pub spec fn Image.is_in_use(self, block: Int) -> Bool { @is_taken.get(block) else false }
 
 // Whether it has taken these blocks since `before`, and has taken or freed no others.
 pub spec fn Image.has_added(self, before: Image, start: Int, end: Int) -> Bool {
   every block: Size {
-    @has_taken(block) == (before.has_taken(block) or start <= block < end)
+    @is_in_use(block) == (before.is_in_use(block) or start <= block < end)
   }
 }
 
@@ -166,7 +166,7 @@ fn Image.take_blocks(edit self, blocks: Range) {
 fn Image.allocate(edit self, count: Size) -> Size {
   require count > 0
   claim @has_added(old self, result, result + count)
-  claim every block in result..result + count { not (old self).has_taken(block) }
+  claim every block in result..result + count { not (old self).is_in_use(block) }
 
   while @next_free < @is_taken.size and @is_taken[@next_free] { @next_free += 1 }
   var start = @next_free, end = @next_free

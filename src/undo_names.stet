@@ -309,7 +309,7 @@ fn take_step(edit tree: Tree, edit removed: Removed, step: Step, to: Place?, nee
   }
 
   claim if succeeds {
-    has_taken(tree, old tree, step)
+    is_at_target(tree, old tree, step)
   } else {
     identical(tree, old tree) and is_blocked(tree, step)
   }

@@ -131,7 +131,7 @@ spec fn descend(steps: [Step]) -> Bool {
   }
 }
 
-spec fn has_taken(tree: Tree, before: Tree, step: Step) -> Bool {
+spec fn is_at_target(tree: Tree, before: Tree, step: Step) -> Bool {
   target = step.target else return not tree.has(step.node)
   tree.entries.get(step.node) is some(entry)
     and entry.stamp == target.stamp

@@ -45,7 +45,7 @@ spec fn Volume.keeps_all(self) -> Bool {
 
 spec fn keeps_history(image: Image, history: History) -> Bool {
   every block: Size {
-    if history.uses(block) { image.has_taken(block) }
+    if history.uses(block) { image.is_in_use(block) }
   }
 }
 
@@ -55,7 +55,7 @@ spec fn keeps_file(image: Image, file: Content) -> Bool {
 
 spec fn keeps_byte(image: Image, file: Content, offset: Int) -> Bool {
   :stored(shift) = file.cell_at(offset).source else return true
-  image.has_taken((offset + shift) / block_size)
+  image.is_in_use((offset + shift) / block_size)
 }
 
 // There's no free list to get out of step. A block is free if no file or record refers to it.
@@ -73,7 +73,7 @@ fn Volume.keep_blocks(edit self) {
 fn keep_file(edit image: Image, file: Content) {
   claim if succeeds {
     keeps_file(image, file)
-      and every block: Size { image.has_taken(block) or not (old image).has_taken(block) }
+      and every block: Size { image.is_in_use(block) or not (old image).is_in_use(block) }
   }
 
   extents = file.extents(0, file.size())
@@ -93,7 +93,7 @@ pub fn Volume.tree(self) -> read Tree { @catalog.tree }
 pub fn Volume.history(self) -> read History { @catalog.history }
 
 // Whether the action has been stamped and counted as this session's, and as nobody else's.
-spec fn Catalog.has_taken(self, before: Catalog, session: Str, action: Action) -> Bool {
+spec fn Catalog.has_applied(self, before: Catalog, session: Str, action: Action) -> Bool {
   id = before.history.id_of(session)
   numbers = stamps.Numbers {
     session: id,
@@ -111,7 +111,7 @@ spec fn Catalog.has_taken(self, before: Catalog, session: Str, action: Action) -
 
 // Damage isn't among its failures, so none can stop a change once the volume has been opened.
 pub fn Volume.apply(edit self, session: Str, action: Action) fails Refusal | io.Error {
-  claim if succeeds { @catalog.has_taken(old @catalog, session, action) }
+  claim if succeeds { @catalog.has_applied(old @catalog, session, action) }
   claim if succeeds {
     stamps.adds_what_it_should(@catalog.tree, old @catalog.tree, action)
   }
@@ -139,7 +139,7 @@ pub fn Volume.write(edit self, session: Str, path: VolumePath, position: Positio
   claim if succeeds {
     last Image.store returned addresses
       and total_size(addresses) == data.size
-      and @catalog.has_taken(old @catalog, session, :write(path, position, addresses))
+      and @catalog.has_applied(old @catalog, session, :write(path, position, addresses))
   }
 
   addresses = @image.store(data)
@@ -147,9 +147,7 @@ pub fn Volume.write(edit self, session: Str, path: VolumePath, position: Positio
 }
 
 pub fn Volume.set_limit(edit self, limit: Size) fails io.Error {
-  claim if succeeds {
-    @catalog.history.has_taken_limit(old @catalog.history, limit)
-  }
+  claim if succeeds { @catalog.history.is_limited_to(old @catalog.history, limit) }
 
   // No file or name changes, and nor does what's left of any undo.
   claim identical(@catalog, Catalog { ..old @catalog, history: @catalog.history })
