@@ -3,6 +3,7 @@ import io
 import settings
 import system
 import ./change { Position, Refusal, VolumePath }
+import ./history { Session }
 import ./image { Damage }
 import ./outcome { Verdict }
 import ./report
@@ -87,18 +88,19 @@ fn Undo.is_dry_run(self, verdict: Verdict) -> Bool {
 }
 
 fn update<E>(image: Path, session: Str, work: fn(edit Volume) fails E) {
-  work_and_commit(Volume.open(image, :read_write), session, work)
-}
-
-fn work_and_commit<E>(take volume: Volume, session: Str, work: fn(edit Volume) fails E) {
-  earlier = volume.history().session(session).count
+  var volume = Volume.open(image, :read_write)
+  author = volume.history().session(session)
   work(edit volume)
-  warnings = report.warnings(volume.history().session(session), earlier, volume.has_dropped_history)
-  volume.commit()
-  for warning in warnings { warn(warning) }
+  commit_and_warn(volume, author)
 }
 
-fn warn(warning: Str) { io.print_error("undofs: warning: {warning}") }
+// Every command that changes a volume ends with this. If it has made changes for a session,
+// `author` is that session as it was before them.
+fn commit_and_warn(take volume: Volume, author: Session?) {
+  warnings = report.warnings(volume.history(), author, volume.has_dropped_history)
+  volume.commit()
+  for warning in warnings { io.print_error("undofs: warning: {warning}") }
+}
 
 // Input is read before the volume is locked, and lists are printed after it's released, so that the
 // commands in a pipeline don't wait for each other.
@@ -149,23 +151,23 @@ fn set_limit(image: Path, limit: Size, may_expire: Bool) {
   used = volume.history().space_used()
   if used > limit and not may_expire { fail LimitTooLow { used, limit } }
   volume.set_limit(limit)
-  has_dropped_history = volume.has_dropped_history
-  volume.commit()
-  if has_dropped_history { warn(report.dropped_history) }
+  commit_and_warn(volume, author: none)
 }
 
 fn undo(image: Path, session: Str, options: Undo) -> u8 {
-  (text, verdict) = undo_and_describe(image, session, options)
-  print(text)
-  if options.is_dry_run(verdict) {
+  done = undo_and_describe(image, session, options)
+  print(done.text)
+  if done.is_dry_run {
     print("This was a dry run, so nothing has changed.\n")
     if not options.dry_run { io.print_error("undofs: {report.needs_partial}") }
   }
 
-  verdict.exit_code
+  done.verdict.exit_code
 }
 
-fn undo_and_describe(image: Path, session: Str, options: Undo) -> (Text, Verdict) {
+data UndoReport { text: Text, verdict: Verdict, is_dry_run: Bool }
+
+fn undo_and_describe(image: Path, session: Str, options: Undo) -> UndoReport {
   claim if options.dry_run { Volume.commit never called }
 
   // Without --partial, nothing is saved unless every change of the session was there to be undone.
@@ -175,7 +177,9 @@ fn undo_and_describe(image: Path, session: Str, options: Undo) -> (Text, Verdict
   }
 
   // An undo that's reported has been committed, and only its copies are in that commit with it.
-  claim if succeeds and not options.dry_run and (options.partial or result.1 is not :incomplete) {
+  claim if succeeds
+      and not options.dry_run
+      and (options.partial or result.verdict is not :incomplete) {
     Volume.commit returned _
   }
 
@@ -194,7 +198,7 @@ fn undo_and_describe(image: Path, session: Str, options: Undo) -> (Text, Verdict
   }
 
   claim if succeeds {
-    last Volume.undo returned outcome and result.1 == outcome.verdict()
+    last Volume.undo returned outcome and result.verdict == outcome.verdict()
   }
 
   var volume = Volume.open(image, if options.dry_run { :read_only } else { :read_write })
@@ -207,15 +211,15 @@ fn undo_and_describe(image: Path, session: Str, options: Undo) -> (Text, Verdict
 
   text =
     report.undo(outcome, volume.tree(), volume.history(), options.verbose) + report.copies(plan)
-  if options.is_dry_run(outcome.verdict()) { return (text, outcome.verdict()) }
-
-  if options.author is some(author) {
-    work_and_commit(volume, author, (edit undone) => undone.save_copies(author, plan))
-  } else {
-    volume.commit()
+  verdict = outcome.verdict()
+  is_dry_run = options.is_dry_run(verdict)
+  if not is_dry_run {
+    author = options.author.map(name => volume.history().session(name))
+    if options.author is some(name) { volume.save_copies(name, plan) }
+    commit_and_warn(volume, author)
   }
 
-  (text, outcome.verdict())
+  UndoReport { text, verdict, is_dry_run }
 }
 
 data BadLine { number: Int, message: Text }

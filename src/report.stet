@@ -37,8 +37,7 @@ pub fn sessions(history: History) -> Text {
   text + "The history takes {history.space_used()} of {history.limit} bytes.\n"
 }
 
-pub const dropped_history =
-  "the history is damaged, so every session's earlier changes have expired"
+const dropped_history = "the history is damaged, so every session's earlier changes have expired"
 
 pub const needs_partial =
   "some of the session's changes have expired; --partial goes ahead, and may lose data"
@@ -48,14 +47,17 @@ pub fn needs_expire(used: Size, limit: Size) -> Text {
     + "--expire goes ahead, and the changes that don't fit can never be undone"
 }
 
-// What a command has to say about lost history. Its session had made `earlier` changes before it.
-pub fn warnings(session: Session, earlier: u32, has_dropped_history: Bool) -> List<Text> {
+// What a command has to say about lost history. `author` is the session that it made changes for,
+// as that was before them.
+pub fn warnings(history: History, author: Session?, has_dropped_history: Bool) -> List<Text> {
   var lines = List<Text>()
   if has_dropped_history { lines.push(dropped_history) }
-  if session.expired > earlier {
+  earlier = author else return lines
+  expired = history.session(earlier.name).expired
+  if expired > earlier.count {
     lines.push(
-      "the history couldn't keep {session.expired - earlier} of this command's changes, "
-        + "so {quoted(session.name)}'s changes up to #{session.expired} can't be undone"
+      "the history couldn't keep {expired - earlier.count} of this command's changes, "
+        + "so {quoted(earlier.name)}'s changes up to #{expired} can't be undone"
     )
   }
 
