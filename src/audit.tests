@@ -1,6 +1,7 @@
 // Runs the real commands on a saved volume whose history expires, and audits what they print
 // against the model. It sees only what a user would.
 import server/scenarios { CommandResult, read_file_bytes, run_command }
+import ./commands { expiry_warning, history_used, number_before, ok, partial_hint }
 import ./conflict { Conflict, Reason }
 import ./content { SessionId }
 import ./copies_model
@@ -11,21 +12,9 @@ const sessions: List<Text> = ["setup", "job", "ann"]
 
 pub data Audit { limit: Size, model: Model = Model {}, turn: Size = 0 }
 
-fn output(command: Str) -> Text {
-  result = run_command("v {command}")
-  expect (result.exit_code, result.stderr) == (0, "")
-  result.stdout
-}
-
-// What a command prints if `count` of its own changes have expired, up to the one numbered `last`.
-pub fn expiry_warning(session: Str, count: Int, last: Int) -> Text {
-  "undofs: warning: the history couldn't keep {count} of this command's changes, "
-    + "so {session}'s changes up to #{last} can't be undone\n"
-}
-
 // Formats a volume, and has each session make something, in the order of their ids.
 pub fn Audit.new(limit: Size) -> Audit {
-  _ = output("format --history {limit}")
+  ok("format --history {limit}")
   var audit = Audit { limit }
   audit.act(0, :make_folder(:d))
   audit.act(1, :make_folder(:e))
@@ -69,7 +58,8 @@ fn Audit.change(edit self, session: SessionId, deed: Deed) {
 }
 
 pub fn Audit.set_limit(edit self, limit: Size) {
-  used = number_before(output("sessions"), " of {@limit} bytes.") else panic("it's listed")
+  used = history_used()
+  expect ok("sessions").ends_with(" of {@limit} bytes.\n")
   if used > limit {
     image = read_file_bytes("v")
     stderr = "undofs: the history takes {used} bytes, which is more than {limit}; "
@@ -79,8 +69,7 @@ pub fn Audit.set_limit(edit self, limit: Size) {
   }
 
   // Where --expire should make no difference, it's given half of the time.
-  expect output("limit {limit}{if used > limit or @turn % 2 == 0 { " --expire" } else { "" }}")
-    == ""
+  expect ok("limit {limit}{if used > limit or @turn % 2 == 0 { " --expire" } else { "" }}") == ""
   @limit = limit
   for change in @model.log.filter(change => @is_too_large(change)) {
     @model.expire_through(change.session, Int(change.number))
@@ -116,7 +105,7 @@ fn Audit.removal_order(self, session: SessionId, name: Name) -> (List<Text>, Lis
 // The program decides how many changes expire to make room. The model says which, and counts them
 // all itself.
 fn Audit.follow_expiry(edit self, needs_room: Bool) {
-  lines = output("sessions").lines().map(line => "{line}")
+  lines = ok("sessions").lines().map(line => "{line}")
   expired = lines.sum(line => number_before(line, " expired") else 0)
   while needs_room and @model.counts.sum(count => Int(count)) - @model.log.size < expired {
     @model.expire_oldest()
@@ -132,11 +121,6 @@ fn Audit.follow_expiry(edit self, needs_room: Bool) {
   // Each command stores its few bytes in a block of its own, and a record takes over 8 bytes.
   used = number_before(lines[lines.size - 1], " of {@limit} bytes.") else panic("it's listed")
   expect @model.displaced_writes() * 4096 + @model.log.size * 8 <= used <= @limit
-}
-
-fn number_before(line: Str, suffix: Str) -> Int? {
-  (before, some(_)) = line.cut_text(suffix) else return none
-  (try before.words().last()).to_int()
 }
 
 // With an `author`, it also saves the originals in a new folder.
@@ -196,9 +180,6 @@ pub fn Audit.undo(edit self, session: SessionId, author: SessionId? = none) {
     == CommandResult { exit_code, stdout: "{brief}\nThis was a dry run, so nothing has changed.\n" }
 }
 
-pub const partial_hint =
-  "undofs: some of the session's changes have expired; --partial goes ahead, and may lose data\n"
-
 // The undo has to print what a dry run does, and leave every byte of the image as it was.
 fn expect_held_back(command: Str) {
   image = read_file_bytes("v")
@@ -209,14 +190,14 @@ fn expect_held_back(command: Str) {
 
 // Describes the volume as the model describes itself, from `ls` and `cat`.
 fn state() -> Text {
-  listing = output("ls").replace("'", "")
+  listing = ok("ls").replace("'", "")
   var items = List<Text>()
   for line in listing.lines() {
     (size, some(path)) = line.cut('\t') else panic("it has two columns")
     if size == "-" {
       items.push(path)
     } else {
-      text = output("cat {path}").replace("\0", ".")
+      text = ok("cat {path}").replace("\0", ".")
       expect size == "{text.size}"
       items.push("{path}={text}")
     }

@@ -4,29 +4,12 @@ import server/scenarios {
   CommandResult, check_all_or_nothing, check_concurrent, read_file_bytes, run_command,
   start_command, write_file,
 }
-import ./audit { Audit, expiry_warning, partial_hint }
+import ./audit { Audit }
+import ./commands {
+  damage_warning, expiry_warning, history_used, ok, partial_hint, refused, run_faulty_job,
+  save_originals, with_forms, with_machine, with_removed_video, with_touched_forms,
+}
 import ./model { any_deed }
-
-// Runs a command on the volume v, expects it to succeed, and returns what it printed.
-fn ok(command: Str, input: Str = "") -> ignorable Text {
-  result = run_command("v {command}", input: input)
-  expect (result.exit_code, result.stderr) == (0, "")
-  result.stdout
-}
-
-fn refused(message: Str) -> CommandResult {
-  CommandResult { exit_code: 1, stderr: "undofs: {message}\n" }
-}
-
-fn with_forms(history: Str = "1M", scene: fn()) {
-  scenarios.run(main, autostart: false, () => {
-    ok("format --history {history}")
-    ok("mkdir forms -s setup")
-    ok("write forms/trip -s setup", "Trip: 5 May")
-    ok("write forms/lunch -s setup", "Lunch")
-    scene()
-  })
-}
 
 test "files can be written, moved, removed and read" with scenarios {
   with_forms(() => {
@@ -87,12 +70,6 @@ test "a reader that goes away ends the tool with 141" with scenarios {
     process.close_output()
     expect process.wait_for_exit(1m) == 141
   })
-}
-
-fn run_faulty_job() {
-  ok("write forms/trip -s job", "Dear NAME, hello")
-  ok("mv forms/trip sent -s job")
-  ok("rm forms/lunch -s job")
 }
 
 test "undo puts everything back, and keeps unrelated work" with scenarios {
@@ -237,7 +214,7 @@ test "a session is incomplete once any of its history has expired" with scenario
 }
 
 test "removing a file that's too large to keep costs nobody else their history" with scenarios {
-  scenarios.run(main, autostart: false, () => {
+  with_machine(() => {
     ok("format --history 12K")
     ok("run -s setup", "write form Original\nwrite video {"x".repeat(13_000)}\n")
     ok("run -s job", "write form 'Dear NAME'\nwrite letter 'Dear Ann'\nwrite spare 'Dear Bob'\n")
@@ -289,7 +266,7 @@ test "an incomplete undo leaves the only copy alone" with scenarios {
 }
 
 test "the guards, an edited new file and a kept size all hold on one small history" with scenarios {
-  scenarios.run(main, autostart: false, () => {
+  with_machine(() => {
     ok("format --history 2000")
     ok("run -s setup", "write f ab\npatch f 10 END\nwrite video Original\n")
     ok("run -s job", "patch f 4 JJ\nwrite letter 'Dear Ann, see you'\nappend letter ' on 5 May'\n")
@@ -321,7 +298,7 @@ test "the guards, an edited new file and a kept size all hold on one small histo
 
 test "--expire and --partial go ahead, and a write over someone's edit to a new file is reversed"
     with scenarios {
-  scenarios.run(main, autostart: false, () => {
+  with_machine(() => {
     expect ok("format") == ""
     expect ok("run -s setup", "write form Original\nwrite log ab\n") == ""
     expect ok("run -s job", "write form 'Dear NAME'\nappend log JJJJJJ\nwrite note job1\n") == ""
@@ -345,7 +322,7 @@ test "--expire and --partial go ahead, and a write over someone's edit to a new 
 }
 
 test "the help gives the options that can lose data" with scenarios {
-  scenarios.run(main, autostart: false, () => {
+  with_machine(() => {
     for (command, option) in [("undo", "--partial"), ("limit", "--expire")] {
       expect ok("--help").contains(option) and ok("{command} --help").contains(option)
     }
@@ -365,7 +342,7 @@ test "a script that pushes out its own first changes warns once" with scenarios 
 }
 
 test "the limit can be raised and lowered" with scenarios {
-  scenarios.run(main, autostart: false, () => {
+  with_machine(() => {
     ok("format --history 2000")
     expect ok("limit 1M") == ""
     expect ok("sessions") == "The history takes 0 of 1048576 bytes.\n"
@@ -430,16 +407,6 @@ test "a limit that the history doesn't fit in expires the oldest changes, for go
   })
 }
 
-// The job's changes are older than the removal of a file that takes four blocks.
-fn with_removed_video(scene: fn()) {
-  with_forms(() => {
-    ok("write video -s setup", "x".repeat(13_000))
-    run_faulty_job()
-    ok("run -s cleaner", "mkdir bin\nrm video\n" + "mv bin tray\nmv tray bin\n".repeat(25))
-    scene()
-  })
-}
-
 test "a change that's too large for a new limit costs nobody else their history" with scenarios {
   with_removed_video(() => {
     expect ok("limit 16K --expire") == ""
@@ -469,45 +436,6 @@ test "a limit that's refused changes nothing, and creates nothing" with scenario
     expect read_file_bytes("w") is none
   })
 }
-
-// The job wrecks four forms, and the secretary then works on three of them.
-fn with_touched_forms(scene: fn()) {
-  scenarios.run(main, autostart: false, () => {
-    ok("format")
-    ok(
-      "run -s setup",
-      """
-        mkdir forms
-        write forms/trip 'Trip on 5 May'
-        write forms/lunch 'Lunch order'
-        write forms/fees 'Fee: 10 pounds'
-        write forms/bus 'Bus list'
-        """,
-    )
-    ok(
-      "run -s job",
-      """
-        write forms/trip 'Dear NAME'
-        write tmp 'Dear NAME'
-        mv tmp forms/lunch
-        patch forms/fees 5 99
-        write forms/bus 'Dear NAME'
-        """,
-    )
-    ok(
-      "run -s sec",
-      """
-        write forms/trip 'Trip on 9 May, by coach'
-        append forms/lunch '!'
-        patch forms/fees 5 12
-        truncate forms/fees 10
-        """,
-    )
-    scene()
-  })
-}
-
-const save_originals = "v undo job --originals old -s rescue"
 
 test "undo saves the originals that it can't put back, even after an earlier undo" with scenarios {
   with_touched_forms(() => {
@@ -589,7 +517,7 @@ test "the copies are ordinary work, which can be changed or undone" with scenari
 }
 
 test "copies that push out their own history are right, and stay readable" with scenarios {
-  scenarios.run(main, autostart: false, () => {
+  with_machine(() => {
     ok("format --history 10K")
     ok("write form -s setup", "Original")
     ok("write form -s job", "Dear NAME")
@@ -619,7 +547,7 @@ test "a huge sparse file is saved at once, and a single lost byte is counted" wi
 
 test "the commands and their reports agree with the model, as the history expires" (seed: u32)
     with scenarios {
-  scenarios.run(main, autostart: false, () => {
+  with_machine(() => {
     var rng = random.new(seed)
     var audit = Audit([0, 1000, 5000, 10_000, 20_000, 40_000, 1 << 20][rng.below(7)])
     for _ in 0..40 { audit.act(rng.below(3), any_deed(edit rng)) }
@@ -628,7 +556,7 @@ test "the commands and their reports agree with the model, as the history expire
 }
 
 test "so do the originals that undo saves" (seed: u32) with scenarios {
-  scenarios.run(main, autostart: false, () => {
+  with_machine(() => {
     var rng = random.new(seed)
     var audit = Audit([1000, 5000, 20_000, 40_000, 1 << 20][rng.below(5)])
     for _ in 0..6 {
@@ -640,7 +568,7 @@ test "so do the originals that undo saves" (seed: u32) with scenarios {
 }
 
 test "and so does a volume whose limit keeps changing" (seed: u32) with scenarios {
-  scenarios.run(main, autostart: false, () => {
+  with_machine(() => {
     var rng = random.new(seed), audit = Audit(1 << 20)
     for _ in 0..5 {
       for _ in 0..8 { audit.act(rng.below(3), any_deed(edit rng)) }
@@ -739,12 +667,9 @@ test "so does formatting" with scenarios {
   with_forms(() => check_all_or_nothing("w format", reads: ["w sessions"]))
 }
 
-const damage_warning =
-  "undofs: warning: the history is damaged, so every session's earlier changes have expired\n"
-
 // Nearly fills 32K of history with small changes, and flips a bit in the block with the oldest.
 fn with_damaged_history(scene: fn()) {
-  scenarios.run(main, autostart: false, () => {
+  with_machine(() => {
     ok("format --history 32K")
     ok("run -s setup", "mkdir oldest\nmv oldest d\nwrite form Original\n")
     ok("run -s filer", "mv d e\nmv e d\n".repeat(40))
@@ -760,11 +685,6 @@ fn with_damaged_history(scene: fn()) {
     write_file("v", image)
     scene()
   })
-}
-
-fn history_used() -> Int {
-  (_, some(rest)) = ok("sessions").cut_text("The history takes ") else panic("it's listed")
-  rest.cut(' ').0.to_int() else panic("it's a number")
 }
 
 test "a change goes ahead if the history that's due to expire is damaged" with scenarios {
