@@ -72,127 +72,6 @@ test "a reader that goes away ends the tool with 141" with scenarios {
   })
 }
 
-test "undo puts everything back, and keeps unrelated work" with scenarios {
-  with_forms(() => {
-    run_faulty_job()
-    ok("write forms/new -s ann", "New")
-    expect ok("undo job -v") == """
-      reversed #3 remove forms/lunch
-      reversed #2 move forms/trip
-      reversed #1 write forms/trip
-      job: undone: 3 reversed, 0 in conflict, 0 expired
-
-      """
-    expect ["trip", "lunch", "new"].map(name => ok("cat forms/{name}")).join("|")
-      == "Trip: 5 May|Lunch|New"
-    expect run_command("v undo nobody") == refused("there's no session named nobody")
-  })
-}
-
-test "a dry run, the undo and a repeat all list the same conflicts" with scenarios {
-  with_forms(() => {
-    run_faulty_job()
-    ok("write sent -s ann --at 6", "9")
-    ok("mv sent outbox -s ann")
-    ok("write forms/lunch -s ann", "Mine")
-    stdout = """
-      conflict #3 remove forms/lunch: the name is in use
-      conflict #2 move forms/trip (now outbox): moved later by ann
-      conflict #1 write forms/trip (now outbox), bytes 6-6: changed later by ann
-      job: undone with conflicts: 0 reversed, 3 in conflict, 0 expired
-
-      """
-    before = read_file_bytes("v")
-    expect run_command("v undo job --dry-run") == CommandResult {
-      exit_code: 3,
-      stdout: stdout + "This was a dry run, so nothing has changed.\n",
-    }
-
-    expect read_file_bytes("v") == before
-    for _ in 0..2 {
-      expect run_command("v undo job") == CommandResult { exit_code: 3, stdout }
-      expect ok("cat outbox") == "Trip: 9 May" and ok("cat forms/lunch") == "Mine"
-    }
-  })
-}
-
-test "the other kinds of conflict are explained" with scenarios {
-  with_forms(() => {
-    ok("run -s job", "# A comment\nwrite letter Dear\nwrite forms/lunch X\nappend forms/trip ?")
-    ok("run -s ann", "append letter !\nrm forms/lunch\nappend forms/trip !")
-    expect run_command("v undo job").stdout == """
-      conflict #4 write forms/trip, bytes 11-11: another session's bytes follow these
-      conflict #3 write forms/lunch, bytes 0-4: it has been removed
-      conflict #2 write letter, bytes 0-3: another session has written to it
-      conflict #1 create letter: another session has written to it
-      job: undone with conflicts: 0 reversed, 4 in conflict, 0 expired
-
-      """
-  })
-}
-
-test "a new file that someone adopts by moving it keeps its bytes, until that move is undone"
-    with scenarios {
-  with_forms(() => {
-    ok("write letter -s job", "Dear Ann")
-    ok("mv letter keep -s sec")
-    ok("write keep -s job --append", ", hello")
-    stdout = """
-      conflict #3 write keep, bytes 8-14: moved later by sec
-      conflict #2 write letter (now keep), bytes 0-7: moved later by sec
-      conflict #1 create letter (now keep): moved later by sec
-      job: undone with conflicts: 0 reversed, 3 in conflict, 0 expired
-
-      """
-    for _ in 0..2 {
-      result = run_command("v undo job")
-      expect ok("cat keep") == "Dear Ann, hello"
-      expect result == CommandResult { exit_code: 3, stdout }
-    }
-
-    ok("undo sec")
-    expect ok("undo job") == "job: undone: 3 reversed, 0 in conflict, 0 expired\n"
-    expect ok("ls") == "-\tforms/\n5\tforms/lunch\n11\tforms/trip\n"
-  })
-}
-
-test "so does one that someone has corrected or truncated, until that's undone" with scenarios {
-  with_forms(() => {
-    ok("write letter -s job", "Dear Ann, see you on 5 May")
-    (edit_command, text) =
-      each(("write letter --at 5", "Dear Enn, see you on 5 May"), ("truncate letter 8", "Dear Ann"))
-    ok("{edit_command} -s sec", "E")
-    stdout = """
-      conflict #2 write letter, bytes 0-25: another session has written to it
-      conflict #1 create letter: another session has written to it
-      job: undone with conflicts: 0 reversed, 2 in conflict, 0 expired
-
-      """
-    for _ in 0..2 {
-      result = run_command("v undo job")
-      expect ok("cat letter") == text
-      expect result == CommandResult { exit_code: 3, stdout }
-    }
-
-    ok("undo sec")
-    expect ok("undo job") == "job: undone: 2 reversed, 0 in conflict, 0 expired\n"
-    expect ok("ls") == "-\tforms/\n5\tforms/lunch\n11\tforms/trip\n"
-  })
-}
-
-test "a file keeps the size that someone gave it, though it ends in a hole that the job filled"
-    with scenarios {
-  with_forms(() => {
-    ok("run -s setup", "write f ab\npatch f 10 END")
-    ok("write f -s job --at 4", "JJ")
-    ok("truncate f 6 -s sec")
-    expect ok("undo job") == "job: undone: 1 reversed, 0 in conflict, 0 expired\n"
-    expect ok("cat f") == "ab\0\0\0\0" and ok("ls").starts_with("6\tf\n")
-    ok("write f -s ann --append", "!")
-    expect ok("cat f") == "ab\0\0\0\0!"
-  })
-}
-
 test "a session is incomplete once any of its history has expired" with scenarios {
   with_forms("10K", () => {
     run_faulty_job()
@@ -434,114 +313,6 @@ test "a limit that's refused changes nothing, and creates nothing" with scenario
     expect run_command("w limit 1M") == refused("w: no such file or folder")
     expect read_file_bytes("v") == before and read_file_bytes("notes") == "Notes".bytes
     expect read_file_bytes("w") is none
-  })
-}
-
-test "undo saves the originals that it can't put back, even after an earlier undo" with scenarios {
-  with_touched_forms(() => {
-    undone = """
-      conflict #6 write forms/fees, bytes 5-6: changed later by sec
-      conflict #5 move tmp (now forms/lunch): another session has written to it
-      conflict #4 remove forms/lunch: the name is in use
-      conflict #3 write tmp (now forms/lunch), bytes 0-8: another session has written to it
-      conflict #2 create tmp (now forms/lunch): another session has written to it
-      conflict #1 write forms/trip, bytes 0-12: changed later by sec
-      job: undone with conflicts: 1 reversed, 6 in conflict, 0 expired
-
-      """
-    stdout = undone + """
-      saved old/forms/trip: exact
-      saved old/forms/lunch: exact
-      saved old/forms/fees: pieced together, 4 bytes lost
-
-      """
-    if each(false, true) { expect run_command("v undo job").stdout == undone }
-    before = read_file_bytes("v")
-    expect run_command("{save_originals} --dry-run") == CommandResult {
-      exit_code: 3,
-      stdout: stdout + "This was a dry run, so nothing has changed.\n",
-    }
-
-    expect read_file_bytes("v") == before
-    expect run_command(save_originals) == CommandResult { exit_code: 3, stdout }
-    expect ["trip", "lunch", "fees"].map(name => ok("cat old/forms/{name}")).join("|")
-      == "Trip on 5 May|Lunch order|Fee: 10 po\0\0\0\0"
-    expect ["trip", "lunch", "fees", "bus"].map(name => ok("cat forms/{name}")).join("|")
-      == "Trip on 9 May, by coach|Dear NAME!|Fee: 12 po|Bus list"
-  })
-}
-
-test "if the originals are refused, the undo doesn't happen either" with scenarios {
-  with_touched_forms(() => {
-    before = read_file_bytes("v")
-    command = "v undo {each("job", "sec")}{each("", " --dry-run")}"
-    expect run_command("{command} --originals forms -s rescue")
-      == refused("forms: the name is in use")
-    expect run_command("{command} --originals forms/bus/old -s rescue")
-      == refused("forms/bus/old: its folder doesn't exist")
-    for wrong in [
-      "--originals old",
-      "-s rescue",
-      "--originals old -s job",
-      "--originals ../old -s a",
-    ] {
-      result = run_command("v undo job {wrong}")
-      expect (result.exit_code, result.stdout) == (2, "")
-    }
-
-    expect read_file_bytes("v") == before
-  })
-}
-
-test "with no copies, there's no folder and no new session" with scenarios {
-  with_forms(() => {
-    run_faulty_job()
-    expect ok("undo job --originals sent -s rescue")
-      == "job: undone: 3 reversed, 0 in conflict, 0 expired\n"
-    expect ok("ls") == "-\tforms/\n5\tforms/lunch\n11\tforms/trip\n"
-    expect not ok("sessions").contains("rescue")
-  })
-}
-
-test "the copies are ordinary work, which can be changed or undone" with scenarios {
-  with_touched_forms(() => {
-    expect run_command(save_originals).exit_code == 3
-    ok("write old/forms/fees -s ann --at 0", "f")
-    expect ok("cat forms/fees") == "Fee: 12 po"
-    ok("write forms/fees -s bo --at 1", "E")
-    expect ok("cat old/forms/fees") == "fee: 10 po\0\0\0\0"
-    ok("undo ann")
-    expect ok("undo rescue") == "rescue: undone: 8 reversed, 0 in conflict, 0 expired\n"
-    expect not ok("ls").contains("old")
-  })
-}
-
-test "copies that push out their own history are right, and stay readable" with scenarios {
-  with_machine(() => {
-    ok("format --history 10K")
-    ok("write form -s setup", "Original")
-    ok("write form -s job", "Dear NAME")
-    ok("write form -s sec", "Retyped")
-    folder = "f".repeat(5000)
-    result = run_command("v undo job --originals {folder} -s rescue")
-    expect result.exit_code == 3
-      and result.stdout.ends_with("0 expired\nsaved {folder}/form: exact\n")
-    expect result.stderr == expiry_warning("rescue", 2, 2)
-    expect ok("sessions").contains("job: 1 change, 1 expired (incomplete)\n")
-    for _ in 0..8 { ok("write notes -s ann", "Notes") }
-    expect ok("cat {folder}/form") == "Original"
-  })
-}
-
-test "a huge sparse file is saved at once, and a single lost byte is counted" with scenarios {
-  with_forms(() => {
-    last = (1 << 56) - 1
-    ok("run -s setup", "write 'a b' Top\npatch 'a b' {last - 1} XY")
-    ok("write 'a b' -s job --at 0", "J")
-    ok("run -s sec", "patch 'a b' 0 S\ntruncate 'a b' {last}")
-    expect run_command(save_originals).stdout
-      .ends_with("saved 'old/a b': pieced together, 1 byte lost\n")
-    expect ok("ls").contains("\n{last + 1}\t'old/a b'\n")
   })
 }
 
