@@ -1,19 +1,20 @@
 // Runs the real commands on a saved volume whose history expires, and audits what they print
 // against the model. It sees only what a user would.
+import random
 import server/scenarios { CommandResult, read_file_bytes, run_command }
-import ./commands { expiry_warning, history_used, number_before, ok, partial_hint }
+import ./commands { expiry_warning, history_used, number_before, ok, partial_hint, with_machine }
 import ./conflict { Conflict, Reason }
 import ./content { SessionId }
 import ./copies_model
-import ./model { Deed, Logged, Model, Name, Who }
+import ./model { Deed, Logged, Model, Name, Who, any_deed }
 import ./range { Range }
 
 const sessions: List<Text> = ["setup", "job", "ann"]
 
-pub data Audit { limit: Size, model: Model = Model {}, turn: Size = 0 }
+data Audit { limit: Size, model: Model = Model {}, turn: Size = 0 }
 
 // Formats a volume, and has each session make something, in the order of their ids.
-pub fn Audit.new(limit: Size) -> Audit {
+fn Audit.new(limit: Size) -> Audit {
   ok("format --history {limit}")
   var audit = Audit { limit }
   audit.act(0, :make_folder(:d))
@@ -23,7 +24,7 @@ pub fn Audit.new(limit: Size) -> Audit {
   audit
 }
 
-pub fn Audit.act(edit self, who: Who, deed: Deed) {
+fn Audit.act(edit self, who: Who, deed: Deed) {
   if deed is :undo { @undo(u32(who)) } else { @change(u32(who), deed) }
 }
 
@@ -57,7 +58,7 @@ fn Audit.change(edit self, session: SessionId, deed: Deed) {
   expect result.stderr == @warning(session, before)
 }
 
-pub fn Audit.set_limit(edit self, limit: Size) {
+fn Audit.set_limit(edit self, limit: Size) {
   used = history_used()
   expect ok("sessions").ends_with(" of {@limit} bytes.\n")
   if used > limit {
@@ -124,7 +125,7 @@ fn Audit.follow_expiry(edit self, needs_room: Bool) {
 }
 
 // With an `author`, it also saves the originals in a new folder.
-pub fn Audit.undo(edit self, session: SessionId, author: SessionId? = none) {
+fn Audit.undo(edit self, session: SessionId, author: SessionId? = none) {
   folder = "old{@model.items.size}"
   options = if author is some(id) { " --originals {folder} -s {sessions[id]}" } else { "" }
   command = "v undo {sessions[session]}{options}"
@@ -259,4 +260,38 @@ fn parse_reason(text: Str) -> Reason? {
     "the folder isn't empty" => :blocked(:not_empty)
     else => none
   }
+}
+
+test "the commands and their reports agree with the model, as the history expires" (seed: u32)
+    with scenarios {
+  with_machine(() => {
+    var rng = random.new(seed)
+    var audit = Audit([0, 1000, 5000, 10_000, 20_000, 40_000, 1 << 20][rng.below(7)])
+    for _ in 0..40 { audit.act(rng.below(3), any_deed(edit rng)) }
+    for who in [1, 2, 0, 1] { audit.act(who, :undo) }
+  })
+}
+
+test "so do the originals that undo saves" (seed: u32) with scenarios {
+  with_machine(() => {
+    var rng = random.new(seed)
+    var audit = Audit([1000, 5000, 20_000, 40_000, 1 << 20][rng.below(5)])
+    for _ in 0..6 {
+      for _ in 0..6 { audit.act(rng.below(3), any_deed(edit rng)) }
+      who = rng.below(3)
+      audit.undo(u32(who), author: u32((who + 1 + rng.below(2)) % 3))
+    }
+  })
+}
+
+test "and so does a volume whose limit keeps changing" (seed: u32) with scenarios {
+  with_machine(() => {
+    var rng = random.new(seed), audit = Audit(1 << 20)
+    for _ in 0..5 {
+      for _ in 0..8 { audit.act(rng.below(3), any_deed(edit rng)) }
+      audit.set_limit([0, 1000, 5000, 10_000, 20_000, 40_000, 1 << 20][rng.below(7)])
+    }
+
+    for who in [1, 2, 0, 1] { audit.act(who, :undo) }
+  })
 }
