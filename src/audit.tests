@@ -272,7 +272,7 @@ test "the commands and their reports agree with the model, as the history expire
   })
 }
 
-test "so do the originals that undo saves" (seed: u32) with scenarios {
+test "the originals that the undo command saves agree with the model" (seed: u32) with scenarios {
   with_machine(() => {
     var rng = random.new(seed)
     var audit = Audit([1000, 5000, 20_000, 40_000, 1 << 20][rng.below(5)])
@@ -284,7 +284,7 @@ test "so do the originals that undo saves" (seed: u32) with scenarios {
   })
 }
 
-test "and so does a volume whose limit keeps changing" (seed: u32) with scenarios {
+test "the commands agree with the model while the limit keeps changing" (seed: u32) with scenarios {
   with_machine(() => {
     var rng = random.new(seed), audit = Audit(1 << 20)
     for _ in 0..5 {

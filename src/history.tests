@@ -56,7 +56,7 @@ fn blocks_in(changes: [Change]) -> Set<Int> {
 }
 
 // A history, and what it should hold.
-data Trial {
+data CheckedHistory {
   image: Image,
   history: History,
   // The changes that weren't too large, oldest first.
@@ -65,7 +65,7 @@ data Trial {
   too_large: Map<SessionId, u32> = Map(),
 }
 
-fn Trial.add(edit self, name: Str, blocks: [Int], path: Str = "a") {
+fn CheckedHistory.add(edit self, name: Str, blocks: [Int], path: Str = "a") {
   change = @history.next_write(name, blocks, path)
   record = Record { previous: @history.sessions[change.stamp.session].newest, change }
   space_alone = 8 + bytes.encode(record).size + Set.of(blocks).size * block_size
@@ -84,7 +84,7 @@ fn Trial.add(edit self, name: Str, blocks: [Int], path: Str = "a") {
 }
 
 // The held blocks and each session's chain have to agree with the records in the log.
-fn Trial.expect_in_step(edit self, logged: [Change]) {
+fn CheckedHistory.expect_in_step(edit self, logged: [Change]) {
   expect @history.space_used() <= @history.limit
   expect Set.of(@history.holds.keys().map(block => Int(block))) == blocks_in(logged)
   for id in 0..@history.sessions.size {
@@ -100,25 +100,25 @@ test "the newest changes are kept, and only their blocks are held" (
   writes: List<(Bool, Block)>,
   limit: u16,
 ) {
-  var trial = Trial { image: new_image(), history: History(limit / 2) }
+  var checked = CheckedHistory { image: new_image(), history: History(limit / 2) }
   for (is_job, block) in writes {
-    trial.add(if is_job { "job" } else { "secretary" }, [block])
+    checked.add(if is_job { "job" } else { "secretary" }, [block])
   }
 }
 
 // A long path makes a record cross the log's pages, or be too large all by itself.
-fn Trial.add_any(edit self, edit rng: random.Rng) {
+fn CheckedHistory.add_any(edit self, edit rng: random.Rng) {
   blocks = List.filled_by(rng.below([2, 8][rng.below(2)]), _ => 10 + rng.below(6))
   @add("{rng.below(3)}", blocks, "a".repeat(1 + rng.below([10, 1000, 9000][rng.below(3)])))
 }
 
 test "a change is kept if it would fit alone, and otherwise only its session pays" (seed: u32) {
   var rng = random.new(seed)
-  var trial = Trial { image: new_image(), history: History(rng.below(30_000)) }
-  for _ in 0..40 { trial.add_any(edit rng) }
+  var checked = CheckedHistory { image: new_image(), history: History(rng.below(30_000)) }
+  for _ in 0..40 { checked.add_any(edit rng) }
 }
 
-fn Trial.set_limit(edit self, limit: Size) {
+fn CheckedHistory.set_limit(edit self, limit: Size) {
   var wanted = @history.logged(edit @image)
   has_to_shrink = @history.space_used() > limit
   if has_to_shrink {
@@ -147,21 +147,25 @@ fn Trial.set_limit(edit self, limit: Size) {
 
 test "a new limit drops what's too large for it, and then only as much as it has to" (seed: u32) {
   var rng = random.new(seed)
-  var trial = Trial { image: new_image(), history: History(rng.below(80_000)) }
+  var checked = CheckedHistory { image: new_image(), history: History(rng.below(80_000)) }
   for _ in 0..4 {
-    for _ in 0..rng.below(20) { trial.add_any(edit rng) }
-    used = trial.history.space_used()
-    trial.set_limit([rng.below(80_000), rng.below(used + 1), used, max(used - 1, 0)][rng.below(4)])
+    for _ in 0..rng.below(20) { checked.add_any(edit rng) }
+    used = checked.history.space_used()
+    checked.set_limit(
+      [rng.below(80_000), rng.below(used + 1), used, max(used - 1, 0)][rng.below(4)]
+    )
   }
 }
 
 test "a change that fills a new limit exactly is kept, and with one byte less only it goes" {
-  var trial = Trial { image: new_image(), history: History(1 << 20) }
-  trial.add("secretary", [12])
-  trial.add("job", [10, 11, 11])
+  var checked = CheckedHistory { image: new_image(), history: History(1 << 20) }
+  checked.add("secretary", [12])
+  checked.add("job", [10, 11, 11])
   short_by = each(0, 1)
-  trial.set_limit(8 + trial.history.records(edit trial.image)[1].size + 2 * block_size - short_by)
-  expect trial.history.sessions.map(session => Int(session.expired)) == [1 - short_by, short_by]
+  checked.set_limit(
+    8 + checked.history.records(edit checked.image)[1].size + 2 * block_size - short_by
+  )
+  expect checked.history.sessions.map(session => Int(session.expired)) == [1 - short_by, short_by]
 }
 
 test "a new limit leaves damage alone if it isn't due to expire" {
@@ -178,20 +182,20 @@ test "a change that fills the history exactly is kept, and one more byte is too 
   record = Record { previous: 0, change: empty.next_write("job", [10, 11, 11]) }
   limit = 8 + bytes.encode(record).size + 2 * block_size
   short_by = each(0, 1)
-  var trial = Trial { image: new_image(), history: History(limit - short_by) }
-  trial.add("job", [10, 11, 11])
-  expect trial.history.sessions[0].expired == short_by
+  var checked = CheckedHistory { image: new_image(), history: History(limit - short_by) }
+  checked.add("job", [10, 11, 11])
+  expect checked.history.sessions[0].expired == short_by
 }
 
 test "the change that reaches a damaged page is kept, and all that came before it expires" (
   seed: u32,
 ) {
   var rng = random.new(seed)
-  var trial = Trial { image: new_image(), history: History(20_000 + rng.below(40_000)) }
-  while trial.history.log.pages.size < 3 { trial.add_any(edit rng) }
+  var checked = CheckedHistory { image: new_image(), history: History(20_000 + rng.below(40_000)) }
+  while checked.history.log.pages.size < 3 { checked.add_any(edit rng) }
 
   // A copy of the history that isn't damaged shows which change is the first to need the page.
-  var sound = copy trial.history
+  var sound = copy checked.history
   page = rng.below(sound.log.pages.size)
   page_start = (sound.log.start / block_size + page) * block_size
   first_damaged = max(page_start, sound.log.start)
@@ -199,24 +203,24 @@ test "the change that reaches a damaged page is kept, and all that came before i
   loop {
     (name, path) = ("{rng.below(3)}", "a".repeat(1 + rng.below(3000)))
     blocks = List.filled_by(rng.below(3), _ => 10 + rng.below(6))
-    trial.image.forget_last_read()
+    checked.image.forget_last_read()
     Fs.files["v"][flipped] ^= 1
-    change = trial.history.next_write(name, blocks, path)
-    trial.history.add(edit trial.image, change)
+    change = checked.history.next_write(name, blocks, path)
+    checked.history.add(edit checked.image, change)
     Fs.files["v"][flipped] ^= 1
 
-    sound.add(edit trial.image, sound.next_write(name, blocks, path))
+    sound.add(edit checked.image, sound.next_write(name, blocks, path))
     if sound.log.start > first_damaged {
-      trial.fitting = [change]
+      checked.fitting = [change]
       break
     }
 
-    expect trial.history.sessions == sound.sessions
+    expect checked.history.sessions == sound.sessions
   }
 
-  expect trial.history.logged(edit trial.image) == trial.fitting
-  expect trial.history.sessions.sum(session => Int(session.count - session.expired)) == 1
-  for _ in 0..10 { trial.add_any(edit rng) }
+  expect checked.history.logged(edit checked.image) == checked.fitting
+  expect checked.history.sessions.sum(session => Int(session.count - session.expired)) == 1
+  for _ in 0..10 { checked.add_any(edit rng) }
 }
 
 // An image keeps the block that it read last, and wouldn't notice damage to that one.

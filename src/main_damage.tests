@@ -47,7 +47,7 @@ test "a change goes ahead if the history that's due to expire is damaged" with s
   })
 }
 
-test "an undo's copies go ahead too, with the same warning" with scenarios {
+test "an undo's copies go ahead with a warning if the history is damaged" with scenarios {
   with_damaged_history(() => {
     // Appending displaces no block, so these still fit.
     for session in ["merge", "sec"] { ok("write form -s {session} --append", "!") }

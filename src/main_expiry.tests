@@ -74,7 +74,8 @@ test "an incomplete undo leaves the only copy alone" with scenarios {
   })
 }
 
-test "the guards, an edited new file and a kept size all hold on one small history" with scenarios {
+test "on a small history, undo and limit hold back, and an adopted file and a cut size are kept"
+    with scenarios {
   with_machine(() => {
     ok("format --history 2000")
     ok("run -s setup", "write f ab\npatch f 10 END\nwrite video Original\n")

@@ -39,7 +39,8 @@ test "whatever fails, an undo happens completely or not at all" with scenarios {
   })
 }
 
-test "so does a script that reuses blocks, fills log pages and expires history" with scenarios {
+test "whatever fails, a script that reuses blocks and expires history is all or nothing"
+    with scenarios {
   with_forms("10K", () => {
     run_faulty_job()
     steps = "write sent {"x".repeat(9000)}\n" + "append sent y\n".repeat(60)
@@ -47,24 +48,25 @@ test "so does a script that reuses blocks, fills log pages and expires history" 
   })
 }
 
-test "so does an undo along with its copies" with scenarios {
+test "whatever fails, an undo and its copies happen together or not at all" with scenarios {
   with_touched_forms(() => {
     reads: List<Text> = ["v ls", "v sessions", "v cat forms/bus", "v cat old/forms/trip"]
     check_all_or_nothing(save_originals, reads: reads)
   })
 }
 
-test "so does setting the limit" with scenarios {
+test "whatever fails, the limit is set completely or not at all" with scenarios {
   with_forms(() => {
     run_faulty_job()
     check_all_or_nothing("v limit {each("2M", "5K --expire")}", reads: state)
   })
 }
 
-test "so does a limit for which the log is rewritten" with scenarios {
+test "whatever fails, a limit that rewrites the log is set completely or not at all"
+    with scenarios {
   with_removed_video(() => check_all_or_nothing("v limit 16K --expire", reads: state))
 }
 
-test "so does formatting" with scenarios {
+test "whatever fails, a volume is formatted completely or not at all" with scenarios {
   with_forms(() => check_all_or_nothing("w format", reads: ["w sessions"]))
 }

@@ -46,7 +46,8 @@ test "a dry run, the undo and a repeat all list the same conflicts" with scenari
   })
 }
 
-test "the other kinds of conflict are explained" with scenarios {
+test "undo explains conflicts over appended bytes, a removed file and an adopted one"
+    with scenarios {
   with_forms(() => {
     ok("run -s job", "# A comment\nwrite letter Dear\nwrite forms/lunch X\nappend forms/trip ?")
     ok("run -s ann", "append letter !\nrm forms/lunch\nappend forms/trip !")
@@ -86,7 +87,8 @@ test "a new file that someone adopts by moving it keeps its bytes, until that mo
   })
 }
 
-test "so does one that someone has corrected or truncated, until that's undone" with scenarios {
+test "a new file that someone adopts by editing it keeps its bytes, until that edit is undone"
+    with scenarios {
   with_forms(() => {
     ok("write letter -s job", "Dear Ann, see you on 5 May")
     (edit_command, text) =

@@ -648,13 +648,13 @@ pub fn any_deed(edit rng: random.Rng) -> Deed {
   }
 }
 
-test "the audit also passes on long runs" (seed: u32) {
+test "undo agrees with the model on long runs" (seed: u32) {
   var rng = random.new(seed), trial = Trial()
   for _ in 0..150 { trial.act(rng.below(3), any_deed(edit rng)) }
 }
 
 // Writes to the file `e/a`, which doesn't exist at first, or truncates it.
-fn any_edit(edit rng: random.Rng) -> Deed {
+fn any_deed_on_one_file(edit rng: random.Rng) -> Deed {
   match rng.below(5) {
     0 => :replace(:in_e, rng.below(8))
     1 | 2 => :truncate(:in_e, rng.below(8))
@@ -662,12 +662,15 @@ fn any_edit(edit rng: random.Rng) -> Deed {
   }
 }
 
-test "and when everyone works on one file" (seed: u32) {
+test "undo agrees with the model when everyone works on one file" (seed: u32) {
   var rng = random.new(seed)
   for _ in 0..30 {
     var trial = Trial()
     for _ in 0..20 {
-      trial.act(rng.below(3), if rng.below(4) == 0 { :undo } else { any_edit(edit rng) })
+      trial.act(
+        rng.below(3),
+        if rng.below(4) == 0 { :undo } else { any_deed_on_one_file(edit rng) },
+      )
     }
   }
 }
@@ -687,7 +690,9 @@ fn Trial.rename(edit self, who: Who, edit rng: random.Rng) {
   }
 }
 
-test "and when the names that a session passed through are in use" (seed: u32) {
+test "undo agrees with the model when the names that a session passed through are in use" (
+  seed: u32,
+) {
   var rng = random.new(seed)
   for _ in 0..30 {
     var trial = Trial()
@@ -700,7 +705,7 @@ test "and when the names that a session passed through are in use" (seed: u32) {
   }
 }
 
-test "and when the oldest changes expire" (seed: u32) {
+test "undo agrees with the model when the oldest changes expire" (seed: u32) {
   var rng = random.new(seed), trial = Trial()
   room = 1 + rng.below(25)
   for _ in 0..100 {

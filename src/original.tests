@@ -19,7 +19,7 @@ fn Office.original(self, has_expired: Bool = false) -> Text {
   if found.is_exact { "exact {text}" } else { text }
 }
 
-test "it's exact if the first change took every byte, and nothing has expired" {
+test "a copy is exact if the first change took every byte, and nothing has expired" {
   var office = Office([("a", "abcdef")])
   match each(0..5) {
     0 => office.write(job, "a", "XY")
@@ -98,7 +98,7 @@ test "an older record tells the size if the write ran past the end" {
   expect from_older_record("XYZ", :offset(4)) == "abcdef"
 }
 
-test "otherwise the copy isn't exact, and ends at the last byte that could have been in the file" {
+test "if an older record doesn't tell the size, a copy isn't exact, and ends at the last byte found" {
   expect from_older_record("XY", :whole_file) == "abcdef"
   expect from_older_record("UVWXYZ", :whole_file) == "abcdef!"
   expect from_older_record("X", :offset(1)) == "abcdef!"

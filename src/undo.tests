@@ -94,7 +94,7 @@ test "what the session wrote over someone's edit to its new file is reversed, un
   expect office.state() == ""
 }
 
-test "so are its later writes, even by a second undo, and its earlier ones stay" {
+test "an adopted file's writes are reversed from the first overwrite on, even by a second undo" {
   var office = Office()
   office.write(job, "a", "ab")
   office.write(secretary, "a", "1", :offset(0))
@@ -173,7 +173,7 @@ test "forms go back with their folder, and not into one that has the name it was
   expect office.state() == "forms/ forms/a=one old/"
 }
 
-test "nor into a folder that the session put in its place, and that has yet to go back" {
+test "a folder that has yet to go back doesn't stand in for one that the session removed" {
   var office = Office([("forms/", ""), ("forms/a", "one"), ("new/", "")])
   office.act(job, :remove("forms"))
   office.act(job, :move("new", "forms"))
@@ -184,7 +184,7 @@ test "nor into a folder that the session put in its place, and that has yet to g
   expect office.state() == "forms/ forms/a=one new/ notes=mine"
 }
 
-test "even if it was someone else who removed their folder" {
+test "a folder that has yet to go back doesn't stand in for one that someone else removed" {
   var office = Office([("d/", ""), ("d/a", "one"), ("e/", "")])
   office.act(job, :move("e", "tmp"))
   office.act(job, :move("d/a", "a"))
@@ -218,7 +218,7 @@ test "a swap through a name that a stand-in has stays in conflict until that's m
   expect office.state() == "a=one d/ e/ mine/ mine/b=two"
 }
 
-test "so does a swap through the name of a file that has gone back ahead of it" {
+test "a swap through the name of a file that has gone back ahead of it stays in conflict" {
   var office = Office([("b", "one"), ("d/", ""), ("d/x", "two"), ("e/", "")])
   for (from, to) in [("b", "e/a"), ("d", "b"), ("e", "d"), ("b", "e"), ("d/a", "b")] {
     office.act(job, :move(from, to))

@@ -45,7 +45,7 @@ test "appended bytes stay if someone else's follow them" {
   expect office.state() == "a=abcXXXXX12"
 }
 
-test "so do zeros that the session added" {
+test "zeros that the session added stay if someone else's bytes follow them" {
   var office = Office([("a", "abc")])
   office.act(job, :truncate("a", 5))
   office.write(secretary, "a", "12", :end_of_file)

@@ -63,7 +63,7 @@ test "removed files go back into a folder that has been made again" {
   expect office.state() == "d/ d/a=one"
 }
 
-test "so do files that were deeper down" {
+test "removed files go back into nested folders that have been made again" {
   var office = Office([("d/", ""), ("d/e/", ""), ("d/e/a", "one")])
   office.act(job, :remove("d"))
   for path in ["d", "d/e"] { office.act(secretary, :make_folder(path)) }
