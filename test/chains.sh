@@ -2,10 +2,8 @@
 # A job passes 100,000 forms through a folder that's gone by the time it's undone, so each form has
 # to wait for another. Whatever it waits for, and in whichever order, undo should take about a
 # second, and not minutes.
-set -eu
+. "$(dirname "$0")/helpers.sh"
 forms=100000
-
-volume() { "$PROGRAM" school.img "$@"; }
 
 "$PROGRAM" setup.img format --history 2G
 awk -v forms="$forms" 'BEGIN {
@@ -21,11 +19,11 @@ try_job() {
     cp setup.img school.img
     for line in 'mv forms/\1 stage/\1' "$@"; do
       sed -E "s|(.*) (.*)|$line|" "$order"
-    done | volume run -s job
+    done | run_as job
 
     volume rm stage -s secretary
     printf '%s, going %s\n' "$*" "$order"
-    timeout 30 "$PROGRAM" school.img undo job
+    volume undo job
     volume ls | cmp - wanted
   done
 }

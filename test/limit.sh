@@ -1,18 +1,14 @@
 #!/bin/sh
 # Changing the limit at full size: a history with 100,000 overwritten forms, and after those the
 # removal of a file that's too large for the new limit. Each step should take about a second.
-set -eu
+. "$(dirname "$0")/helpers.sh"
 forms=100000
-
-volume() { timeout 30 "$PROGRAM" school.img "$@"; }
-
-# Prints a line for each form, with the form's number in place of each &.
-for_forms() { seq "$forms" | sed "s|.*|$1|"; }
 
 # Sets the limit, which has to print nothing, hold at once and leave the files alone.
 set_limit() {
-  volume limit "$@" > out 2>&1
+  expect_exit 0 volume limit "$@"
   test ! -s out
+  test ! -s err
   volume sessions > listed
   used=$(sed -n "s/^The history takes \([0-9]*\) of $1 bytes.$/\1/p" listed)
   test "$used" -le "$1"
@@ -21,16 +17,14 @@ set_limit() {
 
 volume format --history 1M
 volume limit 2G
-for_forms 'write form& Form&' | volume run -s setup
+for_each "$forms" 'write form& Form&' | volume run -s setup
 head -c 100000000 /dev/zero | volume write video -s setup
-for_forms 'write form& Dear' | volume run -s job
+for_each "$forms" 'write form& Dear' | volume run -s job
 volume rm video -s cleaner
 volume ls > wanted
 
-code=0
-volume limit 64 2> err || code=$?
-test "$code" = 1
-grep -q -- --expire err
+expect_exit 1 volume limit 64
+expect_text err --expire
 
 set_limit 64000000 --expire
 test "$(grep expired listed)" = 'cleaner: 1 change, 1 expired (incomplete)'

@@ -1,16 +1,13 @@
 #!/bin/sh
 # A job changes one file 100,000 times, in each of several ways, at random sizes and offsets. However
 # the changes overlap, undo should give the file back in about a second.
-set -eu
+. "$(dirname "$0")/helpers.sh"
 count=100000
-
-volume() { "$PROGRAM" school.img "$@"; }
 
 # Setup builds the file from $1 rows of ten bytes. $2 is awk code that prints the job's step i.
 try_job() {
-  rm -f school.img
-  volume format --history 2G
-  seq "$1" | sed 's/.*/append log 0123456789/' | volume run -s setup
+  start_afresh
+  for_each "$1" 'append log 0123456789' | run_as setup
   volume cat log > wanted
   awk -v count="$count" '
     function below(limit) { return int(rand() * limit) }
@@ -19,10 +16,10 @@ try_job() {
       srand(1)
       for (filler = "x"; length(filler) < 4000;) filler = filler filler
       for (i = 0; i < count; i++) { '"$2"' }
-    }' | volume run -s job
+    }' | run_as job
 
   printf '%s\n' "$2"
-  timeout 30 "$PROGRAM" school.img undo job
+  volume undo job
   volume cat log | cmp - wanted
 }
 
