@@ -1,5 +1,5 @@
 #!/bin/sh
-# Tests the output and exit codes of the built program, $PROGRAM. It runs in an empty folder.
+# What only the built program shows: a real pipe between two commands, a missing image, and the help.
 . "$(dirname "$0")/helpers.sh"
 
 expect_exit 0 volume format
