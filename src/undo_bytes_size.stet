@@ -24,7 +24,7 @@ spec fn has_been_as_long(size: Int, latest: Int, writes: [Write]) -> Bool {
   size <= latest or any write in writes { write.old_size is some(older) and size <= older }
 }
 
-// `size` is the file's before any of the writes was taken off.
+// `size` is what the file had before any of the writes was taken off.
 fn settle_size(edit file: Content, size: Size, writes: [Write], restored: [Part]) {
   claim every offset: Size { file.cell_at(offset).is_like((old file).cell_at(offset)) }
   claim file.size() == file.end_of_data()
@@ -49,8 +49,8 @@ fn size_without(size: Size, writes: [Write], restored: [Part]) -> Size {
   earlier
 }
 
-// Looks after the file's data, and no further than `limit`. A restored hole counts even if undo
-// then went further back, and found that an older write had cut those bytes off.
+// It has to be past the file's data, and end by `limit`. A restored hole counts even if undo then
+// went further back, and found that an older write had cut those bytes off.
 fn last_hole_before_cut(file: Content, limit: Size, restored: [Part]) -> Extent? {
   claim if result is some(hole) {
     file.has_extent(hole)

@@ -5,7 +5,7 @@ part of undo
 // Each file's writes, newest first.
 type WritesByFile = Map<NodeId, List<Write>>
 
-// Each write is either due to be reversed, or stays because its file has been adopted.
+// Each write is either in `due`, to be reversed, or stays with its file's adoption.
 data Plan { due: WritesByFile, adopted: Map<NodeId, Adoption> }
 
 fn plan_writes(

@@ -1,6 +1,6 @@
 #!/bin/sh
-# No work is lost, at full size, when 100,000 new letters are adopted, when a file that's larger than
-# the default history is removed, or when the oldest block of a full history is damaged.
+# What undo keeps and what expires, at full size: 100,000 new letters are adopted, a file that's
+# larger than the default history is removed, and the oldest block of a full history is damaged.
 . "$(dirname "$0")/helpers.sh"
 letters=100000
 

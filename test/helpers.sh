@@ -1,4 +1,4 @@
-# What the scripts in this folder share. Each runs in an empty folder, and $PROGRAM is the built tool.
+# What the scripts here share. Each runs in an empty folder, and $PROGRAM is the built tool.
 set -eu
 
 # Runs a command on the volume. One that should take a second fails if it takes minutes.

@@ -39,7 +39,7 @@ try_job 10000 'print "truncate log 100000\nappend log", text()'
 # The file grows into many pieces, so joining them after every write would be slow too.
 try_job 1 'print "append log", text(), "\npatch log", 10 + 2000 * i, "x"'
 
-# It writes letters of 1 to 8 KB over each other. Undo is as quick with someone's edit to work around.
+# It writes letters of 1 to 8 KB over each other. Then undo also has an edit to work around.
 start_afresh
 printf 'Dear parent' | volume write letter -s setup
 run_job 'print "write letter", letters(1000 + i * 37 % 7000)'

@@ -1,5 +1,5 @@
 #!/bin/sh
-# What only the built program shows: a real pipe between two commands, a missing image, and the help.
+# Tries a real pipe between two commands, a missing image and the help, on the built program.
 . "$(dirname "$0")/helpers.sh"
 
 expect_exit 0 volume format
