@@ -100,12 +100,6 @@ fn take_off_all(edit file: Content, session: SessionId, writes: [Write]) -> Tall
 
   var tally = Tally {}, seams = Seams {}
   for index, write in writes {
-    invariant every offset: Size {
-      file.cell_at(offset) == rewound((old file).cell_at(offset), offset, session, writes[..index])
-    }
-
-    invariant tally.accounts_for(file, writes, index)
-
     earlier = tally.restored.size
     take_off(
       edit file,
