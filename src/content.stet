@@ -269,6 +269,19 @@ pub fn Content.end_with_data(edit self) {
   }
 }
 
+// Makes the hole that ends just before `end` count toward the file's size.
+pub fn Content.keep_hole(edit self, end: Size) {
+  proved require end > 0 and not @cell_at(end - 1).source.is_present()
+  proved require @cell_at(end).stamp is some(cut) and @cell_at(end - 1).stamp != cut
+  claim every offset: Size { @cell_at(offset).is_like((old self).cell_at(offset)) }
+  claim @cell_at(end - 1).source is :kept_hole
+  claim every offset: Size {
+    offset < end or @cell_at(offset) == (old self).cell_at(offset)
+  }
+
+  @cells[@ends.partition_point(each => each < end)].source = :kept_hole
+}
+
 // Joins neighboring extents that are alike, as the two sides of a write are once it's undone.
 pub fn Content.compact(edit self) {
   claim every offset: Size { @cell_at(offset) == (old self).cell_at(offset) }

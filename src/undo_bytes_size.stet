@@ -31,9 +31,8 @@ fn settle_size(edit file: Content, size: Size, writes: [Write], restored: [Part]
     or (is_cut_at(file, file.size()) and has_been_as_long(file.size(), size, writes))
 
   file.end_with_data()
-  if last_hole_before_cut(file, size_without(size, writes, restored), restored) is some(hole) {
-    file.paint(Extent { ..hole, cell: Cell { ..hole.cell, source: :kept_hole } })
-  }
+  limit = size_without(size, writes, restored)
+  if last_cut_after_hole(file, limit, restored) is some(cut) { file.keep_hole(cut) }
 }
 
 // The size that the file would have had without the restored parts. A write that reached the end of
@@ -49,24 +48,19 @@ fn size_without(size: Size, writes: [Write], restored: [Part]) -> Size {
   earlier
 }
 
-// It has to be past the file's data, and end by `limit`. A restored hole counts even if undo then
-// went further back, and found that an older write had cut those bytes off.
-fn last_hole_before_cut(file: Content, limit: Size, restored: [Part]) -> Extent? {
-  claim if result is some(hole) {
-    file.has_extent(hole)
-      and file.end_of_data() <= hole.range.start
-      and hole.range.end <= limit
-      and is_cut_at(file, hole.range.end)
-  }
+// It has to be past the file's data, and no further than `limit`. A restored hole counts even if
+// undo then went further back, and found that an older write had cut those bytes off.
+fn last_cut_after_hole(file: Content, limit: Size, restored: [Part]) -> Size? {
+  claim if result is some(cut) { file.end_of_data() < cut <= limit and is_cut_at(file, cut) }
 
   holes = restored.filter(part => part.is_hole)
   tail = file.extents(file.end_of_data(), file.reach())
   for index in reverse 1..tail.size {
-    (last, end) = (tail[index - 1], tail[index - 1].range.end)
-    is_before_cut = tail[index].cell.stamp is some(cut) and last.cell.stamp != cut
-    if not is_before_cut or end > limit { continue }
-    if last.cell.source is :hole or holes.any(hole => hole.range.start < end <= hole.range.end) {
-      return last
+    (before, at) = (tail[index - 1].cell, tail[index].range.start)
+    is_cut = tail[index].cell.stamp is some(stamp) and before.stamp != stamp
+    if not is_cut or at > limit { continue }
+    if before.source is :hole or holes.any(hole => hole.range.start < at <= hole.range.end) {
+      return at
     }
   }
 
